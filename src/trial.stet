@@ -1,0 +1,101 @@
+// A strip trial, and how it's read from CSV.
+import csv
+
+// Generous enough for any unit that fertilizer or grain is measured in.
+const max_amount = 1_000_000
+
+// Each shape has three parameters, so fewer rates can't determine it.
+const min_rates = 3
+
+// Fertilizer per unit of area.
+pub type Amount = Decimal(4)
+pub type Rate = Amount where 0 <= it <= 1_000_000
+
+pub data Strip {
+  line: Int,  // where it is in the file
+  block: Text,
+  rate: Rate,
+  yield: F64,
+}
+
+pub type Trial {
+  pub readonly strips: List<Strip>,
+  pub readonly rates: List<Rate>,  // each rate that was tested, in rising order
+}
+
+// The lowest and highest rates of a trial.
+pub data Tested { lowest: Rate, highest: Rate } where lowest < highest
+
+pub type TrialError =
+  | missing_column(Text)
+  | no_block(line: Int)
+  | bad_number(line: Int, column: Text)
+  | too_few_rates(found: Int)
+
+TrialError is Shown {
+  fn text(self) -> Text {
+    match self {
+      :missing_column(name) => "no {name} column: the first line must name block, rate and yield"
+      :no_block(line) => "line {line}: the block is blank"
+      :bad_number(line, column) =>
+        "line {line}: the {column} must be a number from 0 to {max_amount.with_commas()}"
+      :too_few_rates(found) =>
+        "a curve needs at least {min_rates} different rates, and this trial has {found}"
+    }
+  }
+}
+
+pub fn Trial.new(take strips: List<Strip>) -> Trial {
+  var rates = strips.map(strip => strip.rate).sorted()
+  rates.dedup()
+  if rates.size < min_rates { fail TrialError.too_few_rates(rates.size) }
+  Trial { strips, rates }
+}
+
+pub fn Trial.tested(self) -> Tested {
+  claim every strip in @strips { result.lowest <= strip.rate <= result.highest }
+  claim any strip in @strips { strip.rate == result.lowest }
+  claim any strip in @strips { strip.rate == result.highest }
+
+  lowest = @strips.min_by(strip => strip.rate) else panic("a trial has strips")
+  highest = @strips.max_by(strip => strip.rate) else panic("a trial has strips")
+  Tested { lowest: lowest.rate, highest: highest.rate }
+}
+
+// Reads one strip from each row. A row that can't be used is refused and never skipped, so that no
+// strip goes missing from the chart.
+pub fn read(text: Str) -> Trial {
+  var rows = csv.named_reader(text, ',')
+  rows.rename_columns(name => name.trim().lower_ascii())
+  for name in ["block", "rate", "yield"] {
+    if not rows.names.has(name) { fail TrialError.missing_column(name) }
+  }
+
+  var strips = List<Strip>()
+  while rows.next() {
+    // Spreadsheets often end with rows of empty cells.
+    if rows.row.all(each => each.is_blank()) { continue }
+    strips.push(read_strip(rows))
+  }
+
+  Trial(strips)
+}
+
+fn read_strip(row: csv.Reader) -> Strip {
+  block = cell(row, "block")
+  if block.is_empty() { fail TrialError.no_block(row.line) }
+  rate = Amount.from_float(number(row, "rate"), :half_even) else panic("its range was checked")
+  Strip { line: row.line, block, rate, yield: number(row, "yield") }
+}
+
+fn number(row: csv.Reader, column: Str) -> F64 {
+  if cell(row, column).to_float() is some(value) and 0.0 <= value <= F64(max_amount) {
+    return value
+  }
+
+  fail TrialError.bad_number(row.line, column)
+}
+
+fn cell(row: csv.Reader, column: Str) -> Text {
+  (row.get(column) else panic("the header was checked")).trim()
+}

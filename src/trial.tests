@@ -1,0 +1,28 @@
+const three_strips = "block,rate,yield\nA,100,180.5\nA,0,120\nB,50,160\n"
+
+test "each row is a strip, and the rates are put in order" {
+  trial = read(three_strips + "B,0,125\n")
+  expect trial.strips.size == 4
+  expect trial.strips[0] == Strip { line: 2, block: "A", rate: 100, yield: 180.5 }
+  expect trial.rates == [0, 50, 100]
+  expect trial.tested() == Tested { lowest: 0, highest: 100 }
+}
+
+test "a spreadsheet's export is read" {
+  trial = read(
+    "\u{FEFF}Note, Yield ,RATE,Block\r\nwet,1,0,\"N, top\"\r\n,2, 33.333333 ,S\r\n,3,9,S\r\n,,,\r\n"
+  )
+  expect trial.strips.map(strip => strip.block) == ["N, top", "S", "S"]
+  expect trial.rates == [0, 9, 33.3333]
+}
+
+test "a bad number is refused with its line" {
+  bad = each("", "n/a", "-1", "NaN", "inf", "1e999", "1000001")
+  expect read(three_strips + "B,0,{bad}\n") fails TrialError.bad_number(5, "yield")
+  expect read(three_strips + "B,{bad},1\n") fails TrialError.bad_number(5, "rate")
+}
+
+expect read(three_strips + " ,0,1\n") fails TrialError.no_block(5)
+expect read("block,yield\nA,1\n") fails TrialError.missing_column("rate")
+expect read("block,rate,yield\n") fails TrialError.too_few_rates(0)
+expect read("block,rate,yield\nA,0,1\nA,5,1\nB,5.0,1\n") fails TrialError.too_few_rates(2)
