@@ -1,0 +1,74 @@
+import ./trial as trials
+
+fn adjust(rows: Str) -> Adjusted { remove_differences(trials.read("block,rate,yield\n" + rows)) }
+
+fn are_near(found: [F64], expected: [F64]) -> Bool {
+  found.size == expected.size
+    and List.filled_by(found.size, i => found[i] - expected[i]).all(gap => gap.abs() < 1e-7)
+}
+
+test "in complete blocks, an effect is the block's mean less the field's" {
+  adjusted = adjust("A,0,100\nA,1,150\nA,2,170\nB,0,122\nB,1,168\nB,2,190\n")
+  expect are_near(adjusted.block_effects.values(), [-10.0, 10.0])
+  expect are_near(adjusted.means.map(mean => mean.yield), [111.0, 159.0, 180.0])
+  expect are_near([adjusted.scatter], [4.0])
+}
+
+test "a block that lost its unfertilized strip isn't taken for good ground" {
+  adjusted = adjust("A,0,100\nA,1,150\nA,2,170\nB,1,150\nB,2,170\n")
+  expect are_near(adjusted.block_effects.values(), [0.0, 0.0])
+}
+
+test "blocks that share no rate are refused" {
+  expect adjust("A,0,100\nA,1,150\nB,2,170\nB,3,180\n") fails Unlinked { first: "A", second: "B" }
+}
+
+test "a long chain of blocks, each sharing one rate with the next, is solved" {
+  var rows = ""
+  for block in 0..200 {
+    for rate in [block, block + 1] { rows.add("{block},{rate},{rate + block * block % 17}\n") }
+  }
+
+  means = adjust(rows).means
+  expect are_near(means.map(mean => mean.yield - means[0].yield), means.map(mean => F64(mean.rate)))
+}
+
+type Few = Int where 0 <= it <= 4
+
+// Block 0 has every rate, which links the rest however they fall.
+fn linked_trial(extra: [(Few, Few, u8)], yield_of: fn(Few, Few, u8) -> Int) -> Trial {
+  var rows = "block,rate,yield\n"
+  for rate in 0..=4 { rows.add("0,{rate},{yield_of(0, rate, 0)}\n") }
+  for (block, rate, noise) in extra { rows.add("{block},{rate},{yield_of(block, rate, noise)}\n") }
+  trials.read(rows)
+}
+
+test "better ground in any blocks never changes the response" (
+  extra: List<(Few, Few, u8)>,
+  ground: [u8; 5],
+) {
+  even = remove_differences(linked_trial(extra, (_, rate, noise) => 30 * rate + noise))
+  uneven = remove_differences(
+    linked_trial(extra, (block, rate, noise) => 30 * rate + noise + ground[block])
+  )
+  expect are_near(
+    uneven.means.map(mean => mean.yield - uneven.means[0].yield),
+    even.means.map(mean => mean.yield - even.means[0].yield),
+  )
+}
+
+test "afterward no block stands out, and the field's total is the same" (
+  extra: List<(Few, Few, u8)>,
+) {
+  field = linked_trial(extra, (block, rate, noise) => 7 * block + 30 * rate + noise)
+  adjusted = remove_differences(field)
+  for block, _ in adjusted.block_effects {
+    surplus = field.strips.filter(strip => strip.block == block).sum(strip => {
+      adjusted.yield_of(strip) - adjusted.means[strip.rate.to_int(:down)].yield
+    })
+
+    expect surplus.abs() < 1e-7
+  }
+
+  expect field.strips.sum(strip => adjusted.yield_of(strip) - strip.yield).abs() < 1e-7
+}
