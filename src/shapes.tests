@@ -1,0 +1,90 @@
+import ./trial { Amount }
+
+// One strip at each of the rates 20, 70, 120 and so on.
+fn means_of(yields: [F64]) -> List<RateMean> {
+  List.filled_by(yields.size, i => {
+    RateMean { rate: Amount(20 + 50 * i), strips: 1, yield: yields[i] }
+  })
+}
+
+fn expect_curve(curve: Curve, base: F64, slope: F64, bend: F64) {
+  expect (curve.base - base).abs() < 1e-5
+  expect (curve.slope - slope).abs() < 1e-6
+  expect (curve.bend - bend).abs() < 1e-8
+}
+
+test "a hump is recovered" {
+  expect_curve(fit(:hump, means_of([100.0, 145.0, 180.0, 205.0, 220.0])), 100.0, 1.0, 0.002)
+}
+
+test "a line that levels off between two rates is recovered" {
+  curve = fit(:line_plateau, means_of([100.0, 150.0, 200.0, 230.0, 230.0]))
+  expect_curve(curve, 100.0, 1.0, 0.0)
+  expect (curve.join - 130.0).abs() < 1e-5
+  expect (curve.yield_at(500.0) - 230.0).abs() < 1e-5
+}
+
+test "a curve that levels off is recovered" {
+  curve = fit(:curve_plateau, means_of([100.0, 140.0, 160.0, 162.5, 162.5]))
+  expect_curve(curve, 100.0, 1.0, 0.004)
+  expect (curve.join - 125.0).abs() < 1e-4
+}
+
+test "a curve may level off beyond the trial" {
+  curve = fit(:curve_plateau, means_of([100.0, 145.0, 180.0, 205.0, 220.0]))
+  expect_curve(curve, 100.0, 1.0, 0.002)
+}
+
+test "yields that bend upward are fitted by a straight line" (shape: Shape) {
+  expect_curve(fit(shape, means_of([100.0, 110.0, 160.0])), 280.0 / 3.0, 0.6, 0.0)
+}
+
+test "falling yields give a flat plateau" {
+  shape: Shape = each(:line_plateau, :curve_plateau)
+  expect_curve(fit(shape, means_of([130.0, 110.0, 90.0])), 110.0, 0.0, 0.0)
+}
+
+test "yield that is level from the second rate on joins there" {
+  shape: Shape = each(:line_plateau, :curve_plateau)
+  expect (fit(shape, means_of([100.0, 150.0, 150.0, 150.0])).join - 50.0).abs() < 1e-3
+}
+
+type Repeats = Int where 1 <= it <= 4
+data Level { gap: u8, strips: Repeats, yield: u8 }
+
+fn uneven_means(levels: [Level]) -> List<RateMean> {
+  var rate = 0
+  levels.map(level => {
+    rate += Int(level.gap) + 1
+    RateMean { rate: Amount(rate), strips: level.strips, yield: F64(level.yield) }
+  })
+}
+
+// The least error of top - height * shortfall(rate) with a height of 0 or more, from raw sums.
+fn model_error(means: [RateMean], shortfall: fn(F64) -> F64) -> F64 {
+  var n = 0.0, sx = 0.0, sy = 0.0, sxx = 0.0, sxy = 0.0, syy = 0.0
+  for mean in means {
+    (w, x, y) = (F64(mean.strips), shortfall(F64(mean.rate)), mean.yield)
+    (n, sx, sy) = (n + w, sx + w * x, sy + w * y)
+    (sxx, sxy, syy) = (sxx + w * x * x, sxy + w * x * y, syy + w * y * y)
+  }
+
+  falling = min(sxy - sx * sy / n, 0.0)
+  syy - sy * sy / n - falling * falling / (sxx - sx * sx / n)
+}
+
+test "no peak or join in a plain sweep fits better" (shape: Shape, levels: [Level; 6]) {
+  means = uneven_means(levels[..each(3, 4, 6)])
+  error = fit(shape, means).lack_of_fit(means)
+  (low, high) = (F64(means[0].rate), F64(means[means.size - 1].rate))
+  for step in 1..=600 {
+    top = low + (high - low) * F64(step) / 300.0
+    swept = model_error(means, rate => match shape {
+      :hump => (top - rate).powi(2)
+      :line_plateau => max(top - rate, 0.0)
+      :curve_plateau => max(top - rate, 0.0).powi(2)
+    })
+
+    expect error <= swept + 1e-4
+  }
+}
