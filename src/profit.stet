@@ -1,0 +1,149 @@
+// Chooses the most profitable rate on a yield response.
+//
+// The choice is made among a few hundred rates in exact arithmetic, and not by a formula for each
+// shape, so that rounding can't break its rules, whatever the fit came to.
+import ./trial { Amount, Rate, Tested }
+
+pub type Money = Decimal(4)
+pub type Price = Money where it >= 0
+pub type Yield = Decimal(9)
+
+pub data Prices { grain: Price, fertilizer: Price }
+pub data Point { rate: Rate, yield: Yield }
+
+// Profit is counted in the smallest step of a price times a yield.
+const profit_units = 10_000_000_000_000
+
+// The grain's value less the fertilizer's cost.
+fn exact_profit(point: Point, prices: Prices) -> i128 {
+  claim result == profit_of(point, prices)
+
+  value = i128(prices.grain.units) * i128(point.yield.units)
+  cost = i128(prices.fertilizer.units) * i128(point.rate.units) * 100_000
+  value - cost
+}
+
+spec fn profit_of(point: Point, prices: Prices) -> Int {
+  prices.grain.units * point.yield.units - prices.fertilizer.units * point.rate.units * 100_000
+}
+
+// The profit in whole units of money, for display.
+pub fn Point.profit(self, prices: Prices) -> F64 {
+  F64(exact_profit(self, prices)) / F64(profit_units)
+}
+
+// A fitted shape's yield at each rate that may be recommended.
+pub type Response { pub readonly tested: Tested, pub readonly points: List<Point> }
+  claim @points.size >= 2
+  claim @points[0].rate == @tested.lowest and @points[@points.size - 1].rate == @tested.highest
+  claim is_rising(@points)
+
+spec fn is_rising(points: [Point]) -> Bool {
+  every i in 0..points.size {
+    every j in i + 1..points.size { points[i].rate < points[j].rate }
+  }
+}
+
+// Takes the yield at both edges of the trial, and at the round rates between them.
+pub fn Response.new<E>(tested: Tested, yield_at: fn(Rate) -> Yield fails E) -> Response {
+  claim if succeeds { result.tested == tested }
+
+  step = rate_step(tested)
+  var points: List<Point> = [Point { rate: tested.lowest, yield: yield_at(tested.lowest) }]
+  var next = (tested.lowest.units / step + 1) * step
+  while next < tested.highest.units {
+    invariant points.size >= 1 and points[0].rate == tested.lowest
+    invariant every point in points { point.rate.units < next and point.rate < tested.highest }
+    invariant is_rising(points)
+
+    rate: Rate = Amount.units(next)
+    points.push(Point { rate, yield: yield_at(rate) })
+    next += step
+  }
+
+  points.push(Point { rate: tested.highest, yield: yield_at(tested.highest) })
+  Response { tested, points }
+}
+
+// The finest power of ten, in an Amount's units, that crosses the trial in at most 500 steps.
+fn rate_step(tested: Tested) -> Int {
+  claim result >= 1
+
+  var step = 1
+  while (tested.highest - tested.lowest).units > 500 * step { step *= 10 }
+  step
+}
+
+// The position of the most profitable point. Of several that tie, it's the lowest rate.
+fn Response.peak(self, prices: Prices) -> Int {
+  claim 0 <= result < @points.size
+  claim every point in @points {
+    profit_of(point, prices) <= profit_of(@points[result], prices)
+  }
+
+  claim every i in 0..result {
+    profit_of(@points[i], prices) < profit_of(@points[result], prices)
+  }
+
+  var peak = 0
+  for i in 1..@points.size {
+    if exact_profit(@points[i], prices) > exact_profit(@points[peak], prices) { peak = i }
+  }
+
+  peak
+}
+
+pub type Edge = lowest | highest
+
+pub data Best { point: Point, edge: Edge? }
+
+pub fn Response.best(self, prices: Prices) -> Best {
+  claim @points.has(result.point)
+  claim every point in @points { profit_of(point, prices) <= profit_of(result.point, prices) }
+  claim @tested.lowest <= result.point.rate <= @tested.highest
+  claim (result.edge == :lowest) == (result.point.rate == @tested.lowest)
+  claim (result.edge == :highest) == (result.point.rate == @tested.highest)
+
+  peak = @peak(prices)
+  edge: Edge? = if peak == 0 { :lowest } else if peak == @points.size - 1 { :highest } else { none }
+  Best { point: @points[peak], edge }
+}
+
+pub proof fn dearer_fertilizer_never_raises_the_best_rate(
+  response: Response,
+  cheap: Prices,
+  dear: Prices,
+) {
+  require cheap.grain == dear.grain, cheap.fertilizer <= dear.fertilizer
+
+  claim response.best(dear).point.rate <= response.best(cheap).point.rate
+}
+
+// The rates from low to high, including both.
+pub data Band { low: Rate, high: Rate }
+
+// The unbroken run of rates around the best one that give up no more than `margin` of its profit.
+pub fn Response.nearly_best(self, prices: Prices, margin: Price) -> Band {
+  spec best = @best(prices).point
+  spec enough = profit_of(best, prices) - margin.units * 1_000_000_000
+  claim @tested.lowest <= result.low <= best.rate <= result.high <= @tested.highest
+  claim every point in @points {
+    if result.low <= point.rate <= result.high { profit_of(point, prices) >= enough }
+  }
+
+  // The band stops only where the next rate falls short.
+  claim every i in 1..@points.size {
+    (if @points[i].rate == result.low { profit_of(@points[i - 1], prices) < enough })
+      and (if @points[i - 1].rate == result.high { profit_of(@points[i], prices) < enough })
+  }
+
+  claim @points.any(point => point.rate == result.low)
+  claim @points.any(point => point.rate == result.high)
+
+  peak = @peak(prices)
+  least = exact_profit(@points[peak], prices) - i128(margin.units) * 1_000_000_000
+  var low = peak, high = peak
+  while low > 0 and exact_profit(@points[low - 1], prices) >= least { low -= 1 }
+  while high + 1 < @points.size and exact_profit(@points[high + 1], prices) >= least { high += 1 }
+  Band { low: @points[low].rate, high: @points[high].rate }
+}
