@@ -1,0 +1,135 @@
+// Takes a trial through to the answers: which shapes deserve a hearing, and what each recommends.
+import ./blocks { Adjusted }
+import ./profit { Band, Best, Price, Prices, Response, Yield }
+import ./shapes { Curve, Shape }
+import ./trial { Trial }
+
+pub data Advice {
+  trial: Trial,
+  adjusted: Adjusted,
+  prices: Prices,
+  margin: Price,    // how much profit a nearly best rate may give up
+  fits: List<Fit>,  // one for each shape
+  cautions: List<Caution>,
+}
+
+pub data Fit {
+  shape: Shape,
+  curve: Curve,
+  typical_miss: F64,  // the root mean square distance from a strip to the curve
+  answer: Answer?,    // none if another shape fits clearly better
+}
+
+pub data Answer { response: Response, best: Best, band: Band }
+
+// Reasons to trust the answers less than their precision suggests.
+pub type Caution = no_clear_response | unrepeated | three_rates | level_by_second_rate
+
+// A curve can swing far between rates when others are almost the same.
+pub data WildFit {}
+
+WildFit is Shown {
+  fn text(self) -> Text {
+    "a fitted yield runs into the billions: are some rates almost the same?"
+  }
+}
+
+// The answer lies among the trial's rates, and has a label just when it's at their edge.
+spec fn keeps_to_trial(answer: Answer, trial: Trial) -> Bool {
+  rate = answer.best.point.rate
+  answer.band.low <= rate <= answer.band.high
+    and trial.strips.any(strip => strip.rate <= answer.band.low)
+    and trial.strips.any(strip => strip.rate >= answer.band.high)
+    and (answer.best.edge == :lowest) == trial.strips.all(strip => strip.rate >= rate)
+    and (answer.best.edge == :highest) == trial.strips.all(strip => strip.rate <= rate)
+}
+
+pub fn advise(trial: Trial, prices: Prices, margin: Price) -> Advice {
+  claim if succeeds {
+    every fit in result.fits {
+      if fit.answer is some(answer) { keeps_to_trial(answer, trial) }
+    }
+  }
+
+  adjusted = blocks.remove_differences(trial)
+  curves = Shape.all.map(shape => shapes.fit(shape, adjusted.means))
+  errors = curves.map(curve => adjusted.scatter + curve.lack_of_fit(adjusted.means))
+  yardstick = Yardstick(trial, adjusted, errors)
+  var fits = List<Fit>()
+  for i, shape in Shape.all {
+    answer: Answer? = if yardstick.is_about_as_good(errors[i]) {
+      answer_for(curves[i], trial, prices, margin)
+    } else {
+      none
+    }
+
+    typical_miss = (errors[i] / F64(trial.strips.size)).sqrt()
+    fits.push(Fit { shape, curve: curves[i], typical_miss, answer })
+  }
+
+  cautions = Caution.all.filter(caution => match caution {
+    :no_clear_response => yardstick.could_be_chance(flat_error(adjusted))
+    :unrepeated => trial.strips.size == trial.rates.size
+    :three_rates => trial.rates.size == 3
+    :level_by_second_rate => fits.any(fit => fit.is_level_by_second_rate(trial))
+  })
+
+  Advice { trial, adjusted, prices, margin, fits, cautions }
+}
+
+fn answer_for(curve: Curve, trial: Trial, prices: Prices, margin: Price) -> Answer {
+  claim if succeeds { keeps_to_trial(result, trial) }
+
+  response = Response(trial.tested(), rate => {
+    Yield.from_float(curve.yield_at(F64(rate)), :half_even) else fail WildFit {}
+  })
+
+  Answer { response, best: response.best(prices), band: response.nearly_best(prices, margin) }
+}
+
+// The trial can't say where such a curve levels off, only that it's no later than the second rate.
+fn Fit.is_level_by_second_rate(self, trial: Trial) -> Bool {
+  first_gap = F64(trial.rates[1] - trial.rates[0])
+  @answer is not none and @curve.slope > 0.0 and @curve.join <= first_gap * 1.001
+}
+
+// The squared error of saying that the rate makes no difference.
+fn flat_error(adjusted: Adjusted) -> F64 {
+  means = adjusted.means
+  average = means.sum(mean => F64(mean.strips) * mean.yield) / F64(means.sum(mean => mean.strips))
+  adjusted.scatter + means.sum(mean => F64(mean.strips) * (mean.yield - average).powi(2))
+}
+
+// Judges a sum of squared errors against the closest fit's.
+data Yardstick {
+  least: F64,
+  freedom: Int,   // strips, less the parameters of the blocks and a shape
+  rounding: F64,  // a difference this small comes from the arithmetic, and not from the field
+}
+
+fn Yardstick.new(trial: Trial, adjusted: Adjusted, errors: [F64]) -> Yardstick {
+  Yardstick {
+    least: errors.min_by(error => error) else panic("there are shapes"),
+    freedom: trial.strips.size - adjusted.block_effects.size - 2,
+    rounding: 1e-12 * trial.strips.sum(strip => strip.yield * strip.yield),
+  }
+}
+
+// The shapes all have three parameters, so this is Mallows' Cp within 2 of the least. With no
+// strips to spare for measuring the noise, nothing can be ruled out.
+fn Yardstick.is_about_as_good(self, error: F64) -> Bool {
+  @freedom == 0 or error - @least <= 2.0 * @least / F64(@freedom) + @rounding
+}
+
+// An F test at 5%. With two parameters beyond a flat line, p = (least / flat)^(freedom / 2).
+fn Yardstick.could_be_chance(self, flat: F64) -> Bool {
+  @freedom > 0 and @least + @rounding >= flat * F64(0.05).pow(2.0 / F64(@freedom))
+}
+
+// The rates that are nearly best under every shape that has an answer, if there are any.
+pub fn Advice.common_band(self) -> Band? {
+  bands = @fits.filter_map(fit => fit.answer?.band)
+  low = try bands.map(band => band.low).max()
+  high = try bands.map(band => band.high).min()
+  if low <= high { Band { low, high } } else { none }
+}

@@ -1,0 +1,76 @@
+import ./samples { AnyTrial, advice_on, two_blocks }
+import ./trial as trials { Rate }
+
+// In the order hump, line, curve.
+fn best_rates(advice: Advice) -> List<Rate?> { advice.fits.map(fit => fit.answer?.best.point.rate) }
+
+test "a shape that fits clearly best answers alone" {
+  expect best_rates(advice_on(two_blocks(samples.hump, 1.0))) == [112, none, none]
+  ramp = advice_on(two_blocks(samples.ramp, 0.5))
+  expect best_rates(ramp) == [none, 130, none]
+  expect ramp.cautions.is_empty()
+  expect ramp.common_band() == Band { low: 130, high: 132 }
+}
+
+test "when noise hides the difference, every shape answers" {
+  advice = advice_on(two_blocks(samples.ramp, 5.0))
+  expect best_rates(advice).all(rate => rate is not none)
+  expect advice.common_band() is none
+}
+
+test "shapes that all fit exactly all answer" {
+  expect best_rates(advice_on(two_blocks(samples.still_rising, 0.0))) == [150, 150, 150]
+  expect best_rates(advice_on(two_blocks([150.3, 150.3, 150.3, 150.3], 0.0))) == [0, 0, 0]
+}
+
+test "about as good means within twice the variance" {
+  yardstick = Yardstick { least: 100.0, freedom: 10, rounding: 0.0 }
+  expect yardstick.is_about_as_good(120.0) and not yardstick.is_about_as_good(120.1)
+}
+
+test "the test for chance agrees with the table's F(2, 10) = 4.103" {
+  yardstick = Yardstick { least: 100.0, freedom: 10, rounding: 0.0 }
+  expect yardstick.could_be_chance(182.0) and not yardstick.could_be_chance(182.1)
+}
+
+test "a weak trial comes with a caution" {
+  expect advice_on(two_blocks([150.0, 151.0, 152.0, 153.0], 5.0)).cautions == [:no_clear_response]
+  expect advice_on(two_blocks([100.0, 150.0, 150.0, 150.0], 1.0)).cautions
+    == [:level_by_second_rate]
+  expect advice_on("block,rate,yield\nA,0,100\nA,100,175\nA,200,200\n").cautions
+    == [:unrepeated, :three_rates]
+}
+
+test "a curve that swings out of all reason is refused" {
+  expect advice_on("block,rate,yield\nA,0,0\nA,0.0001,1000\nA,1000000,0\n") fails WildFit {}
+}
+
+test "a shape answers just when its error, strip by strip, is near the least" (sample: AnyTrial) {
+  advice = advice_on(sample.csv())
+  strips = advice.trial.strips
+  errors = advice.fits.map(fit => strips.sum(strip => {
+    (advice.adjusted.yield_of(strip) - fit.curve.yield_at(F64(strip.rate))).powi(2)
+  }))
+
+  least = min(errors[0], min(errors[1], errors[2]))
+  block_count = Set.of(strips.map(strip => strip.block)).size
+  limit = least + 2.0 * least / F64(strips.size - block_count - 2)
+  for i, fit in advice.fits {
+    if errors[i] <= limit { expect fit.answer is not none }
+    if errors[i] > limit + 1e-4 { expect fit.answer is none }
+  }
+}
+
+test "from the file to the answer, dearer fertilizer never raises a rate" (
+  sample: AnyTrial,
+  price: u16,
+  rise: u16,
+) {
+  field = trials.read(sample.csv())
+  cheap = advise(field, Prices { grain: 5, fertilizer: profit.Money.units(price) }, 1)
+  dear = advise(field, Prices { grain: 5, fertilizer: profit.Money.units(Int(price) + rise) }, 1)
+  for i, rate in best_rates(cheap) {
+    expect (rate is none) == (best_rates(dear)[i] is none)
+    if rate is some(before) and best_rates(dear)[i] is some(after) { expect after <= before }
+  }
+}
