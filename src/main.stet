@@ -2,14 +2,36 @@
 import cli
 import io
 import system
+import ./advice
+import ./profit { Money, Prices }
 import ./trial
+import ./words { Units }
 
 // Charts where more fertilizer stops paying, from a strip trial.
 data Options {
-  file: cli.FileOrDash,  // a CSV file with the columns block, rate and yield
+  // a CSV file with the columns block, rate and yield, or - for standard input
+  file: cli.FileOrDash,
+  grain: Quote,       // the price of one unit of grain
+  fertilizer: Quote,  // the price of one unit of the rate, such as a pound of nitrogen
+  within: Quote = 1,  // how much profit per unit of area a nearly best rate may give up
+  grain_unit: Text = "bu",
+  fertilizer_unit: Text = "lb",
+  area_unit: Text = "ac",
+  currency: Text = "$",
 }
 
-Options is cli.Cli { file as "TRIAL" }
+Options is cli.Cli {
+  file as "TRIAL",
+  grain as "--grain PRICE",
+  fertilizer as "--fertilizer PRICE",
+  within as "--within MONEY"
+}
+
+type Quote = Money where 0 <= it <= 1_000_000_000, "must be from 0 to 1,000,000,000"
+
+fn Options.units(self) -> Units {
+  Units { fertilizer: @fertilizer_unit, grain: @grain_unit, area: @area_unit, currency: @currency }
+}
 
 // Each case holds the message for the user.
 type Failure = bad_trial(Text) | read_failed(Text)
@@ -20,8 +42,12 @@ fn run(options: Options) {
   }
 
   text = bytes.utf8() else fail Failure.bad_trial("the trial isn't UTF-8 text")
-  field = trial.read(text) catch e { fail Failure.bad_trial("{e}") }
-  io.print_error("{field.strips.size} strips at {field.rates.size} rates")
+  prices = Prices { grain: options.grain, fertilizer: options.fertilizer }
+  findings = advice.advise(trial.read(text), prices, options.within) catch e {
+    fail Failure.bad_trial("{e}")
+  }
+
+  io.print_error(words.summary(findings, options.units()))
 }
 
 fn report_error(exit_code: u8, message: Str) -> u8 {

@@ -19,10 +19,10 @@ expect_text() {
 }
 
 printf 'block,rate,yield\nA,0,100\nA,100,175\nA,200,200\n' > trial.csv
-expect_exit 0 "$PROGRAM" trial.csv
-expect_text err '3 strips'
+expect_exit 0 "$PROGRAM" trial.csv --grain 5 --fertilizer 0.5
+expect_text err 'Smooth hump: best 180 lb/ac'
 
-expect_exit 2 "$PROGRAM" missing
+expect_exit 2 "$PROGRAM" missing --grain 5 --fertilizer 0.5
 expect_text err 'no such file or folder'
 
 expect_exit 0 "$PROGRAM" --help

@@ -1,0 +1,88 @@
+// Puts advice into words, for both the chart and the terminal.
+import ./advice { Advice, Caution, Fit }
+import ./profit { Band, Best, Edge, Price }
+import ./trial { Rate }
+
+// These are only labels. Nothing is converted.
+pub data Units {
+  fertilizer: Text = "lb",
+  grain: Text = "bu",
+  area: Text = "ac",
+  currency: Text = "$",
+}
+
+pub fn Units.rate(self) -> Text { "{@fertilizer}/{@area}" }
+pub fn Units.yield(self) -> Text { "{@grain}/{@area}" }
+
+// Shows cents, and any finer digits that the price has.
+pub fn Units.money(self, price: Price) -> Text {
+  digits = price.text().with_commas().trim_suffix("0").trim_suffix("0")
+  "{@currency}{digits}"
+}
+
+pub fn number(rate: Rate) -> Text { rate.text().without_trailing_zeros() }
+
+// Every best rate is worded here, so none can lose its label.
+pub fn best_rate(best: Best, unit: Str = "") -> Text {
+  var text = number(best.point.rate)
+  if not unit.is_empty() { text.add(" {unit}") }
+  if best.edge is not none { text.add(" (edge)") }
+  text
+}
+
+pub table edge_meaning(edge: Edge) -> Str {
+  :lowest  => "The lowest rate tested"
+  :highest => "The highest tested; more may pay"
+}
+
+pub fn band(rates: Band, units: Units) -> Text {
+  if rates.low == rates.high { return "only {number(rates.low)} {units.rate()}" }
+  "{number(rates.low)} to {number(rates.high)} {units.rate()}"
+}
+
+pub fn headline(advice: Advice, units: Units) -> Text {
+  bests = advice.fits.filter_map(fit => fit.answer?.best)
+  low = bests.min_by(best => best.point.rate) else panic("the closest fit has an answer")
+  high = bests.max_by(best => best.point.rate) else panic("the closest fit has an answer")
+  if low.point.rate == high.point.rate { return "Best rate: {best_rate(low, units.rate())}" }
+  "Best rate: {best_rate(low)} to {best_rate(high, units.rate())}, depending on the shape"
+}
+
+// How many shapes have a say, and whether they agree.
+pub fn verdict(advice: Advice, units: Units) -> Text {
+  count = advice.fits.count(fit => fit.answer is not none)
+  if count == 1 { return "One shape fits clearly better than the others." }
+  (subject, all) = if count == 2 { ("Two", "both") } else { ("All three", "all of them") }
+  agreement = match advice.common_band() {
+    some(common) => "Nearly best under {all}: {band(common, units)}."
+    none => "No rate is nearly best under {all}."
+  }
+
+  "{subject} shapes fit about equally well. {agreement}"
+}
+
+pub fn prices(advice: Advice, units: Units) -> Text {
+  "Grain at {units.money(advice.prices.grain)}/{units.grain}, "
+    + "fertilizer at {units.money(advice.prices.fertilizer)}/{units.fertilizer}. "
+    + "Nearly best means within {units.money(advice.margin)}/{units.area} of the best profit."
+}
+
+pub table caution(which: Caution) -> Str {
+  :no_clear_response    => "Yield shows no clear response to the rate: these curves could be chance."
+  :unrepeated           => "No rate was repeated, so the curves may be following the ground."
+  :three_rates          => "Three rates say little about the shape. Five or more would say more."
+  :level_by_second_rate => "A shape is already level at the second rate, so a lower one might do as well."
+}
+
+fn answer_line(fit: Fit, units: Units) -> Text {
+  answer = fit.answer else return "fits clearly worse"
+  "best {best_rate(answer.best, units.rate())}, nearly best {band(answer.band, units)}"
+}
+
+pub fn summary(advice: Advice, units: Units) -> Text {
+  var lines: List<Text> = [headline(advice, units), verdict(advice, units)]
+  for fit in advice.fits { lines.push("  {fit.shape.title}: {answer_line(fit, units)}") }
+  lines.push(prices(advice, units))
+  for each in advice.cautions { lines.push("Caution: {caution(each)}") }
+  lines.join("\n")
+}
