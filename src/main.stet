@@ -1,8 +1,9 @@
-// The command: reads the options and the trial, and reports on it.
+// The command: reads the options and the trial, and writes the chart.
 import cli
 import io
 import system
 import ./advice
+import ./chart
 import ./profit { Money, Prices }
 import ./trial
 import ./words { Units }
@@ -14,6 +15,8 @@ data Options {
   grain: Quote,       // the price of one unit of grain
   fertilizer: Quote,  // the price of one unit of the rate, such as a pound of nitrogen
   within: Quote = 1,  // how much profit per unit of area a nearly best rate may give up
+  out: cli.File?,     // where to save the SVG, in place of standard output
+  title: Text = "Fertilizer payoff",
   grain_unit: Text = "bu",
   fertilizer_unit: Text = "lb",
   area_unit: Text = "ac",
@@ -24,6 +27,7 @@ Options is cli.Cli {
   file as "TRIAL",
   grain as "--grain PRICE",
   fertilizer as "--fertilizer PRICE",
+  out as "-o --out",
   within as "--within MONEY"
 }
 
@@ -33,8 +37,15 @@ fn Options.units(self) -> Units {
   Units { fertilizer: @fertilizer_unit, grain: @grain_unit, area: @area_unit, currency: @currency }
 }
 
+fn Options.would_overwrite_trial(self) -> Bool {
+  (some(input), some(output)) = (@file.path(), @out?.path()) else return false
+
+  // A file that can't be looked at fails later, when it's read or written, with its own reason.
+  io.is_same_file(input, output) catch _ { false }
+}
+
 // Each case holds the message for the user.
-type Failure = bad_trial(Text) | read_failed(Text)
+type Failure = bad_trial(Text) | read_failed(Text) | write_failed(Text)
 
 fn run(options: Options) {
   bytes = io.reader_or_stdin(options.file.path()).read_all() catch e {
@@ -47,6 +58,11 @@ fn run(options: Options) {
     fail Failure.bad_trial("{e}")
   }
 
+  picture = chart.draw(findings, options.units(), options.title)
+  io.save_or_print(options.out?.path(), add => add(picture)) catch e {
+    fail Failure.write_failed("the chart wasn't written: {e}")
+  }
+
   io.print_error(words.summary(findings, options.units()))
 }
 
@@ -56,10 +72,15 @@ fn report_error(exit_code: u8, message: Str) -> u8 {
 
 fn main() -> u8 {
   options = cli.read<Options>("payoff") catch e { return cli.report(e) }
+  if options.would_overwrite_trial() {
+    return cli.report(cli.invalid("payoff", "--out is the trial itself"))
+  }
+
   run(options) catch failure {
     return match failure {
       :bad_trial(message) => report_error(1, message)
       :read_failed(message) => report_error(2, message)
+      :write_failed(message) => report_error(3, message)
     }
   }
 

@@ -1,5 +1,5 @@
 // These tests run the real main on a simulated machine.
-import server/scenarios { CommandResult, run_command }
+import server/scenarios { CommandResult, read_file, run_command }
 
 const small_trial = "block,rate,yield\nA,0,100\nA,100,175\nA,200,200\n"
 const priced = "--grain 5 --fertilizer 0.5"
@@ -44,5 +44,22 @@ test "both prices are needed, and neither can be negative" with scenarios {
   with_tool(() => {
     expect run_command("in.csv --grain 5").exit_code == 2
     expect run_command("in.csv --grain 5 --fertilizer=-1").exit_code == 2
+  })
+}
+
+test "the chart is printed, or saved with --out" with scenarios {
+  with_tool(() => {
+    printed = run_command("in.csv {priced}")
+    expect printed.stdout.starts_with("<svg ") and printed.stdout.ends_with("</svg>\n")
+    expect run_command("in.csv {priced} -o chart.svg") == CommandResult { stderr: printed.stderr }
+    expect read_file("chart.svg") == printed.stdout
+    expect run_command("in.csv {priced} -o missing/chart.svg").exit_code == 3
+  })
+}
+
+test "the chart never replaces the trial" with scenarios {
+  with_tool(() => {
+    expect run_command("in.csv {priced} -o ./in.csv").exit_code == 2
+    expect read_file("in.csv") == small_trial
   })
 }

@@ -22,6 +22,11 @@ pub fn Units.money(self, price: Price) -> Text {
 
 pub fn number(rate: Rate) -> Text { rate.text().without_trailing_zeros() }
 
+// Small amounts, such as tonnes, need another digit.
+pub fn measure(amount: F64) -> Text {
+  amount.to_fixed(if amount.abs() < 20.0 { 2 } else { 1 }).with_commas()
+}
+
 // Every best rate is worded here, so none can lose its label.
 pub fn best_rate(best: Best, unit: Str = "") -> Text {
   var text = number(best.point.rate)

@@ -1,0 +1,27 @@
+// Lays out the page, from top to bottom.
+import markup
+import ./advice { Advice }
+import ./panel { RateAxis }
+import ./svg
+import ./words { Units }
+import ./yield_panel
+
+const width = 1000.0
+const margin = 32.0
+
+pub fn draw(advice: Advice, units: Units, title: Str) -> Text {
+  x = RateAxis(advice.trial)
+  var parts: List<Html> = [
+    svg.text("heading quiet", margin, 38.0, title),
+    svg.text("headline", margin, 72.0, words.headline(advice, units)),
+    svg.text("", margin, 98.0, words.verdict(advice, units)),
+    svg.text("quiet", margin, 117.0, words.prices(advice, units)),
+  ]
+  var y = 160.0
+
+  parts += yield_panel.draw(advice, units, x, y)
+  y += yield_panel.height
+  parts += x.labels(y, units.rate())
+
+  svg.document(width, y + 60.0, title, words.summary(advice, units), parts)
+}

@@ -1,0 +1,50 @@
+import ./samples { AnyTrial, advice_on, two_blocks }
+
+fn chart_of(text: Str) -> Text { draw(advice_on(text), Units {}, "Trial") }
+
+// The chart has one element on each line.
+fn elements(chart: Str, class: Str) -> List<Text> {
+  chart.lines().filter(line => line.contains("class=\"{class}\"")).map(line => "{line}")
+}
+
+fn attribute(element: Str, name: Str) -> F64 {
+  (_, some(rest)) = element.cut_text(" {name}=\"") else panic("it has that attribute")
+  rest.cut('"').0.to_float() else panic("it's a number")
+}
+
+test "every strip is plotted once, inside the panel" (sample: AnyTrial) {
+  text = sample.csv()
+  chart = chart_of(text)
+  dots = elements(chart, "strip")
+  frame = elements(chart, "panel")[0]
+  expect dots.size == text.lines().size - 1
+  for i, dot in dots {
+    expect dot.contains(">Line {i + 2}: ")
+    expect 0.0 < attribute(dot, "cx") - attribute(frame, "x") < attribute(frame, "width")
+    expect 0.0 < attribute(dot, "cy") - attribute(frame, "y") < attribute(frame, "height")
+  }
+
+  expect not chart.contains("NaN")
+}
+
+test "strips that differ only by their block are level, and side by side" {
+  dots = elements(chart_of(two_blocks(samples.ramp, 0.0)), "strip")
+  expect dots[0].contains("block A, 0 lb/ac, measured 90 bu/ac, adjusted 100.0")
+  expect attribute(dots[0], "cy") == attribute(dots[1], "cy")
+  expect attribute(dots[1], "cx") - attribute(dots[0], "cx") == 4.5
+  expect attribute(dots[2], "cy") < attribute(dots[0], "cy")
+}
+
+test "a shape that fits worse is still drawn, but faintly" {
+  chart = chart_of(two_blocks(samples.ramp, 0.5))
+  for class in ["curve hump worse", "curve line_plateau", "curve curve_plateau worse"] {
+    expect not elements(chart, class).is_empty()
+  }
+}
+
+test "names can't become markup" {
+  advice = advice_on("block,rate,yield\n<b>,0,1\n<b>,1,2\n<b>,2,2\n")
+  chart = draw(advice, Units { area: "<b>" }, "Tom & <b>\u{1}")
+  expect chart.contains("Tom &amp; &lt;b&gt;")
+  expect not chart.contains("<b>") and not chart.contains("\u{1}")
+}

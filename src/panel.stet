@@ -1,0 +1,77 @@
+// The frame that each part of the chart is drawn in. All panels share one axis of rates.
+import markup
+import ./scale { Scale, Tick }
+import ./svg { Spot }
+import ./trial { Trial }
+import ./words
+
+pub const left = 90.0
+pub const right = 730.0
+pub const side = 752.0  // where the notes beside a panel start
+
+// Room inside each end of the axis, for the strips that are spread around the outer rates.
+pub const inset = 22.0
+
+// The least distance between two labels on the axis of rates.
+const label_width = 44.0
+
+pub data RateAxis { scale: Scale, ticks: List<Tick> }
+
+// Marks the rates that were tested, or round numbers if those would crowd each other.
+pub fn RateAxis.new(trial: Trial) -> RateAxis {
+  tested = trial.tested()
+  x = Scale {
+    low: F64(tested.lowest),
+    high: F64(tested.highest),
+    start: left + inset,
+    end: right - inset,
+  }
+
+  ticks = trial.rates.map(rate => Tick { at: x.at(F64(rate)), label: words.number(rate) })
+  for i in 1..ticks.size {
+    if ticks[i].at - ticks[i - 1].at < label_width {
+      return RateAxis { scale: x, ticks: x.ticks(10) }
+    }
+  }
+
+  RateAxis { scale: x, ticks }
+}
+
+pub fn RateAxis.labels(self, top: F64, unit: Str) -> List<Html> {
+  @ticks.map(tick => svg.text("middle", tick.at, top + 18.0, tick.label))
+    + [svg.text("middle quiet", (left + right) / 2.0, top + 37.0, "Fertilizer rate, {unit}")]
+}
+
+pub data Panel { x: RateAxis, y: Scale }
+
+pub fn Panel.top(self) -> F64 { @y.end }
+pub fn Panel.bottom(self) -> F64 { @y.start }
+
+pub fn Panel.spot(self, rate: F64, value: F64) -> Spot {
+  Spot { x: @x.scale.at(rate), y: @y.at(value) }
+}
+
+// The heading, the background and the grid.
+pub fn Panel.frame(self, heading: Str, ticks: [Tick]) -> List<Html> {
+  var parts: List<Html> = [
+    svg.text("heading", left, @top() - 9.0, heading),
+    svg.box("panel", left, @top(), right - left, @bottom() - @top()),
+  ]
+  for tick in @x.ticks {
+    parts.push(svg.line("grid", tick.at, @top(), tick.at, @bottom()))
+  }
+
+  for tick in ticks {
+    parts.push(svg.line("grid", left, tick.at, right, tick.at))
+    parts.push(svg.text("end quiet small", left - 8.0, tick.at + 4.0, tick.label))
+  }
+
+  parts
+}
+
+// Explains the panel, in lines that are short enough to stand beside it.
+pub fn Panel.note(self, lines: [Text]) -> List<Html> {
+  List.filled_by(lines.size, i => {
+    svg.text("quiet small", side, @top() + 12.0 + 17.0 * F64(i), lines[i])
+  })
+}

@@ -1,0 +1,22 @@
+<style>
+svg { font-family: Helvetica, Arial, sans-serif; font-size: 13px; color: #22282e }
+text { fill: currentColor }
+line, polyline { fill: none; stroke: currentColor; stroke-linejoin: round }
+.paper { fill: #ffffff }
+.panel { fill: #f8f8f5 }
+.grid { color: #e2e3dd }
+.quiet { color: #5d666e }
+.small { font-size: 12px }
+.heading { font-size: 14px; font-weight: bold }
+.headline { font-size: 27px; font-weight: bold }
+.middle { text-anchor: middle }
+.end { text-anchor: end }
+.strip { fill: #22282e; fill-opacity: 0.7; stroke: #ffffff; stroke-width: 0.8 }
+.hump { color: #0068a8 }
+.line_plateau { color: #c85200 }
+.curve_plateau { color: #00805c }
+.curve { stroke-width: 2.4; stroke-linecap: round }
+.curve.line_plateau { stroke-dasharray: 9 6 }
+.curve.curve_plateau { stroke-dasharray: 2 5 }
+.curve.worse { stroke-width: 1.3; opacity: 0.45 }
+</style>
