@@ -126,6 +126,11 @@ fn Yardstick.could_be_chance(self, flat: F64) -> Bool {
   @freedom > 0 and @least + @rounding >= flat * F64(0.05).pow(2.0 / F64(@freedom))
 }
 
+// The shapes that fit about as well as the closest, which always includes that one.
+pub fn Advice.answers(self) -> List<(Shape, Answer)> {
+  @fits.filter_map(fit => (fit.shape, try fit.answer))
+}
+
 // The rates that are nearly best under every shape that has an answer, if there are any.
 pub fn Advice.common_band(self) -> Band? {
   bands = @fits.filter_map(fit => fit.answer?.band)

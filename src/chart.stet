@@ -2,6 +2,7 @@
 import markup
 import ./advice { Advice }
 import ./panel { RateAxis }
+import ./profit_panel
 import ./svg
 import ./words { Units }
 import ./yield_panel
@@ -20,7 +21,9 @@ pub fn draw(advice: Advice, units: Units, title: Str) -> Text {
   var y = 160.0
 
   parts += yield_panel.draw(advice, units, x, y)
-  y += yield_panel.height
+  y += yield_panel.height + 38.0
+  parts += profit_panel.draw(advice, units, x, y)
+  y += profit_panel.height(advice)
   parts += x.labels(y, units.rate())
 
   svg.document(width, y + 60.0, title, words.summary(advice, units), parts)

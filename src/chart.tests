@@ -48,3 +48,43 @@ test "names can't become markup" {
   expect chart.contains("Tom &amp; &lt;b&gt;")
   expect not chart.contains("<b>") and not chart.contains("\u{1}")
 }
+
+// Reads a position on the page back as a rate, by the labels of the axis.
+fn rate_at(chart: Str, x: F64) -> F64 {
+  labels = elements(chart, "middle")
+  expect labels[0].contains(">0<") and labels[1].contains(">50<")
+  (zero, fifty) = (attribute(labels[0], "x"), attribute(labels[1], "x"))
+  ((x - zero) / (fifty - zero) * 50.0).round_to(1)
+}
+
+test "the nearly best rates are shaded in both panels, around the peak" {
+  // A rate that's d from 112.5 gives up d^2 / 50.
+  chart = chart_of(two_blocks(samples.hump, 1.0))
+  shades = elements(chart, "shade")
+  expect shades.size == 2
+  for shade in shades {
+    expect rate_at(chart, attribute(shade, "x")) == 106.0
+    expect rate_at(chart, attribute(shade, "x") + attribute(shade, "width")) == 119.0
+  }
+
+  [peak] = elements(chart, "peak hump") else panic("there's one peak")
+  expect rate_at(chart, attribute(peak, "cx")) == 112.0
+  expect peak.contains("$753.12/ac at 112 lb/ac")
+}
+
+test "yield is above profit, on the same axis" {
+  panels = elements(chart_of(two_blocks(samples.hump, 1.0)), "panel")
+  expect attribute(panels[0], "y") + attribute(panels[0], "height") < attribute(panels[1], "y")
+  expect attribute(panels[0], "x") == attribute(panels[1], "x")
+  expect attribute(panels[0], "width") == attribute(panels[1], "width")
+}
+
+test "every answer is marked, and no other shape" (sample: AnyTrial) {
+  advice = advice_on(sample.csv())
+  chart = draw(advice, Units {}, "Trial")
+  for fit in advice.fits {
+    count = if fit.answer is none { 0 } else { 1 }
+    expect elements(chart, "peak {fit.shape.name}").size == count
+    expect elements(chart, "band {fit.shape.name}").size == count
+  }
+}

@@ -1,5 +1,6 @@
 // The frame that each part of the chart is drawn in. All panels share one axis of rates.
 import markup
+import ./profit { Band }
 import ./scale { Scale, Tick }
 import ./svg { Spot }
 import ./trial { Trial }
@@ -42,10 +43,16 @@ pub fn RateAxis.labels(self, top: F64, unit: Str) -> List<Html> {
     + [svg.text("middle quiet", (left + right) / 2.0, top + 37.0, "Fertilizer rate, {unit}")]
 }
 
-pub data Panel { x: RateAxis, y: Scale }
+// Where a band starts and ends on the page. A band of one rate is widened enough to be seen.
+pub fn RateAxis.extent(self, band: Band) -> (F64, F64) {
+  (from, to) = (@scale.at(F64(band.low)), @scale.at(F64(band.high)))
+  padding = max(3.0 - (to - from), 0.0) / 2.0
+  (from - padding, to + padding)
+}
 
-pub fn Panel.top(self) -> F64 { @y.end }
-pub fn Panel.bottom(self) -> F64 { @y.start }
+pub data Panel { x: RateAxis, y: Scale, top: F64, height: F64 }
+
+fn Panel.bottom(self) -> F64 { @top + @height }
 
 pub fn Panel.spot(self, rate: F64, value: F64) -> Spot {
   Spot { x: @x.scale.at(rate), y: @y.at(value) }
@@ -54,11 +61,11 @@ pub fn Panel.spot(self, rate: F64, value: F64) -> Spot {
 // The heading, the background and the grid.
 pub fn Panel.frame(self, heading: Str, ticks: [Tick]) -> List<Html> {
   var parts: List<Html> = [
-    svg.text("heading", left, @top() - 9.0, heading),
-    svg.box("panel", left, @top(), right - left, @bottom() - @top()),
+    svg.text("heading", left, @top - 9.0, heading),
+    svg.box("panel", left, @top, right - left, @height),
   ]
   for tick in @x.ticks {
-    parts.push(svg.line("grid", tick.at, @top(), tick.at, @bottom()))
+    parts.push(svg.line("grid", tick.at, @top, tick.at, @bottom()))
   }
 
   for tick in ticks {
@@ -69,9 +76,17 @@ pub fn Panel.frame(self, heading: Str, ticks: [Tick]) -> List<Html> {
   parts
 }
 
+// The shade is translucent, so it's deepest where the shapes agree.
+pub fn Panel.shade(self, bands: [Band]) -> List<Html> {
+  bands.map(band => {
+    (from, to) = @x.extent(band)
+    svg.box("shade", from, @top, to - from, @height)
+  })
+}
+
 // Explains the panel, in lines that are short enough to stand beside it.
 pub fn Panel.note(self, lines: [Text]) -> List<Html> {
   List.filled_by(lines.size, i => {
-    svg.text("quiet small", side, @top() + 12.0 + 17.0 * F64(i), lines[i])
+    svg.text("quiet small", side, @top + 12.0 + 17.0 * F64(i), lines[i])
   })
 }

@@ -19,4 +19,8 @@ line, polyline { fill: none; stroke: currentColor; stroke-linejoin: round }
 .curve.line_plateau { stroke-dasharray: 9 6 }
 .curve.curve_plateau { stroke-dasharray: 2 5 }
 .curve.worse { stroke-width: 1.3; opacity: 0.45 }
+.shade { fill: #f2c230; fill-opacity: 0.24 }
+.band { stroke-width: 7 }
+.drop { stroke-width: 1 }
+.peak { fill: currentColor; stroke: #ffffff; stroke-width: 1.5 }
 </style>

@@ -13,8 +13,9 @@ pub const height = 270.0
 pub fn draw(advice: Advice, units: Units, x: RateAxis, top: F64) -> List<Html> {
   yields = advice.trial.strips.map(strip => advice.adjusted.yield_of(strip))
     + advice.fits.flat_map(fit => outline(fit.curve, x).map(rate => fit.curve.yield_at(rate)))
-  area = Panel { x, y: scale.around(yields, top + height, top) }
+  area = Panel { x, y: scale.around(yields, top + height, top), top, height }
   var parts = area.frame("Yield, {units.yield()}", area.y.ticks(8))
+  parts += area.shade(advice.answers().map(((_, answer)) => answer.band))
   for fit in advice.fits {
     spots = outline(fit.curve, x).map(rate => area.spot(rate, fit.curve.yield_at(rate)))
     weight = if fit.answer is none { " worse" } else { "" }
