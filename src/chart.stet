@@ -2,12 +2,13 @@
 import markup
 import ./advice { Advice }
 import ./panel { RateAxis }
+import ./price_panel
 import ./profit_panel
 import ./svg
 import ./words { Units }
 import ./yield_panel
 
-const width = 1000.0
+const width = 1060.0
 const margin = 32.0
 
 pub fn draw(advice: Advice, units: Units, title: Str) -> Text {
@@ -24,6 +25,11 @@ pub fn draw(advice: Advice, units: Units, title: Str) -> Text {
   y += yield_panel.height + 38.0
   parts += profit_panel.draw(advice, units, x, y)
   y += profit_panel.height(advice)
+  parts += x.labels(y, units.rate())
+
+  y += 76.0
+  parts += price_panel.draw(advice, units, x, y)
+  y += price_panel.height
   parts += x.labels(y, units.rate())
 
   svg.document(width, y + 60.0, title, words.summary(advice, units), parts)

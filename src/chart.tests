@@ -1,4 +1,7 @@
+import ./advice { advise }
+import ./profit { Price, Prices }
 import ./samples { AnyTrial, advice_on, two_blocks }
+import ./trial
 
 fn chart_of(text: Str) -> Text { draw(advice_on(text), Units {}, "Trial") }
 
@@ -87,4 +90,41 @@ test "every answer is marked, and no other shape" (sample: AnyTrial) {
     expect elements(chart, "peak {fit.shape.name}").size == count
     expect elements(chart, "band {fit.shape.name}").size == count
   }
+}
+
+fn texts(chart: Str, class: Str) -> List<Text> {
+  elements(chart, class).map(element => "{(element.cut('>').1 else "").trim_suffix("</text>")}")
+}
+
+test "the table gives the best rate from free fertilizer to twice its price" {
+  // The hump's slope is 1 - rate / 125, and the price ratios are 0, 0.05, 0.1, 0.15 and 0.2.
+  chart = chart_of(two_blocks(samples.hump, 1.0))
+  expect texts(chart, "small end hump") == ["125", "119", "112", "106", "100"]
+  expect texts(chart, "small end quiet") == ["", "$10.00", "$5.00", "$3.33", "$2.50"]
+}
+
+test "the table labels rates at the edge" {
+  // Each pound makes half a bushel, so it pays up to $2.50.
+  field = trial.read(two_blocks(samples.still_rising, 1.0))
+  chart = draw(advise(field, Prices { grain: 5, fertilizer: 2 }, 1), Units {}, "Trial")
+  expect texts(chart, "small end line_plateau")
+    == ["150 (edge)", "150 (edge)", "150 (edge)", "0 (edge)", "0 (edge)"]
+}
+
+test "each answer's line never moves right as the price rises" (sample: AnyTrial) {
+  advice = advice_on(sample.csv())
+  chart = draw(advice, Units {}, "Trial")
+  for (shape, _) in advice.answers() {
+    [line] = elements(chart, "curve sweep {shape.name}") else panic("each answer has one line")
+    points = line.split('"').get(3) else panic("its second attribute has the points")
+    numbers = points.replace(",", " ").words().map(word => word.to_float() else panic("a number"))
+    for i in 2..numbers.size { expect numbers[i] <= numbers[i - 2] }
+  }
+}
+
+test "the least and greatest prices can be drawn" {
+  grain: Price = each(0, 0.0001, 1_000_000_000)
+  fertilizer: Price = each(0, 0.0001, 1_000_000_000)
+  advice = advise(trial.read(two_blocks(samples.ramp, 5.0)), Prices { grain, fertilizer }, 1)
+  expect not draw(advice, Units {}, "Trial").contains("NaN")
 }

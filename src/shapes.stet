@@ -1,10 +1,10 @@
 // Fits the three response shapes to the mean yield at each rate, by least squares.
 import ./blocks { RateMean }
 
-pub table Shape | title: Str              | technical_name: Str {
-  hump          | "Smooth hump"           | "quadratic"
-  line_plateau  | "Line that levels off"  | "linear-plateau"
-  curve_plateau | "Curve that levels off" | "quadratic-plateau"
+pub table Shape | title: Str              | nickname: Str | technical_name: Str {
+  hump          | "Smooth hump"           | "Hump"        | "quadratic"
+  line_plateau  | "Line that levels off"  | "Line"        | "linear-plateau"
+  curve_plateau | "Curve that levels off" | "Curve"       | "quadratic-plateau"
 }
 
 // All three shapes have one formula. With dose = min(rate - origin, join),

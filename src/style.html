@@ -23,4 +23,7 @@ line, polyline { fill: none; stroke: currentColor; stroke-linejoin: round }
 .band { stroke-width: 7 }
 .drop { stroke-width: 1 }
 .peak { fill: currentColor; stroke: #ffffff; stroke-width: 1.5 }
+.bold { font-weight: bold }
+.today { fill: #eeeee8 }
+.edge { stroke-dasharray: 2 3 }
 </style>

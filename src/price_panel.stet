@@ -1,0 +1,113 @@
+// The bottom panel: how each answer moves with prices.
+import markup
+import ./advice { Advice }
+import ./panel { Panel, RateAxis }
+import ./profit { Money, Price, Prices }
+import ./scale { Scale, Tick }
+import ./svg
+import ./words { Units }
+
+pub const height = 180.0
+const padding = 16.0
+
+// The sweep runs from free fertilizer to twice its price. Every tenth step is a row of the table.
+const steps = 40
+const steps_per_row = 10
+const column_width = 68.0
+
+pub fn draw(advice: Advice, units: Units, x: RateAxis, top: F64) -> List<Html> {
+  sweep = price_sweep(advice.prices)
+  rows = List.filled_by(steps / steps_per_row + 1, row => sweep[row * steps_per_row])
+  y = Scale {
+    low: 0.0,
+    high: F64(sweep[steps].fertilizer),
+    start: top + height - padding,
+    end: top + padding,
+  }
+
+  area = Panel { x, y, top, height }
+  var parts = area.frame(
+    "Best rate at other fertilizer prices, {units.currency}/{units.fertilizer}",
+    rows.map(row => Tick { at: y.at(F64(row.fertilizer)), label: units.money(row.fertilizer) }),
+  )
+  today = y.at(F64(advice.prices.fertilizer))
+  parts.push(svg.box("today", panel.side - 6.0, today - 11.0, 4.0 * column_width + 10.0, 22.0))
+  parts.push(svg.line("quiet", panel.left, today, panel.right, today))
+  parts += edge_marks(area)
+  parts += column(area, 0, "quiet", "Or grain at", rows, row => {
+    if equivalent_grain_price(advice.prices, row.fertilizer) is some(price) {
+      units.money(price)
+    } else {
+      ""
+    }
+  })
+
+  for i, (shape, answer) in advice.answers() {
+    spots = sweep.map(prices => {
+      area.spot(F64(answer.response.best(prices).point.rate), F64(prices.fertilizer))
+    })
+
+    parts.push(svg.path("curve sweep {shape.name}", spots))
+    spot = area.spot(F64(answer.best.point.rate), F64(advice.prices.fertilizer))
+    tooltip = "{shape.title}: {words.best_rate(answer.best, units.rate())} at your prices"
+    parts.push(svg.dot("peak now {shape.name}", spot, 5.0, tooltip))
+    parts += column(area, i + 1, shape.name, shape.nickname, rows, row => {
+      words.best_rate(answer.response.best(row))
+    })
+  }
+
+  parts
+}
+
+// Free fertilizer has no double, so then the sweep centers on a tenth of the grain's price, which
+// is usual for nitrogen and corn.
+fn price_sweep(prices: Prices) -> List<Prices> {
+  middle = if prices.fertilizer > 0 {
+    prices.fertilizer
+  } else {
+    max(prices.grain.div(10, :up), 0.01)
+  }
+
+  List.filled_by(steps + 1, step => {
+    Prices { ..prices, fertilizer: (middle * (2 * step)).div(steps, :half_even) }
+  })
+}
+
+// The best rate depends only on the ratio of the prices, so a change in the fertilizer's price has
+// the same effect as this price of grain. There's none if either fertilizer price is 0.
+fn equivalent_grain_price(today: Prices, fertilizer: Price) -> Price? {
+  if today.fertilizer == 0 or fertilizer == 0 { return none }
+  if fertilizer == today.fertilizer { return today.grain }
+  price: Money = today.grain.mul_div_decimal(today.fertilizer, fertilizer, :half_even)
+    else panic("it's at most about twice today's")
+  if price < 1 {
+    price
+  } else {
+    price.round(2, :half_even) else panic("it's far from the limit")
+  }
+}
+
+fn edge_marks(area: Panel) -> List<Html> {
+  (first, last, bottom) = (area.x.scale.start, area.x.scale.end, area.top + height)
+  [
+    svg.line("edge quiet", first, area.top, first, bottom),
+    svg.line("edge quiet", last, area.top, last, bottom),
+    svg.text("quiet small", first + 6.0, bottom - 3.0, "edge: lowest tested"),
+    svg.text("quiet small end", last - 6.0, area.top + 12.0, "edge: highest tested"),
+  ]
+}
+
+// One column of the table beside the panel. Each cell is level with its price on the axis.
+fn column(
+  area: Panel,
+  position: Int,
+  class: Str,
+  heading: Str,
+  rows: [Prices],
+  cell: fn(Prices) -> Text,
+) -> List<Html> {
+  x = panel.side + column_width * F64(position + 1) - 4.0
+  [svg.text("small end bold {class}", x, area.top - 9.0, heading)] + rows.map(row => {
+    svg.text("small end {class}", x, area.y.at(F64(row.fertilizer)) + 4.0, cell(row))
+  })
+}
