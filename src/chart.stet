@@ -1,6 +1,7 @@
 // Lays out the page, from top to bottom.
 import markup
 import ./advice { Advice }
+import ./cards
 import ./panel { RateAxis }
 import ./price_panel
 import ./profit_panel
@@ -19,7 +20,15 @@ pub fn draw(advice: Advice, units: Units, title: Str) -> Text {
     svg.text("", margin, 98.0, words.verdict(advice, units)),
     svg.text("quiet", margin, 117.0, words.prices(advice, units)),
   ]
-  var y = 160.0
+  var y = 117.0
+  for caution in advice.cautions {
+    y += 19.0
+    parts.push(svg.text("caution bold", margin, y, "Caution: {words.caution(caution)}"))
+  }
+
+  y += 18.0
+  parts += cards.draw(advice, units, margin, y, width - 2.0 * margin)
+  y += cards.height + 40.0
 
   parts += yield_panel.draw(advice, units, x, y)
   y += yield_panel.height + 38.0

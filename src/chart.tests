@@ -128,3 +128,27 @@ test "the least and greatest prices can be drawn" {
   advice = advise(trial.read(two_blocks(samples.ramp, 5.0)), Prices { grain, fertilizer }, 1)
   expect not draw(advice, Units {}, "Trial").contains("NaN")
 }
+
+test "each shape that fits about as well has its answer on a card" {
+  expect texts(chart_of(two_blocks(samples.ramp, 0.5)), "answer") == ["130 lb/ac"]
+  answers = texts(chart_of(two_blocks(samples.ramp, 5.0)), "answer")
+  expect answers.size == 3 and answers[..2] == ["176 lb/ac", "130 lb/ac"]
+}
+
+test "a card's rate was within the trial, and says edge just when it's at one" (sample: AnyTrial) {
+  advice = advice_on(sample.csv())
+  (lowest, highest) = (advice.trial.rates[0], advice.trial.rates[advice.trial.rates.size - 1])
+  answers = texts(draw(advice, Units {}, "Trial"), "answer")
+  expect answers.size == advice.fits.count(fit => fit.answer is not none)
+  for answer in answers {
+    rate = trial.Amount.read(answer.cut(' ').0) else panic("it starts with the rate")
+    expect lowest <= rate <= highest
+    expect answer.ends_with("(edge)") == (rate == lowest or rate == highest)
+  }
+}
+
+test "cautions and the meaning of an edge are on the chart" {
+  chart = chart_of("block,rate,yield\nA,0,100\nA,50,125\nA,100,150\n")
+  expect texts(chart, "caution bold").size == 2
+  expect texts(chart, "caution small")[0] == "This is the highest rate tested. More may pay."
+}

@@ -2,9 +2,9 @@
 import ./blocks { RateMean }
 
 pub table Shape | title: Str              | nickname: Str | technical_name: Str {
-  hump          | "Smooth hump"           | "Hump"        | "quadratic"
-  line_plateau  | "Line that levels off"  | "Line"        | "linear-plateau"
-  curve_plateau | "Curve that levels off" | "Curve"       | "quadratic-plateau"
+  hump          | "Smooth hump"           | "Hump"        | "Quadratic"
+  line_plateau  | "Line that levels off"  | "Line"        | "Linear-plateau"
+  curve_plateau | "Curve that levels off" | "Curve"       | "Quadratic-plateau"
 }
 
 // All three shapes have one formula. With dose = min(rate - origin, join),

@@ -26,4 +26,8 @@ line, polyline { fill: none; stroke: currentColor; stroke-linejoin: round }
 .bold { font-weight: bold }
 .today { fill: #eeeee8 }
 .edge { stroke-dasharray: 2 3 }
+.card { fill: none; stroke: currentColor; stroke-width: 1.2 }
+.card.worse { fill: #f8f8f5; stroke: #e2e3dd }
+.answer { font-size: 21px; font-weight: bold }
+.caution { color: #a3261b }
 </style>

@@ -36,13 +36,17 @@ pub fn best_rate(best: Best, unit: Str = "") -> Text {
 }
 
 pub table edge_meaning(edge: Edge) -> Str {
-  :lowest  => "The lowest rate tested"
-  :highest => "The highest tested; more may pay"
+  :lowest  => "This is the lowest rate tested."
+  :highest => "This is the highest rate tested. More may pay."
 }
 
 pub fn band(rates: Band, units: Units) -> Text {
   if rates.low == rates.high { return "only {number(rates.low)} {units.rate()}" }
   "{number(rates.low)} to {number(rates.high)} {units.rate()}"
+}
+
+pub fn closeness(fit: Fit, units: Units) -> Text {
+  "{fit.shape.technical_name}; typical miss {measure(fit.typical_miss)} {units.yield()}"
 }
 
 pub fn headline(advice: Advice, units: Units) -> Text {
