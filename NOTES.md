@@ -3,8 +3,9 @@
 ## Open questions about the spec
 - How close is "close to the best profit"? Taken as within 1 unit of money per unit of area ($1/ac),
   as university nitrogen guides do. `--within` changes it.
-- When do shapes "fit about equally well"? Taken as Mallows' Cp within 2 of the closest fit's: a
-  shape's squared error is above the least by no more than twice the variance of one strip.
+- When do shapes "fit about equally well"? Taken as Mallows' Cp within 4 of the closest fit's: a
+  shape's squared error is above the least by no more than four times the variance of one strip.
+  The textbook cutoff of 2 hid the true shape's answer in about one simulated trial in nine.
 - What is "profit"? Taken as the grain's value less the fertilizer's cost. Other costs don't depend
   on the rate, so they would move the curve but not the choice.
 

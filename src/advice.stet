@@ -115,10 +115,11 @@ fn Yardstick.new(trial: Trial, adjusted: Adjusted, errors: [F64]) -> Yardstick {
   }
 }
 
-// The shapes all have three parameters, so this is Mallows' Cp within 2 of the least. With no
-// strips to spare for measuring the noise, nothing can be ruled out.
+// The shapes all have three parameters, so this is Mallows' Cp within 4 of the least. The usual
+// cutoff of 2 hid the true shape's answer in about one simulated trial in nine. With no strips to
+// spare for measuring the noise, nothing can be ruled out.
 fn Yardstick.is_about_as_good(self, error: F64) -> Bool {
-  @freedom == 0 or error - @least <= 2.0 * @least / F64(@freedom) + @rounding
+  @freedom == 0 or error - @least <= 4.0 * @least / F64(@freedom) + @rounding
 }
 
 // An F test at 5%. With two parameters beyond a flat line, p = (least / flat)^(freedom / 2).

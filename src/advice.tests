@@ -23,9 +23,9 @@ test "shapes that all fit exactly all answer" {
   expect best_rates(advice_on(two_blocks([150.3, 150.3, 150.3, 150.3], 0.0))) == [0, 0, 0]
 }
 
-test "about as good means within twice the variance" {
+test "about as good means within four times the variance" {
   yardstick = Yardstick { least: 100.0, freedom: 10, rounding: 0.0 }
-  expect yardstick.is_about_as_good(120.0) and not yardstick.is_about_as_good(120.1)
+  expect yardstick.is_about_as_good(140.0) and not yardstick.is_about_as_good(140.1)
 }
 
 test "the test for chance agrees with the table's F(2, 10) = 4.103" {
@@ -54,7 +54,7 @@ test "a shape answers just when its error, strip by strip, is near the least" (s
 
   least = min(errors[0], min(errors[1], errors[2]))
   block_count = Set.of(strips.map(strip => strip.block)).size
-  limit = least + 2.0 * least / F64(strips.size - block_count - 2)
+  limit = least + 4.0 * least / F64(strips.size - block_count - 2)
   for i, fit in advice.fits {
     if errors[i] <= limit { expect fit.answer is not none }
     if errors[i] > limit + 1e-4 { expect fit.answer is none }
