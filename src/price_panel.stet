@@ -14,6 +14,7 @@ const padding = 16.0
 const steps = 40
 const steps_per_row = 10
 const column_width = 68.0
+const line_height = 13.0
 
 pub fn draw(advice: Advice, units: Units, x: RateAxis, top: F64) -> List<Html> {
   sweep = price_sweep(advice.prices)
@@ -31,7 +32,8 @@ pub fn draw(advice: Advice, units: Units, x: RateAxis, top: F64) -> List<Html> {
     rows.map(row => Tick { at: y.at(F64(row.fertilizer)), label: units.money(row.fertilizer) }),
   )
   today = y.at(F64(advice.prices.fertilizer))
-  parts.push(svg.box("today", panel.side - 6.0, today - 11.0, 4.0 * column_width + 10.0, 22.0))
+  table_width = column_width * F64(advice.answers().size + 1)
+  parts.push(svg.box("today", panel.side - 6.0, today - 15.0, table_width + 10.0, 30.0))
   parts.push(svg.line("quiet", panel.left, today, panel.right, today))
   parts += edge_marks(area)
   parts += column(area, 0, "quiet", "Or grain at", rows, row => {
@@ -52,7 +54,8 @@ pub fn draw(advice: Advice, units: Units, x: RateAxis, top: F64) -> List<Html> {
     tooltip = "{shape.title}: {words.best_rate(answer.best, units.rate())} at your prices"
     parts.push(svg.dot("peak now {shape.name}", spot, 5.0, tooltip))
     parts += column(area, i + 1, shape.name, shape.nickname, rows, row => {
-      words.best_rate(answer.response.best(row))
+      // A label goes under its rate, since a long rate leaves no room beside it.
+      words.best_rate(answer.response.best(row)).replace(" ", "\n")
     })
   }
 
@@ -107,7 +110,14 @@ fn column(
   cell: fn(Prices) -> Text,
 ) -> List<Html> {
   x = panel.side + column_width * F64(position + 1) - 4.0
-  [svg.text("small end bold {class}", x, area.top - 9.0, heading)] + rows.map(row => {
-    svg.text("small end {class}", x, area.y.at(F64(row.fertilizer)) + 4.0, cell(row))
-  })
+  var parts: List<Html> = [svg.text("small end bold {class}", x, area.top - 9.0, heading)]
+  for row in rows {
+    lines = cell(row).lines().map(line => "{line}")
+    first = area.y.at(F64(row.fertilizer)) + 4.0 - line_height * F64(lines.size - 1) / 2.0
+    for i, line in lines {
+      parts.push(svg.text("small end {class}", x, first + line_height * F64(i), line))
+    }
+  }
+
+  parts
 }
