@@ -21,6 +21,11 @@ expect_text() {
 printf 'block,rate,yield\nA,0,100\nA,100,175\nA,200,200\n' > trial.csv
 expect_exit 0 "$PROGRAM" trial.csv --grain 5 --fertilizer 0.5
 expect_text err 'Smooth hump: best 180 lb/ac'
+expect_text out '</svg>'
+
+expect_exit 0 "$PROGRAM" - --grain 5 --fertilizer 0.5 -o chart.svg < trial.csv
+expect_text chart.svg '</svg>'
+test ! -s out
 
 expect_exit 2 "$PROGRAM" missing --grain 5 --fertilizer 0.5
 expect_text err 'no such file or folder'
