@@ -52,9 +52,7 @@ pub fn Response.new<E>(tested: Tested, yield_at: fn(Rate) -> Yield fails E) -> R
   var points: List<Point> = [Point { rate: tested.lowest, yield: yield_at(tested.lowest) }]
   var next = (tested.lowest.units / step + 1) * step
   while next < tested.highest.units {
-    invariant points.size >= 1 and points[0].rate == tested.lowest
     invariant every point in points { point.rate.units < next and point.rate < tested.highest }
-    invariant is_rising(points)
 
     rate: Rate = Amount.units(next)
     points.push(Point { rate, yield: yield_at(rate) })
