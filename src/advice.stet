@@ -88,9 +88,11 @@ fn answer_for(curve: Curve, trial: Trial, prices: Prices, margin: Price) -> Answ
 }
 
 // The trial can't say where such a curve levels off, only that it's no later than the second rate.
+// That only matters if the shape recommends more than the first.
 fn Fit.is_level_by_second_rate(self, trial: Trial) -> Bool {
   first_gap = F64(trial.rates[1] - trial.rates[0])
-  @answer is not none and @curve.slope > 0.0 and @curve.join <= first_gap * 1.001
+  answer = @answer else return false
+  answer.best.edge != :lowest and @curve.join <= first_gap * 1.001
 }
 
 // The squared error of saying that the rate makes no difference.

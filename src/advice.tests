@@ -41,6 +41,10 @@ test "a weak trial comes with a caution" {
     == [:unrepeated, :three_rates]
 }
 
+test "there's no caution about the second rate when the first is best" {
+  expect advice_on(two_blocks([150.0, 151.0, 151.0, 151.0], 0.0)).cautions.is_empty()
+}
+
 test "a curve that swings out of all reason is refused" {
   expect advice_on("block,rate,yield\nA,0,0\nA,0.0001,1000\nA,1000000,0\n") fails WildFit {}
 }
