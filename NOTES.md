@@ -12,9 +12,31 @@
 ## Rules that must always hold
 1. I'm never advised to use a rate outside those that I tested.
 2. A best rate that is the lowest or highest that I tested is labeled as being at the edge.
-3. No rate on a shape's curve earns more than its best rate, and every rate that's shaded for it
-   comes within my margin of that profit.
+3. Under each shape, no rate that I could be advised earns more than its best rate, and its nearly
+   best rates come within my margin of that profit.
 4. Dearer fertilizer never raises a shape's best rate.
 5. When shapes fit about equally well, I see all their answers.
 6. Each of my strips is plotted once.
 7. Good or poor ground in one block is never mistaken for the fertilizer's effect.
+
+## Other rules
+- Column names may be in any case and order. Block names are compared exactly, apart from spaces
+  around them. Rows of empty cells are ignored, and any other bad row, such as one with no yield,
+  stops the run with its line number.
+- Rates and yields run from 0 to 1,000,000, and prices from 0 to 1,000,000,000. Rates are rounded to
+  four decimal places, and a price may have no more than four.
+- Blocks must be linked by shared rates, directly or through other blocks, or the trial is refused.
+- Strips are plotted at their adjusted yields, which keep the field's average.
+- No shape bends upward, and a plateau is never reached from above. So a shape may come out as a
+  straight or flat line. A curve may level off beyond the highest rate.
+- A plateau starts no earlier than the second rate, since a trial can't tell earlier starts apart.
+- Rates are chosen in steps of the finest power of ten that crosses the trial in at most 500 steps.
+  A tie goes to the lowest rate.
+- A shape that fits clearly worse is drawn faintly, and gives no rate. One block of three strips
+  rules out no shape.
+- A caution appears when the response could be chance (an F test at 5%), when no rate is repeated,
+  when there are only three rates, and when an answer rests on a plateau at the second rate.
+- The price panel runs from free fertilizer to twice its price. If it's free already, the panel runs
+  to a fifth of the grain's price.
+- A trial is refused if a shape that would answer predicts a yield of more than about nine billion.
+- `--out` may not be the trial's own file.
