@@ -1,19 +1,10 @@
 import ./advice { advise }
+import ./picture { attribute, elements, texts }
 import ./profit { Price, Prices }
 import ./samples { AnyTrial, advice_on, two_blocks }
 import ./trial
 
 fn chart_of(text: Str) -> Text { draw(advice_on(text), Units {}, "Trial") }
-
-// The chart has one element on each line.
-fn elements(chart: Str, class: Str) -> List<Text> {
-  chart.lines().filter(line => line.contains("class=\"{class}\"")).map(line => "{line}")
-}
-
-fn attribute(element: Str, name: Str) -> F64 {
-  (_, some(rest)) = element.cut_text(" {name}=\"") else panic("it has that attribute")
-  rest.cut('"').0.to_float() else panic("it's a number")
-}
 
 test "every strip is plotted once, inside the panel" (sample: AnyTrial) {
   text = sample.csv()
@@ -90,10 +81,6 @@ test "every answer is marked, and no other shape" (sample: AnyTrial) {
     expect elements(chart, "peak {fit.shape.name}").size == count
     expect elements(chart, "band {fit.shape.name}").size == count
   }
-}
-
-fn texts(chart: Str, class: Str) -> List<Text> {
-  elements(chart, class).map(element => "{(element.cut('>').1 else "").trim_suffix("</text>")}")
 }
 
 test "the table gives the best rate from free fertilizer to twice its price" {

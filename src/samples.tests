@@ -1,7 +1,8 @@
 // Trials that the tests of several modules use.
+import random
 import ./advice { Advice }
-import ./profit { Prices }
-import ./trial
+import ./profit { Money, Prices }
+import ./trial { Amount, Strip }
 
 pub const usual_prices = Prices { grain: 5, fertilizer: 0.5 }
 
@@ -39,4 +40,44 @@ pub fn AnyTrial.csv(self) -> Text {
   for i, rate in rates { text.add("0,{F64(rate) / 10.0},{@yields[i]}\n") }
   for (block, i, yield) in @extra { text.add("{block},{F64(rates[i]) / 10.0},{yield}\n") }
   text
+}
+
+// A trial such as a grower might run: three to eight rates in up to five blocks, in any order, with
+// a few strips lost. Generated yields alone would hardly ever rise and then level off.
+pub fn corn_trial(seed: u32) -> List<Strip> {
+  var rng = random.new(seed)
+  var rates: List<Int> = [30 * rng.below(3)]
+  for _ in 0..2 + rng.below(6) { rates.push(rates[rates.size - 1] + 20 + rng.below(40)) }
+  (top, gain, noise) = (80.0 + 150.0 * rng.float(), 120.0 * rng.float(), 20.0 * rng.float())
+  var strips = List<Strip>()
+  for block in 0..1 + rng.below(5) {
+    ground = 40.0 * rng.float()
+    for i, rate in rates {
+      // Block 0 is whole, and no block loses its first rate, so they're all linked.
+      if block > 0 and i > 0 and rng.below(6) == 0 { continue }
+      shortfall = gain * max(1.0 - F64(rate) / top, 0.0).powi(2)
+      yield = (180.0 + ground - shortfall + noise * rng.float()).round_to(1)
+      strips.push(Strip { line: 0, block: "{block}", rate: Amount(rate), yield })
+    }
+  }
+
+  rng.shuffle(edit strips)
+  strips
+}
+
+pub fn csv_of(strips: [Strip]) -> Text {
+  "block,rate,yield\n" + strips.map(strip => "{strip.block},{strip.rate},{strip.yield}\n").join("")
+}
+
+// A likely trial at likely prices, or any trial at any prices and margin, in cents.
+pub type AnyRun = likely(seed: u32) | odd(AnyTrial, grain: u16, fertilizer: u16, margin: u16)
+
+pub fn AnyRun.advice(self) -> Advice {
+  (text, grain, fertilizer, margin): (Text, Int, Int, Int) = match self {
+    :likely(seed) => (csv_of(corn_trial(seed)), 300 + seed % 401, 30 + seed % 71, seed % 7 * 50)
+    :odd(sample, grain, fertilizer, margin) => (sample.csv(), grain, fertilizer, margin)
+  }
+
+  prices = Prices { grain: Money.units(100 * grain), fertilizer: Money.units(100 * fertilizer) }
+  advice.advise(trial.read(text), prices, Money.units(100 * margin))
 }

@@ -1,0 +1,33 @@
+import ./picture { Picture, attribute, is_near }
+import ./samples { AnyRun }
+
+test "each axis is evenly marked, and each label has its grid line" (run: AnyRun) {
+  chart = Picture(run.advice())
+  for plot in [chart.yield, chart.profit, chart.price] {
+    grid = plot.all("grid")
+    expect grid.size == plot.x.labels.size + plot.y.labels.size
+    for label in plot.x.labels {
+      expect is_near(label.at, plot.x.at(label.value)) and plot.left < label.at < plot.right
+      expect grid.any(line => attribute(line, "x1") == label.at == attribute(line, "x2"))
+    }
+
+    for label in plot.y.labels {
+      expect is_near(label.at, plot.y.at(label.value)) and plot.top <= label.at <= plot.bottom
+      expect grid.any(line => ["y1", "y2"].all(end => is_near(attribute(line, end), label.at)))
+    }
+
+    // More is to the right, and higher up.
+    expect plot.x.at(1.0) > plot.x.at(0.0) and plot.y.at(1.0) < plot.y.at(0.0)
+  }
+
+  expect chart.price.x == chart.profit.x
+  expect chart.yield.bottom < chart.profit.top and chart.profit.bottom < chart.price.top
+}
+
+test "the rates that were tested are marked, unless they'd crowd each other" {
+  roomy = Picture(samples.advice_on("block,rate,yield\nA,15,100\nA,70,175\nA,215,200\n"))
+  expect roomy.profit.x.labels.map(label => label.value) == [15.0, 70.0, 215.0]
+  crowded = Picture(samples.advice_on("block,rate,yield\nA,15,100\nA,20,105\nA,115,200\n"))
+  expect crowded.profit.x.labels.map(label => label.value)
+    == List.filled_by(10, i => 20.0 + 10.0 * F64(i))
+}
