@@ -1,8 +1,8 @@
 // Trials that the tests of several modules use.
 import random
 import ./advice { Advice }
-import ./profit { Money, Prices }
-import ./trial { Amount, Strip }
+import ./profit { Money, Price, Prices }
+import ./trial { Amount, Rate, Strip }
 
 pub const usual_prices = Prices { grain: 5, fertilizer: 0.5 }
 
@@ -18,7 +18,18 @@ pub fn two_blocks(yields: [F64], noise: F64) -> Text {
   text
 }
 
-pub fn advice_on(text: Str) -> Advice { advice.advise(trial.read(text), usual_prices, 1) }
+pub fn advice_at(text: Str, prices: Prices, margin: Price) -> Advice {
+  advice.advise(trial.read(text), prices, margin)
+}
+
+pub fn advice_on(text: Str) -> Advice { advice_at(text, usual_prices, 1) }
+
+// How a best rate should be written. This looks at the strips, and not at the answer's own mark.
+pub fn labeled(rate: Rate, unit: Str, given: Advice) -> Text {
+  strips = given.trial.strips
+  is_inside = strips.any(strip => strip.rate < rate) and strips.any(strip => strip.rate > rate)
+  "{F64(rate)}{unit}{if is_inside { "" } else { " (edge)" }}"
+}
 
 // 100 + rate - rate^2 / 250, which is best at 112.5 at the usual prices.
 pub const hump: List<F64> = [100.0, 140.0, 160.0, 160.0, 140.0, 100.0]
@@ -79,5 +90,5 @@ pub fn AnyRun.advice(self) -> Advice {
   }
 
   prices = Prices { grain: Money.units(100 * grain), fertilizer: Money.units(100 * fertilizer) }
-  advice.advise(trial.read(text), prices, Money.units(100 * margin))
+  advice_at(text, prices, Money.units(100 * margin))
 }

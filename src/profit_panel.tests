@@ -1,0 +1,100 @@
+import ./picture { Picture, Plot, attribute, center, corners, is_near, texts }
+import ./profit { Band }
+import ./samples { AnyRun, advice_on, two_blocks }
+
+// Each shape's profit is worked out here from its curve, and not taken from its answer.
+fn expect_profits_in_place(advice: Advice) {
+  plot = Picture(advice).profit
+  (grain, fertilizer) = (F64(advice.prices.grain), F64(advice.prices.fertilizer))
+  for fit in advice.fits {
+    name = fit.shape.name
+    answer = fit.answer else {
+      expect not plot.source.contains("{name}\"")
+      continue
+    }
+
+    line = corners(plot.only("curve {name}"))
+    expect line.size == answer.response.points.size
+    for i, point in answer.response.points {
+      rate = F64(point.rate)
+      plot.expect_at(line[i], rate, grain * fit.curve.yield_at(rate) - fertilizer * rate)
+    }
+
+    // The dot is at the best rate, on the curve, and no part of the curve is above it.
+    peak = center(plot.only("peak {name}"))
+    expect is_near(peak.x, plot.x.at(F64(answer.best.point.rate)))
+    expect line.has(peak) and line.all(spot => spot.y >= peak.y)
+  }
+}
+
+test "each profit curve is grain less fertilizer, with a dot at its top" (run: AnyRun) {
+  expect_profits_in_place(run.advice())
+}
+
+test "a hump's profit reads back as it's worked out by hand" {
+  // 5 * (100 + rate - rate^2 / 250) - rate / 2
+  plot = Picture(advice_on(two_blocks(samples.hump, 1.0))).profit
+  line = corners(plot.only("curve hump"))
+  plot.expect_at(line[0], 0.0, 500.0)
+  plot.expect_at(line[100], 100.0, 750.0)
+  plot.expect_at(line[250], 250.0, 375.0)
+  plot.expect_at(center(plot.only("peak hump")), 112.0, 753.12)
+}
+
+// A band that would be too thin to see is 3 pixels wide, about the same middle.
+fn expect_covers(plot: Plot, from: F64, to: F64, band: Band) {
+  (low, high) = (plot.x.at(F64(band.low)), plot.x.at(F64(band.high)))
+  expect is_near((from + to) / 2.0, (low + high) / 2.0)
+  expect is_near(to - from, max(high - low, 3.0))
+}
+
+fn expect_bands_in_place(advice: Advice) {
+  chart = Picture(advice)
+  bands = advice.fits.filter_map(fit => fit.answer?.band)
+  for plot in [chart.yield, chart.profit] {
+    shades = plot.all("shade")
+    expect shades.size == bands.size
+    for i, shade in shades {
+      (x, y) = (attribute(shade, "x"), attribute(shade, "y"))
+      expect_covers(plot, x, x + attribute(shade, "width"), bands[i])
+      expect y == plot.top and y + attribute(shade, "height") == plot.bottom
+    }
+  }
+
+  plot = chart.profit
+  var above = 0.0
+  for fit in advice.fits {
+    answer = fit.answer else continue
+    name = fit.shape.name
+    bar = plot.only("band {name}")
+    lane = attribute(bar, "y1")
+    expect_covers(plot, attribute(bar, "x1"), attribute(bar, "x2"), answer.band)
+    expect attribute(bar, "y2") == lane and above + 14.0 < lane < plot.bottom
+    expect corners(plot.only("curve {name}")).all(spot => spot.y < lane)
+    above = lane
+
+    // A line drops from the peak to the bar, and the best rate is written level with that.
+    (peak, drop) = (center(plot.only("peak {name}")), plot.only("drop {name}"))
+    expect ["x1", "y1", "x2", "y2"].map(end => attribute(drop, end))
+      == [peak.x, peak.y, peak.x, lane]
+    expect attribute(plot.only("small {name}"), "y") == lane + picture.baseline
+    expect texts(plot.source, "small {name}")
+      == ["{fit.shape.title}: {samples.labeled(answer.best.point.rate, " lb/ac", advice)}"]
+  }
+}
+
+test "every answer's nearly best rates are shaded in both panels, and have a bar" (run: AnyRun) {
+  expect_bands_in_place(run.advice())
+}
+
+test "three answers that disagree each have their own curve and band" {
+  advice = advice_on(two_blocks(samples.ramp, 5.0))
+  expect Set.of(advice.fits.filter_map(fit => fit.answer?.band.low)).size == 3
+  expect_profits_in_place(advice)
+  expect_bands_in_place(advice)
+}
+
+test "the note gives the margin that was asked for" {
+  advice = samples.advice_at(two_blocks(samples.hump, 1.0), samples.usual_prices, 2.5)
+  expect Picture(advice).profit.source.contains("Shaded rates come within $2.50/ac")
+}
