@@ -1,0 +1,119 @@
+import ./advice { advise }
+import ./picture { Picture, Plot, attribute, baseline, center, corners, is_near, text_of }
+import ./samples { AnyRun, advice_at, advice_on, two_blocks }
+import ./shapes { Shape }
+import ./trial { Rate }
+
+// Each shape's best rate at another price, by asking again as a grower would.
+fn rates_at(advice: Advice, fertilizer: Price) -> List<Rate?> {
+  again = advise(advice.trial, Prices { ..advice.prices, fertilizer }, advice.margin)
+  again.fits.map(fit => fit.answer?.best.point.rate)
+}
+
+fn expect_lines_in_place(advice: Advice) {
+  plot = Picture(advice).price
+  highest = Money.from_float(plot.y.labels[4].value, :half_even) else panic("it's a price")
+  if advice.prices.fertilizer > 0 { expect highest == advice.prices.fertilizer * 2 }
+  today = plot.y.at(F64(advice.prices.fertilizer))
+  expect is_near(attribute(plot.only("quiet"), "y1"), today)
+  for fit in advice.fits {
+    name = fit.shape.name
+    answer = fit.answer else {
+      expect not plot.source.contains("{name}\"")
+      continue
+    }
+
+    line = corners(plot.only("curve sweep {name}"))
+    expect line.size == 41
+    for step, spot in line {
+      fertilizer = (highest * step).div(40, :half_even)
+      best = answer.response.best(Prices { ..advice.prices, fertilizer })
+      plot.expect_at(spot, F64(best.point.rate), F64(fertilizer))
+    }
+
+    now = center(plot.only("peak now {name}"))
+    plot.expect_at(now, F64(answer.best.point.rate), F64(advice.prices.fertilizer))
+    expect line.has(now)
+  }
+}
+
+test "each line follows its shape's best rate through the prices" (run: AnyRun) {
+  expect_lines_in_place(run.advice())
+}
+
+test "a hump's line reads back as it's worked out by hand" {
+  // The hump's slope is 1 - rate / 125, and with grain at $5 the last pound pays where that's a
+  // fifth of the price. Rates are whole pounds.
+  advice = advice_on(two_blocks(samples.hump, 1.0))
+  expect_lines_in_place(advice)
+  plot = Picture(advice).price
+  for spot in corners(plot.only("curve sweep hump")) {
+    expect (plot.x.value_at(spot.x) - (125.0 - 25.0 * plot.y.value_at(spot.y))).abs() <= 0.51
+  }
+}
+
+// What a column of the table says level with a height on the page. It may take two lines.
+fn cell_at(plot: Plot, class: Str, y: F64) -> Text {
+  lines = plot.all("small end {class}")
+    .filter(line => { (attribute(line, "y") - baseline - y).abs() < 7.0 })
+
+  heading = plot.only("small end bold {class}")
+  expect lines.all(line => attribute(line, "x") == attribute(heading, "x"))
+  lines.map(line => text_of(line)).join(" ")
+}
+
+fn expect_table(advice: Advice) {
+  plot = Picture(advice).price
+  for label in plot.y.labels {
+    price = Money.from_float(label.value, :half_even) else panic("it's a price")
+    for i, rate in rates_at(advice, price) {
+      if rate is some(best) {
+        expect cell_at(plot, Shape.all[i].name, label.at) == samples.labeled(best, "", advice)
+      }
+    }
+  }
+
+  columns = advice.answers().map(((shape, _)) => plot.only("small end bold {shape.name}"))
+  expect columns.map(column => text_of(column))
+    == advice.answers().map(((shape, _)) => "{shape.nickname}")
+  for i in 1..columns.size {
+    expect attribute(columns[i], "x") > attribute(columns[i - 1], "x")
+  }
+
+  today = plot.only("today")
+  middle = attribute(today, "y") + attribute(today, "height") / 2.0
+  expect is_near(middle, plot.y.at(F64(advice.prices.fertilizer)))
+}
+
+test "each row of the table is what a new run at that price would say" (run: AnyRun) {
+  expect_table(run.advice())
+}
+
+test "three answers that disagree each have their own line and column" {
+  advice = advice_on(two_blocks(samples.ramp, 5.0))
+  expect_lines_in_place(advice)
+  expect_table(advice)
+}
+
+test "each price of grain is level with the price of fertilizer that has the same effect" {
+  plot = Picture(advice_on(two_blocks(samples.hump, 1.0))).price
+  expect [0.0, 0.25, 0.5, 0.75, 1.0].map(price => cell_at(plot, "quiet", plot.y.at(price)))
+    == ["", "$10.00", "$5.00", "$3.33", "$2.50"]
+}
+
+test "if fertilizer is free, the panel runs to a fifth of the grain's price" {
+  advice = advice_at(two_blocks(samples.hump, 1.0), Prices { grain: 6, fertilizer: 0 }, 1)
+  expect Picture(advice).price.y.labels.map(label => label.value) == [0.0, 0.3, 0.6, 0.9, 1.2]
+  expect_lines_in_place(advice)
+  expect_table(advice)
+}
+
+test "the edges are marked at the lowest and highest rates tested" {
+  plot = Picture(advice_on("block,rate,yield\nA,15,100\nA,70,175\nA,215,200\n")).price
+  expect plot.all("edge quiet").map(edge => plot.x.value_at(attribute(edge, "x1")).round_to(1))
+    == [15.0, 215.0]
+  expect text_of(plot.only("quiet small")) == "edge: lowest tested"
+  expect attribute(plot.only("quiet small"), "x") < plot.x.at(70.0)
+  expect text_of(plot.only("quiet small end")) == "edge: highest tested"
+  expect attribute(plot.only("quiet small end"), "x") > plot.x.at(200.0)
+}
