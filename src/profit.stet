@@ -37,6 +37,8 @@ pub type Response { pub readonly tested: Tested, pub readonly points: List<Point
   claim @points.size >= 2
   claim @points[0].rate == @tested.lowest and @points[@points.size - 1].rate == @tested.highest
   claim is_rising(@points)
+  // No round rate is skipped, and there's no other between the edges.
+  claim has_round_rates(@points, rate_step(@tested))
 
 spec fn is_rising(points: [Point]) -> Bool {
   every i in 0..points.size {
@@ -44,15 +46,31 @@ spec fn is_rising(points: [Point]) -> Bool {
   }
 }
 
+// Each rate is the next multiple of the step, except that the last may fall short of it.
+spec fn has_round_rates(points: [Point], step: Int) -> Bool {
+  step >= 1 and every i in 1..points.size {
+    next = (points[i - 1].rate.units / step + 1) * step
+    if i < points.size - 1 { points[i].rate.units == next } else { points[i].rate.units <= next }
+  }
+}
+
 // Takes the yield at both edges of the trial, and at the round rates between them.
 pub fn Response.new<E>(tested: Tested, yield_at: fn(Rate) -> Yield fails E) -> Response {
   claim if succeeds { result.tested == tested }
+  claim if succeeds {
+    every point in result.points { point.yield == yield_at(point.rate) }
+  }
 
   step = rate_step(tested)
   var points: List<Point> = [Point { rate: tested.lowest, yield: yield_at(tested.lowest) }]
   var next = (tested.lowest.units / step + 1) * step
   while next < tested.highest.units {
     invariant every point in points { point.rate.units < next and point.rate < tested.highest }
+    invariant every point in points { point.yield == yield_at(point.rate) }
+    invariant points.size >= 1 and next == (points[points.size - 1].rate.units / step + 1) * step
+    invariant every i in 1..points.size {
+      points[i].rate.units == (points[i - 1].rate.units / step + 1) * step
+    }
 
     rate: Rate = Amount.units(next)
     points.push(Point { rate, yield: yield_at(rate) })
@@ -65,10 +83,26 @@ pub fn Response.new<E>(tested: Tested, yield_at: fn(Rate) -> Yield fails E) -> R
 
 // The finest power of ten, in an Amount's units, that crosses the trial in at most 500 steps.
 fn rate_step(tested: Tested) -> Int {
+  spec span = tested.highest.units - tested.lowest.units
   claim result >= 1
+  claim span <= 500 * result and (result == 1 or 50 * result < span)
+
+  // That's one pound in a usual trial.
+  claim if 50 * 10_000 < span <= 500 * 10_000 { result == 10_000 }
 
   var step = 1
-  while (tested.highest - tested.lowest).units > 500 * step { step *= 10 }
+  while (tested.highest - tested.lowest).units > 500 * step {
+    invariant step == 1
+      or step == 10
+      or step == 100
+      or step == 1000
+      or step == 10_000
+      or step >= 100_000
+    invariant step == 1 or 50 * step < span
+
+    step *= 10
+  }
+
   step
 }
 
