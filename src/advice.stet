@@ -2,7 +2,7 @@
 import ./blocks { Adjusted }
 import ./profit { Band, Best, Price, Prices, Response, Yield }
 import ./shapes { Curve, Shape }
-import ./trial { Trial }
+import ./trial { Rate, Trial }
 
 pub data Advice {
   trial: Trial,
@@ -44,11 +44,33 @@ spec fn keeps_to_trial(answer: Answer, trial: Trial) -> Bool {
     and (answer.best.edge == :highest) == trial.strips.all(strip => strip.rate <= rate)
 }
 
+// The answer is the right one on this curve, for these prices and this margin.
+spec fn is_right(answer: Answer, curve: Curve, prices: Prices, margin: Price) -> Bool {
+  (every point in answer.response.points {
+    if rounded_yield(curve, point.rate) returns yield { point.yield == yield }
+  })
+    and answer.response.is_best(answer.best.point, prices)
+    and answer.response.is_nearly_best(answer.band, answer.best.point, prices, margin)
+}
+
 pub fn advise(trial: Trial, prices: Prices, margin: Price) -> Advice {
   claim if succeeds {
     every fit in result.fits {
       if fit.answer is some(answer) { keeps_to_trial(answer, trial) }
     }
+  }
+
+  claim if succeeds {
+    every fit in result.fits {
+      if fit.answer is some(answer) {
+        answer.response.tested == trial.tested() and is_right(answer, fit.curve, prices, margin)
+      }
+    }
+  }
+
+  // The chart is drawn from these, so they have to be the ones that the answers are for.
+  claim if succeeds {
+    identical(result.trial, trial) and result.prices == prices and result.margin == margin
   }
 
   adjusted = blocks.remove_differences(trial)
@@ -79,12 +101,16 @@ pub fn advise(trial: Trial, prices: Prices, margin: Price) -> Advice {
 
 fn answer_for(curve: Curve, trial: Trial, prices: Prices, margin: Price) -> Answer {
   claim if succeeds { keeps_to_trial(result, trial) }
+  claim if succeeds {
+    result.response.tested == trial.tested() and is_right(result, curve, prices, margin)
+  }
 
-  response = Response(trial.tested(), rate => {
-    Yield.from_float(curve.yield_at(F64(rate)), :half_even) else fail WildFit {}
-  })
-
+  response = Response(trial.tested(), rate => rounded_yield(curve, rate))
   Answer { response, best: response.best(prices), band: response.nearly_best(prices, margin) }
+}
+
+fn rounded_yield(curve: Curve, rate: Rate) -> Yield {
+  Yield.from_float(curve.yield_at(F64(rate)), :half_even) else fail WildFit {}
 }
 
 // The trial can't say where such a curve levels off, only that it's no later than the second rate.

@@ -129,9 +129,16 @@ pub type Edge = lowest | highest
 
 pub data Best { point: Point, edge: Edge? }
 
+// No rate earns more than this point, and every lower rate earns less.
+pub spec fn Response.is_best(self, best: Point, prices: Prices) -> Bool {
+  @points.has(best) and every point in @points {
+    profit_of(point, prices) <= profit_of(best, prices)
+      and (if point.rate < best.rate { profit_of(point, prices) < profit_of(best, prices) })
+  }
+}
+
 pub fn Response.best(self, prices: Prices) -> Best {
-  claim @points.has(result.point)
-  claim every point in @points { profit_of(point, prices) <= profit_of(result.point, prices) }
+  claim @is_best(result.point, prices)
   claim @tested.lowest <= result.point.rate <= @tested.highest
   claim (result.edge == :lowest) == (result.point.rate == @tested.lowest)
   claim (result.edge == :highest) == (result.point.rate == @tested.highest)
@@ -154,23 +161,30 @@ pub proof fn dearer_fertilizer_never_raises_the_best_rate(
 // The rates from low to high, including both.
 pub data Band { low: Rate, high: Rate }
 
-// The unbroken run of rates around the best one that give up no more than `margin` of its profit.
+// The band is the unbroken run of rates around the best that give up no more than `margin` of its
+// profit. It stops only where the next rate falls short.
+pub spec fn Response.is_nearly_best(
+  self,
+  band: Band,
+  best: Point,
+  prices: Prices,
+  margin: Price,
+) -> Bool {
+  enough = profit_of(best, prices) - margin.units * 1_000_000_000
+  @tested.lowest <= band.low <= best.rate <= band.high <= @tested.highest
+    and @points.any(point => point.rate == band.low)
+    and @points.any(point => point.rate == band.high)
+    and (every point in @points {
+      if band.low <= point.rate <= band.high { profit_of(point, prices) >= enough }
+    })
+    and (every i in 1..@points.size {
+      (if @points[i].rate == band.low { profit_of(@points[i - 1], prices) < enough })
+        and (if @points[i - 1].rate == band.high { profit_of(@points[i], prices) < enough })
+    })
+}
+
 pub fn Response.nearly_best(self, prices: Prices, margin: Price) -> Band {
-  spec best = @best(prices).point
-  spec enough = profit_of(best, prices) - margin.units * 1_000_000_000
-  claim @tested.lowest <= result.low <= best.rate <= result.high <= @tested.highest
-  claim every point in @points {
-    if result.low <= point.rate <= result.high { profit_of(point, prices) >= enough }
-  }
-
-  // The band stops only where the next rate falls short.
-  claim every i in 1..@points.size {
-    (if @points[i].rate == result.low { profit_of(@points[i - 1], prices) < enough })
-      and (if @points[i - 1].rate == result.high { profit_of(@points[i], prices) < enough })
-  }
-
-  claim @points.any(point => point.rate == result.low)
-  claim @points.any(point => point.rate == result.high)
+  claim @is_nearly_best(result, @best(prices).point, prices, margin)
 
   peak = @peak(prices)
   least = exact_profit(@points[peak], prices) - i128(margin.units) * 1_000_000_000
