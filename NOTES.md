@@ -21,8 +21,8 @@
 
 ## Other rules
 - Column names may be in any case and order. Block names are compared exactly, apart from spaces
-  around them. Rows of empty cells are ignored, and any other bad row, such as one with no yield,
-  stops the run with its line number.
+  around them. Empty lines and whole rows of empty cells are ignored. Any other bad row, such as one
+  with no yield, or with more or fewer cells than the header, stops the run with its line number.
 - Rates and yields run from 0 to 1,000,000, and prices from 0 to 1,000,000,000. Rates are rounded to
   four decimal places, and a price may have no more than four.
 - Blocks must be linked by shared rates, directly or through other blocks, or the trial is refused.

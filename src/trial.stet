@@ -22,6 +22,10 @@ pub type Trial {
   pub readonly strips: List<Strip>,
   pub readonly rates: List<Rate>,  // each rate that was tested, in rising order
 }
+  claim @rates.size >= min_rates
+  claim every i in 1..@rates.size { @rates[i - 1] < @rates[i] }
+  claim every strip in @strips { @rates.has(strip.rate) }
+  claim every rate in @rates { @strips.any(strip => strip.rate == rate) }
 
 // The lowest and highest rates of a trial.
 pub data Tested { lowest: Rate, highest: Rate } where lowest < highest
@@ -46,6 +50,8 @@ TrialError is Shown {
 }
 
 pub fn Trial.new(take strips: List<Strip>) -> Trial {
+  claim if succeeds { identical(result.strips, old strips) }
+
   var rates = strips.map(strip => strip.rate).sorted()
   rates.dedup()
   if rates.size < min_rates { fail TrialError.too_few_rates(rates.size) }
@@ -53,6 +59,7 @@ pub fn Trial.new(take strips: List<Strip>) -> Trial {
 }
 
 pub fn Trial.tested(self) -> Tested {
+  claim never panics
   claim every strip in @strips { result.lowest <= strip.rate <= result.highest }
   claim any strip in @strips { strip.rate == result.lowest }
   claim any strip in @strips { strip.rate == result.highest }

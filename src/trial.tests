@@ -26,3 +26,26 @@ expect read(three_strips + " ,0,1\n") fails TrialError.no_block(5)
 expect read("block,yield\nA,1\n") fails TrialError.missing_column("rate")
 expect read("block,rate,yield\n") fails TrialError.too_few_rates(0)
 expect read("block,rate,yield\nA,0,1\nA,5,1\nB,5.0,1\n") fails TrialError.too_few_rates(2)
+
+type Few = Int where 0 <= it <= 2
+
+// With so few values, many rows are exactly alike.
+test "each row becomes one strip, with its own values and line" (
+  rows: List<(Few, Few, Few, Bool)>,
+) {
+  var text: Text = three_strips, expected = copy read(three_strips).strips
+  for (block, rate, yield, is_after_gap) in rows {
+    if is_after_gap { text.add(",,\n\n") }
+    text.add("{block},{rate},{yield}\n")
+    line = text.count("\n")
+    expected.push(Strip { line, block: "{block}", rate: Amount(rate), yield: F64(yield) })
+  }
+
+  expect read(text).strips == expected
+}
+
+test "a row with too few or too many cells is refused, and not read in part" {
+  // The second has a decimal comma.
+  row = each("B,50", "B,50,131,2", " ")
+  expect read(three_strips + "{row}\n") fails csv.ParseError { line: 5, kind: :wrong_cell_count }
+}
