@@ -44,39 +44,50 @@ spec fn keeps_to_trial(answer: Answer, trial: Trial) -> Bool {
     and (answer.best.edge == :highest) == trial.strips.all(strip => strip.rate <= rate)
 }
 
-// The answer is the right one on this curve, for these prices and this margin.
-spec fn is_right(answer: Answer, curve: Curve, prices: Prices, margin: Price) -> Bool {
-  (every point in answer.response.points {
-    if rounded_yield(curve, point.rate) returns yield { point.yield == yield }
-  })
+// The best rate and the band are the right ones for these prices and this margin.
+spec fn is_right(answer: Answer, prices: Prices, margin: Price) -> Bool {
+  answer.best == answer.response.best(prices)
     and answer.response.is_best(answer.best.point, prices)
     and answer.response.is_nearly_best(answer.band, answer.best.point, prices, margin)
 }
 
+// Every shape is there with its curve, and answers just when it fits about as well as the closest.
+spec fn follows(advice: Advice, comparison: Comparison) -> Bool {
+  identical(advice.adjusted, comparison.adjusted)
+    and advice.fits.size == comparison.curves.size == comparison.errors.size == Shape.all.size
+    and every i, fit in advice.fits {
+      fit.shape == Shape.all[i]
+        and identical(fit.curve, comparison.curves[i])
+        and (fit.answer is not none) == comparison.yardstick.is_about_as_good(comparison.errors[i])
+    }
+}
+
 pub fn advise(trial: Trial, prices: Prices, margin: Price) -> Advice {
-  claim if succeeds {
-    every fit in result.fits {
-      if fit.answer is some(answer) { keeps_to_trial(answer, trial) }
-    }
-  }
-
-  claim if succeeds {
-    every fit in result.fits {
-      if fit.answer is some(answer) {
-        answer.response.tested == trial.tested() and is_right(answer, fit.curve, prices, margin)
-      }
-    }
-  }
-
   // The chart is drawn from these, so they have to be the ones that the answers are for.
   claim if succeeds {
     identical(result.trial, trial) and result.prices == prices and result.margin == margin
   }
 
-  adjusted = blocks.remove_differences(trial)
-  curves = Shape.all.map(shape => shapes.fit(shape, adjusted.means))
-  errors = curves.map(curve => adjusted.scatter + curve.lack_of_fit(adjusted.means))
-  yardstick = Yardstick(trial, adjusted, errors)
+  claim if succeeds { follows(result, compare(trial)) }
+  claim if succeeds { result.fits.any(fit => fit.answer is not none) }
+  claim if succeeds {
+    every fit in result.fits {
+      if fit.answer is some(answer) {
+        keeps_to_trial(answer, trial) and is_right(answer, prices, margin)
+      }
+    }
+  }
+
+  // Each shape's answer is worked out on its own curve.
+  claim if succeeds {
+    every i, fit in result.fits {
+      if fit.answer is some(answer) {
+        identical(answer.response, response_of(compare(trial).curves[i], trial))
+      }
+    }
+  }
+
+  Comparison { adjusted, curves, errors, yardstick } = compare(trial)
   var fits = List<Fit>()
   for i, shape in Shape.all {
     answer: Answer? = if yardstick.is_about_as_good(errors[i]) {
@@ -99,14 +110,76 @@ pub fn advise(trial: Trial, prices: Prices, margin: Price) -> Advice {
   Advice { trial, adjusted, prices, margin, fits, cautions }
 }
 
+// Nor does the price, or the margin, change which shapes answer.
+pub proof fn dearer_fertilizer_never_raises_an_answer(
+  trial: Trial,
+  cheap: Prices,
+  dear: Prices,
+  margins: (Price, Price),
+) {
+  require cheap.grain == dear.grain, cheap.fertilizer <= dear.fertilizer
+
+  claim if advise(trial, cheap, margins.0) returns before
+      and advise(trial, dear, margins.1) returns after {
+    before.fits.size == after.fits.size and every i, fit in before.fits {
+      fit.shape == after.fits[i].shape
+        and (fit.answer is none) == (after.fits[i].answer is none)
+        and (if fit.answer is some(was) and after.fits[i].answer is some(now) {
+          now.best.point.rate <= was.best.point.rate
+        })
+    }
+  }
+
+  if advise(trial, cheap, margins.0) returns before
+      and advise(trial, dear, margins.1) returns after {
+    prove every i, fit in before.fits {
+      if fit.answer is some(was) and after.fits[i].answer is some(now) {
+        now.best.point.rate <= was.best.point.rate
+      }
+    } by {
+      if fit.answer is some(was) and after.fits[i].answer is some(now) {
+        prove identical(was.response, now.response)
+        profit.dearer_fertilizer_never_raises_the_best_rate(was.response, cheap, dear)
+      }
+    }
+  }
+}
+
+// How closely each shape fits a trial. The lists are in the order of `Shape.all`.
+data Comparison { adjusted: Adjusted, curves: List<Curve>, errors: List<F64>, yardstick: Yardstick }
+
+fn compare(trial: Trial) -> Comparison {
+  claim if succeeds { result.curves.size == result.errors.size == Shape.all.size }
+  claim if succeeds {
+    result.errors.any(error => result.yardstick.is_about_as_good(error))
+  }
+
+  adjusted = blocks.remove_differences(trial)
+  curves = Shape.all.map(shape => shapes.fit(shape, adjusted.means))
+  errors = curves.map(curve => adjusted.scatter + curve.lack_of_fit(adjusted.means))
+  yardstick = Yardstick(trial, adjusted, errors)
+  Comparison { adjusted, curves, errors, yardstick }
+}
+
 fn answer_for(curve: Curve, trial: Trial, prices: Prices, margin: Price) -> Answer {
   claim if succeeds { keeps_to_trial(result, trial) }
   claim if succeeds {
-    result.response.tested == trial.tested() and is_right(result, curve, prices, margin)
+    identical(result.response, response_of(curve, trial)) and is_right(result, prices, margin)
   }
 
-  response = Response(trial.tested(), rate => rounded_yield(curve, rate))
+  response = response_of(curve, trial)
   Answer { response, best: response.best(prices), band: response.nearly_best(prices, margin) }
+}
+
+fn response_of(curve: Curve, trial: Trial) -> Response {
+  claim if succeeds { result.tested == trial.tested() }
+  claim if succeeds {
+    every point in result.points {
+      if rounded_yield(curve, point.rate) returns yield { point.yield == yield }
+    }
+  }
+
+  Response(trial.tested(), rate => rounded_yield(curve, rate))
 }
 
 fn rounded_yield(curve: Curve, rate: Rate) -> Yield {
@@ -136,6 +209,9 @@ data Yardstick {
 }
 
 fn Yardstick.new(trial: Trial, adjusted: Adjusted, errors: [F64]) -> Yardstick {
+  claim errors.any(error => identical(error, result.least))
+  claim errors.all(error => not (error < result.least))
+
   Yardstick {
     least: errors.min_by(error => error) else panic("there are shapes"),
     freedom: trial.strips.size - adjusted.block_effects.size - 2,
@@ -147,6 +223,8 @@ fn Yardstick.new(trial: Trial, adjusted: Adjusted, errors: [F64]) -> Yardstick {
 // cutoff of 2 hid the true shape's answer in about one simulated trial in nine. With no strips to
 // spare for measuring the noise, nothing can be ruled out.
 fn Yardstick.is_about_as_good(self, error: F64) -> Bool {
+  // The closest fit passes here, whatever the arithmetic below would come to.
+  if not (error > @least) { return true }
   @freedom == 0 or error - @least <= 4.0 * @least / F64(@freedom) + @rounding
 }
 
