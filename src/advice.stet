@@ -87,6 +87,16 @@ pub fn advise(trial: Trial, prices: Prices, margin: Price) -> Advice {
     }
   }
 
+  // A trial is refused only for its blocks or a wild curve, and never for the prices.
+  claim if fails {
+    if compare(trial) returns comparison {
+      any i, curve in comparison.curves {
+        comparison.yardstick.is_about_as_good(comparison.errors[i])
+          and response_of(curve, trial) fails
+      }
+    }
+  }
+
   Comparison { adjusted, curves, errors, yardstick } = compare(trial)
   var fits = List<Fit>()
   for i, shape in Shape.all {
@@ -149,6 +159,7 @@ pub proof fn dearer_fertilizer_never_raises_an_answer(
 data Comparison { adjusted: Adjusted, curves: List<Curve>, errors: List<F64>, yardstick: Yardstick }
 
 fn compare(trial: Trial) -> Comparison {
+  claim fails == (blocks.remove_differences(trial) fails)
   claim if succeeds { result.curves.size == result.errors.size == Shape.all.size }
   claim if succeeds {
     result.errors.any(error => result.yardstick.is_about_as_good(error))
@@ -162,6 +173,7 @@ fn compare(trial: Trial) -> Comparison {
 }
 
 fn answer_for(curve: Curve, trial: Trial, prices: Prices, margin: Price) -> Answer {
+  claim fails == (response_of(curve, trial) fails)
   claim if succeeds { keeps_to_trial(result, trial) }
   claim if succeeds {
     identical(result.response, response_of(curve, trial)) and is_right(result, prices, margin)
@@ -172,6 +184,12 @@ fn answer_for(curve: Curve, trial: Trial, prices: Prices, margin: Price) -> Answ
 }
 
 fn response_of(curve: Curve, trial: Trial) -> Response {
+  claim if fails {
+    any rate: Rate {
+      trial.tested().lowest <= rate <= trial.tested().highest and rounded_yield(curve, rate) fails
+    }
+  }
+
   claim if succeeds { result.tested == trial.tested() }
   claim if succeeds {
     every point in result.points {
@@ -235,11 +253,25 @@ fn Yardstick.could_be_chance(self, flat: F64) -> Bool {
 
 // The shapes that fit about as well as the closest, which always includes that one.
 pub fn Advice.answers(self) -> List<(Shape, Answer)> {
+  claim result.size == @fits.count(fit => fit.answer is not none)
+  claim every fit in @fits {
+    if fit.answer is some(answer) { result.has((fit.shape, answer)) }
+  }
+
   @fits.filter_map(fit => (fit.shape, try fit.answer))
 }
 
 // The rates that are nearly best under every shape that has an answer, if there are any.
 pub fn Advice.common_band(self) -> Band? {
+  claim every rate: Rate {
+    (result is some(common) and common.low <= rate <= common.high)
+      == (@fits.any(fit => fit.answer is not none) and every fit in @fits {
+        if fit.answer is some(answer) { answer.band.low <= rate <= answer.band.high }
+      })
+  }
+
+  claim if result is some(common) { common.low <= common.high }
+
   bands = @fits.filter_map(fit => fit.answer?.band)
   low = try bands.map(band => band.low).max()
   high = try bands.map(band => band.high).min()
