@@ -39,4 +39,5 @@
 - The price panel runs from free fertilizer to twice its price. If it's free already, the panel runs
   to a fifth of the grain's price.
 - A trial is refused if a shape that would answer predicts a yield of more than about nine billion.
-- `--out` may not be the trial's own file.
+- `--out` may not be the trial's own file, even if that comes by `< trial.csv`. Through a pipe, the
+  command can't tell which file it was.

@@ -37,21 +37,33 @@ fn Options.units(self) -> Units {
   Units { fertilizer: @fertilizer_unit, grain: @grain_unit, area: @area_unit, currency: @currency }
 }
 
-fn Options.would_overwrite_trial(self) -> Bool {
-  (some(input), some(output)) = (@file.path(), @out?.path()) else return false
+// Each text is the message for the user.
+type Failure = bad_trial(Text) | read_failed(Text) | write_failed(Text) | out_is_trial
 
-  // A file that can't be looked at fails later, when it's read or written, with its own reason.
-  io.is_same_file(input, output) catch _ { false }
-}
-
-// Each case holds the message for the user.
-type Failure = bad_trial(Text) | read_failed(Text) | write_failed(Text)
-
-fn run(options: Options) {
-  bytes = io.reader_or_stdin(options.file.path()).read_all() catch e {
-    fail Failure.read_failed("{e}")
+// Refuses a trial that the chart would replace. It may be named, or come by `< trial.csv`.
+fn Options.read_trial(self) -> List<u8> {
+  if @file.path() is none and io.open_stdin() is some(redirected) {
+    if @is_out(redirected.stat()) { fail Failure.out_is_trial }
+    return redirected.read_all()
   }
 
+  if @file.path() is some(path) and io.stat(path) is some(named) and @is_out(named) {
+    fail Failure.out_is_trial
+  }
+
+  io.reader_or_stdin(@file.path()).read_all()
+}
+
+fn Options.is_out(self, file: io.Stat) -> Bool {
+  out = @out else return false
+
+  // A file that can't be looked at fails later, when it's written, with its own reason.
+  found = io.stat(out.path()) catch _ { return false }
+  found is some(stat) and stat.is_same_file(file)
+}
+
+fn run(options: Options) {
+  bytes = options.read_trial() catch io.Error(e) { fail Failure.read_failed("{e}") }
   text = bytes.utf8() else fail Failure.bad_trial("the trial isn't UTF-8 text")
   prices = Prices { grain: options.grain, fertilizer: options.fertilizer }
   findings = advice.advise(trial.read(text), prices, options.within) catch e {
@@ -72,15 +84,12 @@ fn report_error(exit_code: u8, message: Str) -> u8 {
 
 fn main() -> u8 {
   options = cli.read<Options>("payoff") catch e { return cli.report(e) }
-  if options.would_overwrite_trial() {
-    return cli.report(cli.invalid("payoff", "--out is the trial itself"))
-  }
-
   run(options) catch failure {
     return match failure {
       :bad_trial(message) => report_error(1, message)
       :read_failed(message) => report_error(2, message)
       :write_failed(message) => report_error(3, message)
+      :out_is_trial => cli.report(cli.invalid("payoff", "--out is the trial itself"))
     }
   }
 

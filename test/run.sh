@@ -27,6 +27,18 @@ expect_exit 0 "$PROGRAM" - --grain 5 --fertilizer 0.5 -o chart.svg < trial.csv
 expect_text chart.svg '</svg>'
 test ! -s out
 
+# The chart doesn't replace a trial that comes by way of standard input.
+cp trial.csv before.csv
+expect_exit 2 "$PROGRAM" - --grain 5 --fertilizer 0.5 -o trial.csv < trial.csv
+expect_text err '--out is the trial itself'
+cmp trial.csv before.csv
+
+# It does replace an older chart, and reads a pipe as it does a file.
+cat trial.csv | "$PROGRAM" - --grain 5 --fertilizer 0.5 -o piped.svg 2> err
+echo old > chart.svg
+expect_exit 0 "$PROGRAM" - --grain 5 --fertilizer 0.5 -o chart.svg < trial.csv
+cmp chart.svg piped.svg
+
 expect_exit 2 "$PROGRAM" missing --grain 5 --fertilizer 0.5
 expect_text err 'no such file or folder'
 
