@@ -63,6 +63,24 @@ fn Options.is_out(self, file: io.Stat) -> Bool {
 }
 
 fn run(options: Options) {
+  // The advice is for the trial that was read, at the grower's own prices and margin.
+  claim before advice.advise(field, prices, margin) {
+    prices.grain == options.grain
+      and prices.fertilizer == options.fertilizer
+      and margin == options.within
+      and last trial.read returned parsed
+      and identical(parsed, field)
+  }
+
+  // The chart and the summary are both made from that advice, just as it was given.
+  claim before chart.draw(drawn, _, _) {
+    last advice.advise returned given and identical(given, drawn)
+  }
+
+  claim before words.summary(told, _) {
+    last advice.advise returned given and identical(given, told)
+  }
+
   bytes = options.read_trial() catch io.Error(e) { fail Failure.read_failed("{e}") }
   text = bytes.utf8() else fail Failure.bad_trial("the trial isn't UTF-8 text")
   prices = Prices { grain: options.grain, fertilizer: options.fertilizer }
