@@ -1,7 +1,7 @@
 import ./advice { advise }
 import ./picture { attribute, elements, texts }
 import ./profit { Price, Prices }
-import ./samples { AnyTrial, advice_on, two_blocks }
+import ./samples { AnyRun, AnyTrial, advice_on, two_blocks }
 import ./trial
 
 fn chart_of(text: Str) -> Text { draw(advice_on(text), Units {}, "Trial") }
@@ -138,4 +138,22 @@ test "cautions and the meaning of an edge are on the chart" {
   chart = chart_of("block,rate,yield\nA,0,100\nA,50,125\nA,100,150\n")
   expect texts(chart, "caution bold").size == 2
   expect texts(chart, "caution small")[0] == "This is the highest rate tested. More may pay."
+}
+
+test "the top of the chart says what the summary does" (run: AnyRun) {
+  advice = run.advice()
+  chart = draw(advice, Units {}, "Trial")
+  lines = words.summary(advice, Units {}).lines().map(line => "{line}")
+  expect texts(chart, "headline") == [lines[0]]
+  expect texts(chart, "")[0] == lines[1]
+  expect texts(chart, "quiet")[0] == lines[5]
+  expect texts(chart, "caution bold") == lines[6..]
+}
+
+test "nothing is written beyond the page" (run: AnyRun) {
+  lines = draw(run.advice(), Units {}, "Trial").lines().map(line => "{line}")
+  for text in lines.filter(line => line.starts_with("<text ")) {
+    expect 0.0 < attribute(text, "x") < attribute(lines[0], "width")
+    expect 0.0 < attribute(text, "y") < attribute(lines[0], "height")
+  }
 }

@@ -2,6 +2,7 @@
 import server/scenarios { CommandResult, read_file, run_command }
 
 const small_trial = "block,rate,yield\nA,0,100\nA,100,175\nA,200,200\n"
+const example: Str = embed "../examples/corn.csv"
 const priced = "--grain 5 --fertilizer 0.5"
 
 fn with_tool(scene: fn()) {
@@ -30,11 +31,39 @@ test "the margin and the units can be chosen" with scenarios {
   })
 }
 
+test "README's example" with scenarios {
+  with_tool(() => {
+    expect run_command("- --grain 4.50 --fertilizer 0.55", input: example).stderr == """
+      Best rate: 126 to 179 lb/ac, depending on the shape
+      All three shapes fit about equally well. No rate is nearly best under all of them.
+        Smooth hump: best 179 lb/ac, nearly best 169 to 189 lb/ac
+        Line that levels off: best 126 lb/ac, nearly best 125 to 127 lb/ac
+        Curve that levels off: best 162 lb/ac, nearly best 153 to 171 lb/ac
+      Grain at $4.50/bu, fertilizer at $0.55/lb. Nearly best means within $1.00/ac of the best profit.
+
+      """
+  })
+}
+
+test "the chart has the title and the units that were chosen" with scenarios {
+  with_tool(() => {
+    units = "--grain-unit t --fertilizer-unit kg --area-unit ha --currency R"
+    source = run_command("in.csv {priced} --title Creek {units}").stdout
+    for label in ["Creek", "Yield, t/ha", "Profit, R/ha", "Fertilizer rate, kg/ha"] {
+      expect source.contains(">{label}</text>")
+    }
+
+    expect not ["bu/", "/bu", "lb", "/ac", "$"].any(unit => source.contains(unit))
+  })
+}
+
 test "a trial that can't be used is explained" with scenarios {
   with_tool(() => {
     expect run_command("x {priced}") == refusal(2, "\"x\": no such file or folder")
     expect run_command("- {priced}", input: small_trial + "A,50,\n")
       == refusal(1, "line 5: the yield must be a number from 0 to 1,000,000")
+    expect run_command("- {priced}", input: "block,rate,yield\nA,0,1\nA,5,2\n")
+      == refusal(1, "a curve needs at least 3 different rates, and this trial has 2")
     unlinked = run_command("- {priced}", input: small_trial + "B,50,140\n")
     expect unlinked.exit_code == 1 and unlinked.stderr.contains("links block A to block B")
   })

@@ -1,7 +1,7 @@
 // Trials that the tests of several modules use.
 import random
 import ./advice { Advice }
-import ./profit { Money, Price, Prices }
+import ./profit { Band, Money, Price, Prices }
 import ./trial { Amount, Rate, Strip }
 
 pub const usual_prices = Prices { grain: 5, fertilizer: 0.5 }
@@ -29,6 +29,11 @@ pub fn labeled(rate: Rate, unit: Str, given: Advice) -> Text {
   strips = given.trial.strips
   is_inside = strips.any(strip => strip.rate < rate) and strips.any(strip => strip.rate > rate)
   "{F64(rate)}{unit}{if is_inside { "" } else { " (edge)" }}"
+}
+
+pub fn spelled(band: Band) -> Text {
+  (low, high) = (F64(band.low), F64(band.high))
+  if low == high { "only {low} lb/ac" } else { "{low} to {high} lb/ac" }
 }
 
 // 100 + rate - rate^2 / 250, which is best at 112.5 at the usual prices.

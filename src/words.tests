@@ -1,4 +1,4 @@
-import ./samples { advice_on, two_blocks }
+import ./samples { AnyRun, advice_on, labeled, spelled, two_blocks }
 
 expect Units {}.money(4.5) == "$4.50"
 expect Units {}.money(0.555) == "$0.555"
@@ -29,4 +29,48 @@ test "a best rate at either edge is labeled wherever it's given" {
   flat = summary(advice_on(two_blocks([150.0, 150.0, 150.0, 150.0], 1.0)), Units {})
   expect flat.count(" 0 lb/ac (edge)") == 4
   expect flat.contains("Caution: Yield shows no clear response")
+}
+
+test "the summary spans all the answers, and gives each one" (run: AnyRun) {
+  advice = run.advice()
+  lines = summary(advice, Units {}).lines().map(line => "{line}")
+  rates = advice.fits.filter_map(fit => fit.answer?.best.point.rate).sorted()
+  (low, high) = (rates[0], rates[rates.size - 1])
+  expect lines[0]
+    == if low == high {
+      "Best rate: {labeled(low, " lb/ac", advice)}"
+    } else {
+      "Best rate: {labeled(low, "", advice)} to {labeled(high, " lb/ac", advice)}, depending on the shape"
+    }
+
+  expect lines[1].starts_with(["One shape ", "Two shapes ", "All three shapes "][rates.size - 1])
+  if rates.size > 1 {
+    common = advice.common_band()
+    expect lines[1].contains("No rate is nearly best") == (common is none)
+    if common is some(shared) { expect lines[1].ends_with(": {spelled(shared)}.") }
+  }
+
+  for i, fit in advice.fits {
+    expect lines[2 + i]
+      == "  {fit.shape.title}: " + match fit.answer {
+        some(answer) => "best {labeled(answer.best.point.rate, " lb/ac", advice)}, nearly best {spelled(answer.band)}"
+        none => "fits clearly worse"
+      }
+  }
+
+  expect lines[6..] == advice.cautions.map(which => "Caution: {caution(which)}")
+}
+
+test "two shapes that agree give the rates that suit both" {
+  advice = advice_on(two_blocks([100.0, 150.0, 150.0, 150.0], 1.0))
+  expect verdict(advice, Units {})
+    == "Two shapes fit about equally well. Nearly best under both: only 50 lb/ac."
+}
+
+test "a shape's typical miss is the root mean square over the strips" {
+  // The strips are by turns 1 above and 1 below an exact hump.
+  hump = advice_on(two_blocks(samples.hump, 1.0)).fits[0]
+  expect closeness(hump, Units {}) == "Quadratic; typical miss 1.00 bu/ac"
+  rougher = advice_on(two_blocks(samples.hump, 3.0)).fits[0]
+  expect closeness(rougher, Units {}) == "Quadratic; typical miss 3.00 bu/ac"
 }
