@@ -1,5 +1,5 @@
-import ./samples { AnyTrial, advice_on, two_blocks }
-import ./trial as trials { Rate }
+import ./samples { AnyRun, AnyTrial, advice_on, corn_trial, csv_of, two_blocks }
+import ./trial as trials { Rate, Strip }
 
 // In the order hump, line, curve.
 fn best_rates(advice: Advice) -> List<Rate?> { advice.fits.map(fit => fit.answer?.best.point.rate) }
@@ -77,4 +77,57 @@ test "from the file to the answer, dearer fertilizer never raises a rate" (
     expect (rate is none) == (best_rates(dear)[i] is none)
     if rate is some(before) and best_rates(dear)[i] is some(after) { expect after <= before }
   }
+}
+
+// The proofs count profit in the code's own exact units, and stop at the ends of the band. This
+// counts it in plain dollars, and looks at the rates beyond the band too.
+test "no rate earns more than the best, and the band has all that come close" (run: AnyRun) {
+  advice = run.advice()
+  for fit in advice.fits {
+    answer = fit.answer else continue
+    best = dollars(fit.curve, answer.best.point.rate, advice.prices)
+    for point in answer.response.points {
+      // Yields are rounded to nine places, and grain here costs less than $1,000.
+      loss = best - dollars(fit.curve, point.rate, advice.prices)
+      expect loss >= -1e-6
+      if answer.band.low <= point.rate <= answer.band.high {
+        expect loss <= F64(advice.margin) + 1e-6
+      } else {
+        expect loss >= F64(advice.margin) - 1e-6
+      }
+    }
+  }
+}
+
+fn dollars(curve: Curve, rate: Rate, prices: Prices) -> F64 {
+  F64(prices.grain) * curve.yield_at(F64(rate)) - F64(prices.fertilizer) * F64(rate)
+}
+
+test "neither the ground nor the order of the rows changes what fertilizer is seen to do" (
+  seed: u32,
+  ground: [u8; 5],
+) {
+  strips = corn_trial(seed)
+  moved = strips.reversed().map(strip => {
+    block = strip.block.to_int() else panic("the blocks are numbered")
+    Strip { ..strip, yield: strip.yield + F64(ground[block]) }
+  })
+
+  (even, uneven) = (advice_on(csv_of(strips)), advice_on(csv_of(moved)))
+  lift = (moved.sum(strip => strip.yield) - strips.sum(strip => strip.yield)) / F64(strips.size)
+  tested = even.trial.tested()
+  expect uneven.cautions == even.cautions
+  for i, fit in even.fits {
+    other = uneven.fits[i]
+    expect (other.answer is none) == (fit.answer is none)
+    for rate in tested.lowest.to_int(:down)..=tested.highest.to_int(:down) {
+      expect (other.curve.yield_at(F64(rate)) - fit.curve.yield_at(F64(rate)) - lift).abs() < 1e-3
+    }
+  }
+}
+
+test "more fertilizer on the better ground isn't taken for a response" {
+  advice =
+    advice_on("block,rate,yield\nA,0,120\nA,50,120\nB,50,160\nB,100,160\nC,100,200\nC,150,200\n")
+  expect best_rates(advice) == [0, 0, 0]
 }

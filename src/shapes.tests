@@ -88,3 +88,21 @@ test "no peak or join in a plain sweep fits better" (shape: Shape, levels: [Leve
     expect error <= swept + 1e-4
   }
 }
+
+// The sweep can't see a curve that fits well by being of the wrong kind.
+test "each curve is of its own shape, whatever the yields" (shape: Shape, levels: [Level; 6]) {
+  means = uneven_means(levels[..each(3, 4, 6)])
+  curve = fit(shape, means)
+  expect curve.origin == F64(means[0].rate) and curve.bend >= 0.0
+  if shape == :hump {
+    expect curve.join == F64.infinity()
+    return
+  }
+
+  expect curve.slope >= 0.0 and curve.join >= F64(means[1].rate - means[0].rate)
+  if shape == :line_plateau {
+    expect curve.bend == 0.0
+  } else if curve.join < F64.infinity() {
+    expect (curve.slope - 2.0 * curve.bend * curve.join).abs() < 1e-9
+  }
+}
