@@ -39,6 +39,9 @@ test "a weak trial comes with a caution" {
     == [:level_by_second_rate]
   expect advice_on("block,rate,yield\nA,0,100\nA,100,175\nA,200,200\n").cautions
     == [:unrepeated, :three_rates]
+  expect advice_on("block,rate,yield\nA,0,100\nA,50,140\nA,100,160\nA,150,160\n").cautions
+    == [:unrepeated]
+  expect advice_on(two_blocks([100.0, 140.0, 160.0], 1.0)).cautions == [:three_rates]
 }
 
 test "there's no caution about the second rate when the first is best" {

@@ -2,6 +2,7 @@ import ./advice { advise }
 import ./picture { attribute, elements, texts }
 import ./profit { Price, Prices }
 import ./samples { AnyRun, AnyTrial, advice_on, two_blocks }
+import ./shapes { Shape }
 import ./trial
 
 fn chart_of(text: Str) -> Text { draw(advice_on(text), Units {}, "Trial") }
@@ -156,4 +157,29 @@ test "nothing is written beyond the page" (run: AnyRun) {
     expect 0.0 < attribute(text, "x") < attribute(lines[0], "width")
     expect 0.0 < attribute(text, "y") < attribute(lines[0], "height")
   }
+}
+
+test "no two lines of text are written in one place" {
+  unrepeated = "block,rate,yield\nA,0,100\nA,50,125\nA,100,150\n"
+  lines = chart_of(each(unrepeated, two_blocks(samples.ramp, 5.0))).lines().map(line => "{line}")
+  all = lines.filter(line => line.starts_with("<text "))
+  for i, text in all {
+    for other in all[..i] {
+      expect attribute(text, "x") != attribute(other, "x")
+        or (attribute(text, "y") - attribute(other, "y")).abs() >= 12.0
+    }
+  }
+}
+
+// With no style, a shade would be solid black, and the shapes couldn't be told apart.
+test "the shades are translucent, and each shape has a color of its own" {
+  chart = chart_of(two_blocks(samples.ramp, 5.0))
+  expect 0.1 <= picture.number(style_of(chart, "shade", "fill-opacity")) <= 0.5
+  expect Set.of(Shape.all.map(shape => style_of(chart, shape.name, "color"))).size == 3
+}
+
+fn style_of(chart: Str, class: Str, property: Str) -> Text {
+  rule = chart.cut_text("\n.{class} \{").1 else panic("the class has a rule")
+  value = rule.cut('}').0.cut_text(" {property}: ").1 else panic("the rule sets that property")
+  value.cut(';').0.trim()
 }

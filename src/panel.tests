@@ -20,6 +20,11 @@ test "each axis is evenly marked, and each label has its grid line" (run: AnyRun
     expect plot.x.at(1.0) > plot.x.at(0.0) and plot.y.at(1.0) < plot.y.at(0.0)
   }
 
+  // The rates are written just under the panels that they serve.
+  for plot in [chart.profit, chart.price] {
+    expect plot.all("middle").all(label => 12.0 < attribute(label, "y") - plot.bottom < 24.0)
+  }
+
   expect chart.price.x == chart.profit.x
   expect chart.yield.bottom < chart.profit.top and chart.profit.bottom < chart.price.top
 }

@@ -34,6 +34,8 @@ fn expect_lines_in_place(advice: Advice) {
     now = center(plot.only("peak now {name}"))
     plot.expect_at(now, F64(answer.best.point.rate), F64(advice.prices.fertilizer))
     expect line.has(now)
+    expect plot.only("peak now {name}")
+      .contains(": {samples.labeled(answer.best.point.rate, " lb/ac", advice)} at your prices<")
   }
 }
 
@@ -104,6 +106,12 @@ test "each price of grain is level with the price of fertilizer that has the sam
 test "if fertilizer is free, the panel runs to a fifth of the grain's price" {
   advice = advice_at(two_blocks(samples.hump, 1.0), Prices { grain: 6, fertilizer: 0 }, 1)
   expect Picture(advice).price.y.labels.map(label => label.value) == [0.0, 0.3, 0.6, 0.9, 1.2]
+  expect_lines_in_place(advice)
+  expect_table(advice)
+}
+
+test "an answer at the edge is labeled on its dot and in its column" {
+  advice = advice_on(two_blocks(samples.still_rising, 1.0))
   expect_lines_in_place(advice)
   expect_table(advice)
 }

@@ -24,6 +24,8 @@ fn expect_profits_in_place(advice: Advice) {
     peak = center(plot.only("peak {name}"))
     expect is_near(peak.x, plot.x.at(F64(answer.best.point.rate)))
     expect line.has(peak) and line.all(spot => spot.y >= peak.y)
+    expect plot.only("peak {name}")
+      .contains(" at {samples.labeled(answer.best.point.rate, " lb/ac", advice)}<")
   }
 }
 
