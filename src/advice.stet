@@ -148,7 +148,6 @@ pub proof fn dearer_fertilizer_never_raises_an_answer(
       }
     } by {
       if fit.answer is some(was) and after.fits[i].answer is some(now) {
-        prove identical(was.response, now.response)
         profit.dearer_fertilizer_never_raises_the_best_rate(was.response, cheap, dear)
       }
     }

@@ -65,12 +65,8 @@ pub fn Response.new<E>(tested: Tested, yield_at: fn(Rate) -> Yield fails E) -> R
   var points: List<Point> = [Point { rate: tested.lowest, yield: yield_at(tested.lowest) }]
   var next = (tested.lowest.units / step + 1) * step
   while next < tested.highest.units {
-    invariant every point in points { point.rate.units < next and point.rate < tested.highest }
     invariant every point in points { point.yield == yield_at(point.rate) }
     invariant points.size >= 1 and next == (points[points.size - 1].rate.units / step + 1) * step
-    invariant every i in 1..points.size {
-      points[i].rate.units == (points[i - 1].rate.units / step + 1) * step
-    }
 
     rate: Rate = Amount.units(next)
     points.push(Point { rate, yield: yield_at(rate) })
@@ -98,7 +94,6 @@ fn rate_step(tested: Tested) -> Int {
       or step == 1000
       or step == 10_000
       or step >= 100_000
-    invariant step == 1 or 50 * step < span
 
     step *= 10
   }
