@@ -120,7 +120,7 @@ pub fn advise(trial: Trial, prices: Prices, margin: Price) -> Advice {
   Advice { trial, adjusted, prices, margin, fits, cautions }
 }
 
-// Nor does the price, or the margin, change which shapes answer.
+// In two runs on one trial, the same shapes answer, and none advises more at the dearer price.
 pub proof fn dearer_fertilizer_never_raises_an_answer(
   trial: Trial,
   cheap: Prices,
@@ -162,6 +162,23 @@ fn compare(trial: Trial) -> Comparison {
   claim if succeeds { result.curves.size == result.errors.size == Shape.all.size }
   claim if succeeds {
     result.errors.any(error => result.yardstick.is_about_as_good(error))
+  }
+
+  claim if succeeds { identical(result.adjusted, blocks.remove_differences(trial)) }
+  claim if succeeds {
+    every i, curve in result.curves {
+      means = result.adjusted.means
+      identical(curve, shapes.fit(Shape.all[i], means))
+        and identical(result.errors[i], result.adjusted.scatter + curve.lack_of_fit(means))
+    }
+  }
+
+  // Wherever the cutoff lies, a shape is left out only for one that answers and fits better.
+  claim if succeeds {
+    every error in result.errors {
+      result.yardstick.is_about_as_good(error)
+        or result.errors.any(other => other < error and result.yardstick.is_about_as_good(other))
+    }
   }
 
   adjusted = blocks.remove_differences(trial)

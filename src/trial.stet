@@ -51,6 +51,13 @@ TrialError is Shown {
 
 pub fn Trial.new(take strips: List<Strip>) -> Trial {
   claim if succeeds { identical(result.strips, old strips) }
+  claim if fails {
+    every a in old strips {
+      every b in old strips {
+        every c in old strips { not (a.rate < b.rate < c.rate) }
+      }
+    }
+  }
 
   var rates = strips.map(strip => strip.rate).sorted()
   rates.dedup()
