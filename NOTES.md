@@ -31,7 +31,9 @@
   straight or flat line. A curve may level off beyond the highest rate.
 - A plateau starts no earlier than the second rate, since a trial can't tell earlier starts apart.
 - Rates are chosen in steps of the finest power of ten that crosses the trial in at most 500 steps.
-  A tie goes to the lowest rate.
+  Fitted yields are rounded to nine decimal places, and then a tie in profit goes to the lowest
+  rate. So where fertilizer exactly pays for itself over a stretch, the rounding may pick a rate
+  inside that stretch.
 - A shape that fits clearly worse is drawn faintly, and gives no rate. One block of three strips
   rules out no shape.
 - A caution appears when the response could be chance (an F test at 5%), when no rate is repeated,

@@ -41,17 +41,44 @@ It exits with 1 for a trial that it can't use, 2 for a wrong option or an unread
 the chart couldn't be written.
 
 ## What's proved and what's tested
-Rates are chosen from both ends of the trial and the round rates between them, which is every whole
-pound in a usual trial. Whatever yields a fitted shape gives at those rates, it's proved that:
+### Proved
+The proofs start from the strips that were read, and end at the answers that are handed to the chart
+and the summary. They hold whatever curves the fitting comes to, and for the prices and the margin
+in your options.
+- At least one shape answers. A shape is left out only if one that answers fits better, and the
+  prices never change which shapes answer.
+- Each shape's answer is worked out on its own curve, with yields rounded to nine decimal places.
+- It's chosen from both ends of the trial and every round rate between them. That's every whole
+  pound, if the ends are more than 50 and at most 500 apart.
 - No best or nearly best rate lies outside those tested.
 - A best rate is marked as an edge just when it's the lowest or highest tested.
-- None of those rates earns more than the best one.
+- None of those rates earns more than the best one, and each lower one earns less.
 - Those in the nearly best band are all within the margin, and the next on either side is not.
-- Dearer fertilizer never raises the best rate.
+- The rates that are nearly best under every shape are just those in every answer's band.
+- Of two runs on one trial with the same price of grain, the one with dearer fertilizer never gives
+  a shape a higher best rate.
+- Strips at three or more rates are refused only while their blocks are compared, or for a fitted
+  yield that's too large to hold, and never for the prices.
 
-It's also proved that as many dots are made as there are strips.
+Of the drawing, it's only proved that as many dots are made as there are strips. The proofs cover
+runs that finish, and don't rule out a crash or an endless loop.
 
-The rest is only tested, on examples and generated trials: reading the file, removing block
-differences, fitting the shapes (against a plain sweep), deciding which shapes fit about equally
-well, and that the chart and the summary show those answers, their edge labels and each strip once.
-Bounds and overflow are checked at run time.
+### Only tested
+These are tested on examples, and all but the options on generated trials too.
+- **Reading the file and the options.** Each row becomes one strip, and `--out` doesn't replace the
+  trial.
+- **Removing block differences.** Better ground in any block, or reversing the rows, leaves the
+  shape of each curve as it was. Blocks that share no rate are refused.
+- **Fitting.** Each curve is of its own kind, and no curve in a plain sweep fits better. The proofs
+  take a curve's yields and its error as they're computed.
+- **The cutoff for fitting about equally well,** and the cautions.
+- **Profit in money.** The proofs count it in exact units, and a test works it out again in dollars.
+  That test also finds no rate within the margin beyond the band.
+- **The picture.** The tests read the SVG back by the labels on its axes, to a twentieth of a pixel.
+  They check where each strip, curve, peak, shade, bar and price line is, and that each row of the
+  price table is what a new run at that price would say. They don't render it, so they can't see a
+  long label that runs into another.
+- **The words.** The cards and the summary give every answer, with its edge label.
+
+### Checked at run time
+Bounds, overflow, and the ranges of rates, yields and prices.
