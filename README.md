@@ -54,7 +54,7 @@ in your options.
 - A best rate is marked as an edge just when it's the lowest or highest tested.
 - None of those rates earns more than the best one, and each lower one earns less.
 - Those in the nearly best band are all within the margin, and the next on either side is not.
-- The rates that are nearly best under every shape are just those in every answer's band.
+- The rates called nearly best under all the answers are just those that lie in each of their bands.
 - Of two runs on one trial with the same price of grain, the one with dearer fertilizer never gives
   a shape a higher best rate.
 - Strips at three or more rates are refused only while their blocks are compared, or for a fitted
@@ -64,7 +64,7 @@ Of the drawing, it's only proved that as many dots are made as there are strips.
 runs that finish, and don't rule out a crash or an endless loop.
 
 ### Only tested
-These are tested on examples, and all but the options on generated trials too.
+These are tested on examples, and most of them on generated trials too.
 - **Reading the file and the options.** Each row becomes one strip, and `--out` doesn't replace the
   trial.
 - **Removing block differences.** Better ground in any block, or reversing the rows, leaves the
