@@ -134,3 +134,23 @@ test "more fertilizer on the better ground isn't taken for a response" {
     advice_on("block,rate,yield\nA,0,120\nA,50,120\nB,50,160\nB,100,160\nC,100,200\nC,150,200\n")
   expect best_rates(advice) == [0, 0, 0]
 }
+
+// The blocks meet only at 80, so luck in those two strips moves all of B against A. Within the
+// blocks the squared error is 554 with no response, and no curve can bring it below 327: p > 0.2.
+test "luck in the strips that link two blocks isn't called a clear response" {
+  advice = advice_on("""
+    block,rate,yield
+    A,0,148
+    A,0,150
+    A,40,161
+    A,40,138
+    A,80,161
+    B,80,150
+    B,120,151
+    B,120,151
+    B,160,155
+    B,160,166
+    """)
+
+  expect advice.cautions.has(:no_clear_response)
+}
