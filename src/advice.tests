@@ -1,3 +1,4 @@
+import random
 import ./samples { AnyRun, AnyTrial, advice_on, corn_trial, csv_of, two_blocks }
 import ./trial as trials { Rate, Strip }
 
@@ -52,13 +53,21 @@ test "a curve that swings out of all reason is refused" {
   expect advice_on("block,rate,yield\nA,0,0\nA,0.0001,1000\nA,1000000,0\n") fails WildFit {}
 }
 
-test "a shape answers just when its error, strip by strip, is near the least" (sample: AnyTrial) {
+// Only strips of one block have the same ground, so a curve is judged by how well it tells the
+// difference between each such pair.
+fn error_by_pairs(strips: [Strip], curve: Curve) -> F64 {
+  strips.sum(a => {
+    neighbors = strips.filter(b => b.block == a.block)
+    neighbors.sum(b => {
+      (a.yield - b.yield - (curve.yield_at(F64(a.rate)) - curve.yield_at(F64(b.rate)))).powi(2)
+    }) / F64(2 * neighbors.size)
+  })
+}
+
+test "a shape answers just when its error within the blocks is near the least" (sample: AnyTrial) {
   advice = advice_on(sample.csv())
   strips = advice.trial.strips
-  errors = advice.fits.map(fit => strips.sum(strip => {
-    (advice.adjusted.yield_of(strip) - fit.curve.yield_at(F64(strip.rate))).powi(2)
-  }))
-
+  errors = advice.fits.map(fit => error_by_pairs(strips, fit.curve))
   least = min(errors[0], min(errors[1], errors[2]))
   block_count = Set.of(strips.map(strip => strip.block)).size
   limit = least + 4.0 * least / F64(strips.size - block_count - 2)
@@ -153,4 +162,39 @@ test "luck in the strips that link two blocks isn't called a clear response" {
     """)
 
   expect advice.cautions.has(:no_clear_response)
+}
+
+type UpToThree = Int where 1 <= it <= 3
+
+// A block has `gaps + 1` rates, starting at the last of the block before it or at the field's
+// first.
+data Stretch { gaps: UpToThree, repeats: UpToThree, starts_over: Bool }
+
+fn trial_of_noise(stretches: [Stretch], edit rng: random.Rng) -> Text {
+  var text = "block,rate,yield\n", first = 0
+  for block, stretch in stretches {
+    if stretch.starts_over and block > 1 { first = 0 }
+    ground = 100.0 + 100.0 * rng.float()
+    for i in first..=first + stretch.gaps {
+      for _ in 0..stretch.repeats { text.add("{block},{10 * i},{ground + 5.0 * rng.normal()}\n") }
+    }
+
+    first += stretch.gaps
+  }
+
+  text
+}
+
+// At 5%, more than 16 of 60 would be less likely than one in a hundred million.
+test "however the blocks are laid out, noise is seldom called a response" (
+  stretches: [Stretch; 4],
+  seed: u32,
+) {
+  var rng = random.new(seed), misled = 0
+  for _ in 0..60 {
+    advice = advice_on(trial_of_noise(stretches, edit rng))
+    if not advice.cautions.has(:no_clear_response) { misled += 1 }
+  }
+
+  expect misled <= 16
 }
