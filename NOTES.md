@@ -34,6 +34,8 @@
   Fitted yields are rounded to nine decimal places, and then a tie in profit goes to the lowest
   rate. So where fertilizer exactly pays for itself over a stretch, the rounding may pick a rate
   inside that stretch.
+- Shapes are compared, with each other and with no response at all, only by differences between
+  strips of one block. A card's typical miss is measured to the dots as they're plotted.
 - A shape that fits clearly worse is drawn faintly, and gives no rate. One block of three strips
   rules out no shape.
 - A caution appears when the response could be chance (an F test at 5%), when no rate is repeated,

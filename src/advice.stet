@@ -106,12 +106,13 @@ pub fn advise(trial: Trial, prices: Prices, margin: Price) -> Advice {
       none
     }
 
-    typical_miss = (errors[i] / F64(trial.strips.size)).sqrt()
+    misses = adjusted.scatter + curves[i].lack_of_fit(adjusted.means)
+    typical_miss = (misses / F64(trial.strips.size)).sqrt()
     fits.push(Fit { shape, curve: curves[i], typical_miss, answer })
   }
 
   cautions = Caution.all.filter(caution => match caution {
-    :no_clear_response => yardstick.could_be_chance(flat_error(adjusted))
+    :no_clear_response => yardstick.could_be_chance(blocks.error_within(trial, _ => 0.0))
     :unrepeated => trial.strips.size == trial.rates.size
     :three_rates => trial.rates.size == 3
     :level_by_second_rate => fits.any(fit => fit.is_level_by_second_rate(trial))
@@ -167,9 +168,8 @@ fn compare(trial: Trial) -> Comparison {
   claim if succeeds { identical(result.adjusted, blocks.remove_differences(trial)) }
   claim if succeeds {
     every i, curve in result.curves {
-      means = result.adjusted.means
-      identical(curve, shapes.fit(Shape.all[i], means))
-        and identical(result.errors[i], result.adjusted.scatter + curve.lack_of_fit(means))
+      identical(curve, shapes.fit(Shape.all[i], result.adjusted.means))
+        and identical(result.errors[i], error_of(curve, trial))
     }
   }
 
@@ -183,9 +183,13 @@ fn compare(trial: Trial) -> Comparison {
 
   adjusted = blocks.remove_differences(trial)
   curves = Shape.all.map(shape => shapes.fit(shape, adjusted.means))
-  errors = curves.map(curve => adjusted.scatter + curve.lack_of_fit(adjusted.means))
+  errors = curves.map(curve => error_of(curve, trial))
   yardstick = Yardstick(trial, adjusted, errors)
   Comparison { adjusted, curves, errors, yardstick }
+}
+
+fn error_of(curve: Curve, trial: Trial) -> F64 {
+  blocks.error_within(trial, rate => curve.yield_at(F64(rate)))
 }
 
 fn answer_for(curve: Curve, trial: Trial, prices: Prices, margin: Price) -> Answer {
@@ -226,13 +230,6 @@ fn Fit.is_level_by_second_rate(self, trial: Trial) -> Bool {
   first_gap = F64(trial.rates[1] - trial.rates[0])
   answer = @answer else return false
   answer.best.edge != :lowest and @curve.join <= first_gap * 1.001
-}
-
-// The squared error of saying that the rate makes no difference.
-fn flat_error(adjusted: Adjusted) -> F64 {
-  means = adjusted.means
-  average = means.sum(mean => F64(mean.strips) * mean.yield) / F64(means.sum(mean => mean.strips))
-  adjusted.scatter + means.sum(mean => F64(mean.strips) * (mean.yield - average).powi(2))
 }
 
 // Judges a sum of squared errors against the closest fit's.

@@ -49,6 +49,21 @@ pub fn remove_differences(trial: Trial) -> Adjusted {
   }
 }
 
+// The squared error of a response, with each block's ground taken as whatever suits that response
+// best. Adjusted yields won't do for judging one: luck in a strip that links two blocks moves every
+// strip of a block, and would count as evidence many times over.
+pub fn error_within(trial: Trial, yield_at: fn(Rate) -> F64) -> F64 {
+  var by_block = Map<Str, List<F64>>()
+  for strip in trial.strips {
+    by_block.get_or_insert(strip.block, []).push(strip.yield - yield_at(strip.rate))
+  }
+
+  by_block.values().sum(misses => {
+    ground = misses.sum() / F64(misses.size)
+    misses.sum(miss => (miss - ground).powi(2))
+  })
+}
+
 // Where the strips are, with blocks and rates numbered from 0.
 type Layout {
   names: List<Text>,   // for each block
