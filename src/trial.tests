@@ -49,3 +49,18 @@ test "a row with too few or too many cells is refused, and not read in part" {
   row = each("B,50", "B,50,131,2", " ")
   expect read(three_strips + "{row}\n") fails csv.ParseError { line: 5, kind: :wrong_cell_count }
 }
+
+test "other columns may have the same name" {
+  expect read("block,rate,unit,yield,unit\nA,0,lb,1,bu\nA,5,lb,2,bu\nA,9,lb,3,bu\n").rates
+    == [0, 5, 9]
+}
+
+test "a row with nothing in it is ignored, however many cells it has" {
+  blank = each(" ", ",", ",,,,")
+  expect read(three_strips + "{blank}\n").strips.size == 3
+  expect read("{blank}\n" + three_strips).strips.size == 3
+}
+
+test "a no-break space after its name doesn't make a new block" {
+  expect read(three_strips + "B\u{A0},0,125\n").strips[3].block == "B"
+}
