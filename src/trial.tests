@@ -64,3 +64,33 @@ test "a row with nothing in it is ignored, however many cells it has" {
 test "a no-break space after its name doesn't make a new block" {
   expect read(three_strips + "B\u{A0},0,125\n").strips[3].block == "B"
 }
+
+type Blank = Int where 0 <= it <= 3
+
+const blanks: List<Text> = ["", " ", "\t", "\u{A0}"]
+const other_names: List<Text> = ["", "note", "Note"]
+
+// Columns to put before and after the trial's own, and rows of blank cells to put above each line.
+data Clutter { before: List<Few>, after: List<Few>, rows: [List<Blank>; 4], padding: Blank }
+
+test "nothing but the block, rate and yield of each row decides what's read" (clutter: Clutter) {
+  var text = ""
+  pad = blanks[clutter.padding]
+  for i, line in three_strips.lines() {
+    text.add(clutter.rows[i].map(blank => "{blanks[blank]}").join(",") + "\n")
+    own = line.split(',').map(cell => "{pad}{cell}{pad}")
+    before = clutter.before.map(name => "{other_names[name]}")
+    after = clutter.after.map(name => "{other_names[name]}")
+    text.add((before + own + after).join(",") + "\n")
+  }
+
+  expect read(text).strips
+    == read(three_strips).strips.map(strip => Strip { ..strip, line: 2 * strip.line })
+}
+
+test "two columns of yields are refused, since either could be meant" {
+  expect read("block,rate,yield, Yield\nA,0,1,4\nA,5,2,5\nA,9,3,6\n") fails csv.ParseError {
+    line: 1,
+    kind: :duplicate_column,
+  }
+}
