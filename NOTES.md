@@ -20,9 +20,10 @@
 7. Good or poor ground in one block is never mistaken for the fertilizer's effect.
 
 ## Other rules
-- Column names may be in any case and order. Block names are compared exactly, apart from spaces
-  around them. Empty lines and whole rows of empty cells are ignored. Any other bad row, such as one
-  with no yield, or with more or fewer cells than the header, stops the run with its line number.
+- Column names may be in any case and order, but block, rate and yield may each come only once.
+  Block names are compared exactly, apart from spaces around them. Rows with nothing in them are
+  ignored. Any other bad row, such as one with no yield, or with more or fewer cells than the
+  header, stops the run with its line number.
 - Rates and yields run from 0 to 1,000,000, and prices from 0 to 1,000,000,000. Rates are rounded to
   four decimal places, and a price may have no more than four.
 - Blocks must be linked by shared rates, directly or through other blocks, or the trial is refused.

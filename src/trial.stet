@@ -1,5 +1,6 @@
 // A strip trial, and how it's read from CSV.
 import csv
+import unicode
 
 // Generous enough for any unit that fertilizer or grain is measured in.
 const max_amount = 1_000_000
@@ -79,37 +80,55 @@ pub fn Trial.tested(self) -> Tested {
 // Reads one strip from each row. A row that can't be used is refused and never skipped, so that no
 // strip goes missing from the chart.
 pub fn read(text: Str) -> Trial {
-  var rows = csv.named_reader(text, ',')
-  rows.rename_columns(name => name.trim().lower_ascii())
-  for name in ["block", "rate", "yield"] {
-    if not rows.names.has(name) { fail TrialError.missing_column(name) }
-  }
-
+  var rows = csv.reader(text, ',')
+  columns = read_header(edit rows)
   var strips = List<Strip>()
-  while rows.next() {
-    // Spreadsheets often end with rows of empty cells.
-    if rows.row.all(each => each.is_blank()) { continue }
-    strips.push(read_strip(rows))
-  }
-
+  while next_filled(edit rows) { strips.push(read_strip(rows, columns)) }
   Trial(strips)
 }
 
-fn read_strip(row: csv.Reader) -> Strip {
-  block = cell(row, "block")
-  if block.is_empty() { fail TrialError.no_block(row.line) }
-  rate = Amount.from_float(number(row, "rate"), :half_even) else panic("its range was checked")
-  Strip { line: row.line, block, rate, yield: number(row, "yield") }
-}
-
-fn number(row: csv.Reader, column: Str) -> F64 {
-  if cell(row, column).to_float() is some(value) and 0.0 <= value <= F64(max_amount) {
-    return value
+// Moves to the next row that has something in it. Spreadsheets often add rows of empty cells.
+fn next_filled(edit rows: csv.Reader) -> Bool {
+  while rows.next() {
+    if not rows.row.all(cell => cell.is_blank()) { return true }
   }
 
-  fail TrialError.bad_number(row.line, column)
+  false
 }
 
-fn cell(row: csv.Reader, column: Str) -> Text {
-  (row.get(column) else panic("the header was checked")).trim()
+// How many cells a row has, and where a strip's values are among them.
+data Columns { count: Int, block: Int, rate: Int, yield: Int }
+
+fn read_header(edit rows: csv.Reader) -> Columns {
+  if not next_filled(edit rows) { fail TrialError.missing_column("block") }
+  Columns {
+    count: rows.row.size,
+    block: find_column(rows, "block"),
+    rate: find_column(rows, "rate"),
+    yield: find_column(rows, "yield"),
+  }
+}
+
+fn find_column(header: csv.Reader, name: Str) -> Int {
+  names = header.row.map(cell => unicode.trim(cell).lower_ascii())
+  if names.count(each => each == name) > 1 {
+    fail csv.ParseError { line: header.line, kind: :duplicate_column }
+  }
+
+  names.find(name) else fail TrialError.missing_column(name)
+}
+
+fn read_strip(rows: csv.Reader, columns: Columns) -> Strip {
+  (cells, line) = (rows.row.map(cell => unicode.trim(cell)), rows.line)
+  if cells.size != columns.count { fail csv.ParseError { line, kind: :wrong_cell_count } }
+  block = cells[columns.block]
+  if block.is_empty() { fail TrialError.no_block(line) }
+  rate = Amount.from_float(number(cells[columns.rate], line, "rate"), :half_even)
+    else panic("its range was checked")
+  Strip { line, block, rate, yield: number(cells[columns.yield], line, "yield") }
+}
+
+fn number(cell: Str, line: Int, column: Str) -> F64 {
+  if cell.to_float() is some(value) and 0.0 <= value <= F64(max_amount) { return value }
+  fail TrialError.bad_number(line, column)
 }

@@ -46,7 +46,7 @@ test "each row becomes one strip, with its own values and line" (
 
 test "a row with too few or too many cells is refused, and not read in part" {
   // The second has a decimal comma.
-  row = each("B,50", "B,50,131,2", " ")
+  row = each("B,50", "B,50,131,2")
   expect read(three_strips + "{row}\n") fails csv.ParseError { line: 5, kind: :wrong_cell_count }
 }
 
