@@ -92,3 +92,10 @@ test "the chart never replaces the trial" with scenarios {
     expect read_file("in.csv") == small_trial
   })
 }
+
+test "the chart doesn't replace a trial that came through a pipe" with scenarios {
+  with_tool(() => {
+    expect run_command("- {priced} -o in.csv", input: small_trial).exit_code == 2
+    expect read_file("in.csv") == small_trial
+  })
+}
