@@ -1,5 +1,6 @@
 // These tests run the real main on a simulated machine.
-import server/scenarios { CommandResult, read_file, run_command }
+import server/scenarios { CommandResult, read_file, run_command, write_file }
+import ./samples { AnyTrial }
 
 const small_trial = "block,rate,yield\nA,0,100\nA,100,175\nA,200,200\n"
 const example: Str = embed "../examples/corn.csv"
@@ -97,5 +98,24 @@ test "the chart doesn't replace a trial that came through a pipe" with scenarios
   with_tool(() => {
     expect run_command("- {priced} -o in.csv", input: small_trial).exit_code == 2
     expect read_file("in.csv") == small_trial
+  })
+}
+
+test "no trial is lost to a chart, whatever is being read" (sample: AnyTrial) with scenarios {
+  // The last two can't be charted as they are, but a grower may mend them on the way in.
+  kept = each(sample.csv(), ",\nYield,Rate,Block\n" + "?,0,A\n", sample.csv() + "A,\"")
+  source = each("-", "in.csv", "kept.csv")
+  with_tool(() => {
+    write_file("kept.csv", kept)
+    expect run_command("{source} {priced} -o kept.csv", input: small_trial).exit_code == 2
+    expect read_file("kept.csv") == kept
+  })
+}
+
+test "an older chart is replaced" with scenarios {
+  with_tool(() => {
+    expect run_command("in.csv {priced} --title block,rate,yield -o chart.svg").exit_code == 0
+    expect run_command("in.csv {priced} -o chart.svg").exit_code == 0
+    expect read_file("chart.svg") == run_command("in.csv {priced}").stdout
   })
 }
