@@ -44,5 +44,5 @@
 - The price panel runs from free fertilizer to twice its price. If it's free already, the panel runs
   to a fifth of the grain's price.
 - A trial is refused if a shape that would answer predicts a yield of more than about nine billion.
-- `--out` may not be the trial's own file, even if that comes by `< trial.csv`. Through a pipe, the
-  command can't tell which file it was.
+- `--out` never replaces a file whose header names block, rate and yield, nor one that it can't read.
+  Any other file is replaced, even one that was being turned into a trial on its way through a pipe.

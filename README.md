@@ -65,7 +65,7 @@ runs that finish, and don't rule out a crash or an endless loop.
 
 ### Only tested
 These are tested on examples, and most of them on generated trials too.
-- **Reading the file and the options.** Each row becomes one strip, and `--out` doesn't replace the
+- **Reading the file and the options.** Each row becomes one strip, and `--out` doesn't replace a
   trial.
 - **Removing block differences.** Better ground in any block, or reversing the rows, leaves the
   shape of each curve as it was. Blocks that share no rate are refused.

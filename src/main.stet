@@ -38,28 +38,14 @@ fn Options.units(self) -> Units {
 }
 
 // Each text is the message for the user.
-type Failure = bad_trial(Text) | read_failed(Text) | write_failed(Text) | out_is_trial
+type Failure = bad_trial(Text) | read_failed(Text) | write_failed(Text) | out_holds_trial
 
-// Refuses a trial that the chart would replace. It may be named, or come by `< trial.csv`.
-fn Options.read_trial(self) -> List<u8> {
-  if @file.path() is none and io.open_stdin() is some(redirected) {
-    if @is_out(redirected.stat()) { fail Failure.out_is_trial }
-    return redirected.read_all()
-  }
-
-  if @file.path() is some(path) and io.stat(path) is some(named) and @is_out(named) {
-    fail Failure.out_is_trial
-  }
-
-  io.reader_or_stdin(@file.path()).read_all()
-}
-
-fn Options.is_out(self, file: io.Stat) -> Bool {
-  out = @out else return false
-
+// This goes by what's in the file, since a pipe doesn't say which file it came from.
+fn holds_trial(out: Path) -> Bool {
   // A file that can't be looked at fails later, when it's written, with its own reason.
-  found = io.stat(out.path()) catch _ { return false }
-  found is some(stat) and stat.is_same_file(file)
+  found = io.stat(out) catch _ { return false }
+  stat = found else return false
+  stat.kind == :file and stat.size > 0 and trial.has_header(io.read(out).utf8_lossy())
 }
 
 fn run(options: Options) {
@@ -81,7 +67,15 @@ fn run(options: Options) {
     last advice.advise returned given and identical(given, told)
   }
 
-  bytes = options.read_trial() catch io.Error(e) { fail Failure.read_failed("{e}") }
+  if options.out is some(out) {
+    is_taken = holds_trial(out.path()) catch e { fail Failure.read_failed("{e}") }
+    if is_taken { fail Failure.out_holds_trial }
+  }
+
+  bytes = io.reader_or_stdin(options.file.path()).read_all() catch e {
+    fail Failure.read_failed("{e}")
+  }
+
   text = bytes.utf8() else fail Failure.bad_trial("the trial isn't UTF-8 text")
   prices = Prices { grain: options.grain, fertilizer: options.fertilizer }
   findings = advice.advise(trial.read(text), prices, options.within) catch e {
@@ -107,7 +101,7 @@ fn main() -> u8 {
       :bad_trial(message) => report_error(1, message)
       :read_failed(message) => report_error(2, message)
       :write_failed(message) => report_error(3, message)
-      :out_is_trial => cli.report(cli.invalid("payoff", "--out is the trial itself"))
+      :out_holds_trial => cli.report(cli.invalid("payoff", "--out would replace a trial"))
     }
   }
 

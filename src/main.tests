@@ -102,8 +102,13 @@ test "the chart doesn't replace a trial that came through a pipe" with scenarios
 }
 
 test "no trial is lost to a chart, whatever is being read" (sample: AnyTrial) with scenarios {
-  // The last two can't be charted as they are, but a grower may mend them on the way in.
-  kept = each(sample.csv(), ",\nYield,Rate,Block\n" + "?,0,A\n", sample.csv() + "A,\"")
+  // All but the first can't be charted as they are, but a grower may mend them on the way in.
+  kept = each(
+    sample.csv(),
+    ",\nYield,Rate,Block\n" + "?,0,A\n",
+    sample.csv() + "A,\"",
+    "block,rate,yield,yield\n",
+  )
   source = each("-", "in.csv", "kept.csv")
   with_tool(() => {
     write_file("kept.csv", kept)

@@ -87,6 +87,14 @@ pub fn read(text: Str) -> Trial {
   Trial(strips)
 }
 
+// Whether the text begins as a trial does, whatever is wrong with its rows.
+pub fn has_header(text: Str) -> Bool {
+  var rows = csv.reader(text, ',')
+  _ = read_header(edit rows) catch e { return e is csv.ParseError { kind: :duplicate_column, .. } }
+
+  true
+}
+
 // Moves to the next row that has something in it. Spreadsheets often add rows of empty cells.
 fn next_filled(edit rows: csv.Reader) -> Bool {
   while rows.next() {

@@ -30,7 +30,10 @@ test ! -s out
 # The chart doesn't replace a trial that comes by way of standard input.
 cp trial.csv before.csv
 expect_exit 2 "$PROGRAM" - --grain 5 --fertilizer 0.5 -o trial.csv < trial.csv
-expect_text err '--out is the trial itself'
+expect_text err '--out would replace a trial'
+cat trial.csv | expect_exit 2 "$PROGRAM" - --grain 5 --fertilizer 0.5 -o trial.csv
+ln -s trial.csv link.svg
+expect_exit 2 "$PROGRAM" trial.csv --grain 5 --fertilizer 0.5 -o link.svg
 cmp trial.csv before.csv
 
 # It does replace an older chart, and reads a pipe as it does a file.
