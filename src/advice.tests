@@ -198,3 +198,11 @@ test "however the blocks are laid out, noise is seldom called a response" (
 
   expect misled <= 16
 }
+
+test "a wide trial's best rate earns no less than a rate that was tested" {
+  // Yield is level from 125 on, so 130 throws away $2.50, and the margin is $1.
+  advice = advice_on("block,rate,yield\nA,0,100\nA,125,200\nA,250,200\nA,375,200\nA,625,200\n")
+  line = advice.fits[1].answer else panic("the line fits exactly")
+  expect line.best.point.rate == 125
+  expect line.band == profit.Band { low: 125, high: 127 }
+}
