@@ -206,3 +206,22 @@ test "a wide trial's best rate earns no less than a rate that was tested" {
   expect line.best.point.rate == 125
   expect line.band == profit.Band { low: 125, high: 127 }
 }
+
+// Unlike the proofs, this doesn't take the code's word for which rates there are to choose from.
+test "no whole pound beats the best rate, or is wrongly left unshaded" (run: AnyRun) {
+  advice = run.advice()
+  tested = advice.trial.tested()
+
+  // No one spreads 5,000 lb of nitrogen. Such a trial is in smaller units, and has coarser steps.
+  if tested.highest - tested.lowest > 5000 { return }
+  for fit in advice.fits {
+    answer = fit.answer else continue
+    best = dollars(fit.curve, answer.best.point.rate, advice.prices)
+    for pounds in tested.lowest.to_int(:up)..=tested.highest.to_int(:down) {
+      rate: Rate = trials.Amount(pounds)
+      loss = best - dollars(fit.curve, rate, advice.prices)
+      expect loss >= -1e-6
+      if loss < F64(advice.margin) - 1e-6 { expect answer.band.low <= rate <= answer.band.high }
+    }
+  }
+}

@@ -83,8 +83,8 @@ fn rate_step(tested: Tested) -> Int {
   claim result >= 1
   claim span <= 500 * result and (result == 1 or 50 * result < span)
 
-  // That's one pound in a usual trial.
-  claim if 50 * 10_000 < span <= 500 * 10_000 { result == 10_000 }
+  // That's one pound in any trial of nitrogen. Ten pounds can cost more than the margin.
+  claim if 50 * 10_000 < span <= 5000 * 10_000 { result == 10_000 }
 
   var step = 1
   while (tested.highest - tested.lowest).units > 500 * step {
