@@ -8,6 +8,12 @@
   The textbook cutoff of 2 hid the true shape's answer in about one simulated trial in nine.
 - What is "profit"? Taken as the grain's value less the fertilizer's cost. Other costs don't depend
   on the rate, so they would move the curve but not the choice.
+- Are whole units fine enough? The best profit is that of the best round rate, so a sharp corner
+  between two of them is missed. That's under $0.55/ac with nitrogen at $0.55/lb, but can pass the
+  margin if a unit is dear, as a gallon is. Tenths would mend it, and give answers like 178.6 lb/ac.
+- Should a near tie go to the lower rate? Where fertilizer exactly pays for itself over a stretch,
+  rounding picks the rate: a slope of 1/3 with grain at $3 and fertilizer at $1 gives 2 lb/ac, and
+  not 0 (edge). Both earn the same, and the whole stretch is shaded unless `--within` is 0.
 
 ## Rules that must always hold
 1. I'm never advised to use a rate outside those that I tested.
@@ -31,10 +37,9 @@
 - No shape bends upward, and a plateau is never reached from above. So a shape may come out as a
   straight or flat line. A curve may level off beyond the highest rate.
 - A plateau starts no earlier than the second rate, since a trial can't tell earlier starts apart.
-- Rates are chosen in steps of the finest power of ten that crosses the trial in at most 500 steps.
-  Fitted yields are rounded to nine decimal places, and then a tie in profit goes to the lowest
-  rate. So where fertilizer exactly pays for itself over a stretch, the rounding may pick a rate
-  inside that stretch.
+- Rates are chosen in whole units if the trial's ends are more than 50 and at most 5,000 apart. The
+  step is a tenth down to 5 apart, ten up to 50,000 apart, and so on.
+- Fitted yields are rounded to nine decimal places, and then a tie in profit goes to the lowest rate.
 - Shapes are compared, with each other and with no response at all, only by differences between
   strips of one block. A card's typical miss is measured to the dots as they're plotted.
 - A shape that fits clearly worse is drawn faintly, and gives no rate. One block of three strips

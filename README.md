@@ -49,7 +49,7 @@ in your options.
   prices never change which shapes answer.
 - Each shape's answer is worked out on its own curve, with yields rounded to nine decimal places.
 - It's chosen from both ends of the trial and every round rate between them. That's every whole
-  pound, if the ends are more than 50 and at most 500 apart.
+  pound, if the ends are more than 50 and at most 5,000 apart.
 - No best or nearly best rate lies outside those tested.
 - A best rate is marked as an edge just when it's the lowest or highest tested.
 - None of those rates earns more than the best one, and each lower one earns less.

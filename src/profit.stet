@@ -1,6 +1,6 @@
 // Chooses the most profitable rate on a yield response.
 //
-// The choice is made among a few hundred rates in exact arithmetic, and not by a formula for each
+// The choice is made among round rates in exact arithmetic, and not by a formula for each
 // shape, so that rounding can't break its rules, whatever the fit came to.
 import ./trial { Amount, Rate, Tested }
 
@@ -77,17 +77,19 @@ pub fn Response.new<E>(tested: Tested, yield_at: fn(Rate) -> Yield fails E) -> R
   Response { tested, points }
 }
 
-// The finest power of ten, in an Amount's units, that crosses the trial in at most 500 steps.
+// The finest power of ten, in an Amount's units, that crosses the trial in at most 5,000 steps, or
+// in at most 500 if it's a fraction of a pound.
 fn rate_step(tested: Tested) -> Int {
   spec span = tested.highest.units - tested.lowest.units
   claim result >= 1
-  claim span <= 500 * result and (result == 1 or 50 * result < span)
+  claim span <= 5000 * result and (result == 1 or 50 * result < span)
+  claim if result < 10_000 { span <= 500 * result }
 
   // That's one pound in any trial of nitrogen. Ten pounds can cost more than the margin.
   claim if 50 * 10_000 < span <= 5000 * 10_000 { result == 10_000 }
 
   var step = 1
-  while (tested.highest - tested.lowest).units > 500 * step {
+  while (tested.highest - tested.lowest).units > step * (if step < 10_000 { 500 } else { 5000 }) {
     invariant step == 1
       or step == 10
       or step == 100
