@@ -11,10 +11,13 @@ check() {
       print block "," rate "," 100 + rate - rate * rate / 400 + block % 9
     }
   }' > trial.csv
-  "$PROGRAM" trial.csv --grain 5 --fertilizer 0.5 -o chart.svg 2> summary
+  timeout 60 "$PROGRAM" trial.csv --grain 5 --fertilizer 0.5 -o chart.svg 2> summary
   grep -qx 'Best rate: 180 lb/ac' summary
   test "$(grep -c 'class="strip"' chart.svg)" = $(($1 * $2))
 }
 
 check 20000 10
 check 4 1000
+
+# A yield monitor's export has another rate on nearly every row.
+check 1 15000
