@@ -1,3 +1,4 @@
+import random
 import ./trial { Amount }
 
 // One strip at each of the rates 20, 70, 120 and so on.
@@ -104,5 +105,42 @@ test "each curve is of its own shape, whatever the yields" (shape: Shape, levels
     expect curve.bend == 0.0
   } else if curve.join < F64.infinity() {
     expect (curve.slope - 2.0 * curve.bend * curve.join).abs() < 1e-9
+  }
+}
+
+type Many = Int where 3 <= it <= 400
+
+// Noisy yields that level off, at rates that are bunched around the planned ones as measured rates
+// are.
+fn measured_means(count: Int, seed: u32) -> List<RateMean> {
+  var rng = random.new(seed), rate = 0
+  top = 50.0 + 200.0 * rng.float()
+  List.filled_by(count, _ => {
+    rate += if rng.below(count) < 5 { 400_000 } else { 1 + rng.below(2000) }
+    yield = 100.0 + 0.5 * min(F64(Amount.units(rate)), top) + 8.0 * rng.normal()
+    RateMean { rate: Amount.units(rate), strips: 1, yield }
+  })
+}
+
+// Each try goes through all the rates, so the time is in step with them only if the tries level
+// off.
+test "more rates don't mean ever more curves to try" (count: Many, seed: u32) {
+  means = measured_means(count, seed)
+  curve = fit_line_plateau(means, 100.0)
+  var tries = 0
+  _ = search_joins(means, _ => {
+    tries += 1
+    curve
+  })
+
+  expect tries <= 20_000
+}
+
+test "among many rates, no join at one of them fits noticeably better" (count: Many, seed: u32) {
+  means = measured_means(count, seed)
+  error = fit(:line_plateau, means).lack_of_fit(means)
+  for top in means[1..] {
+    // The cutoff for fitting about equally well is four times a strip's variance, which is 64.
+    expect error <= model_error(means, rate => max(F64(top.rate) - rate, 0.0)) + 0.01
   }
 }
