@@ -94,21 +94,37 @@ fn regress(means: [RateMean], x_of: fn(F64) -> F64, y_of: fn(RateMean) -> F64) -
   Line { x, y, slope: covariation / variation }
 }
 
-// Finds the join that fits best. The error can have a dip between each pair of tested rates, so
-// each of those gaps is searched. Every join up to the second rate fits alike, so the search starts
+// Finds the join that fits best. Every join up to the second rate fits alike, so the search starts
 // there, at the first rate that is known to reach the plateau.
 fn search_joins(means: [RateMean], curve_for: fn(F64) -> Curve) -> Curve {
-  var joins = List<F64>()
-  for i in 2..means.size {
-    (from, to) = (dose_of(means[i - 1], means), dose_of(means[i], means))
-    joins.push(minimize(from, to, join => curve_for(join).lack_of_fit(means)))
-  }
+  doses = means[1..].map(mean => dose_of(mean, means))
+  var joins = dips(doses, join => curve_for(join).lack_of_fit(means))
 
   // Yield may level off only beyond the trial. A share of 0 puts the join at infinity.
   span = dose_of(means[means.size - 1], means)
   joins.push(span / minimize(1.0, 0.0, share => curve_for(span / share).lack_of_fit(means)))
 
   curve_for(joins.min_by(join => curve_for(join).lack_of_fit(means)) else panic("one was pushed"))
+}
+
+const max_stretches = 64
+
+// The error can have a dip between each pair of tested rates, so each of those gaps is searched.
+// If there are many, their dips are slight. They're then searched several at a time, and again more
+// finely around the best, which keeps the time from growing as the square of their number.
+fn dips(doses: [F64], error_at: fn(F64) -> F64) -> List<F64> {
+  var first = 0, last = doses.size - 1
+  loop {
+    stretches = min(last - first, max_stretches)
+    ends = List.filled_by(stretches + 1, i => first + (last - first) * i / stretches)
+    found = List.filled_by(stretches, i => {
+      minimize(doses[ends[i]], doses[ends[i + 1]], join => error_at(join))
+    })
+
+    if stretches == last - first { return found }
+    best = found.find_min_by(join => error_at(join)) else panic("there are stretches")
+    (first, last) = (ends[max(best - 3, 0)], ends[min(best + 4, stretches)])
+  }
 }
 
 const samples = 16

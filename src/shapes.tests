@@ -137,7 +137,14 @@ test "more rates don't mean ever more curves to try" (count: Many, seed: u32) {
 }
 
 test "among many rates, no join at one of them fits noticeably better" (count: Many, seed: u32) {
-  means = measured_means(count, seed)
+  expect_best_join(measured_means(count, seed))
+}
+
+test "the best join is found when a dip beside it is almost as deep" {
+  expect_best_join(measured_means(292, 10))
+}
+
+fn expect_best_join(means: [RateMean]) {
   error = fit(:line_plateau, means).lack_of_fit(means)
   for top in means[1..] {
     // The cutoff for fitting about equally well is four times a strip's variance, which is 64.
