@@ -36,3 +36,11 @@ test "the rates that were tested are marked, unless they'd crowd each other" {
   expect crowded.profit.x.labels.map(label => label.value)
     == List.filled_by(10, i => 20.0 + 10.0 * F64(i))
 }
+
+test "rates that were converted from other units aren't written over each other" {
+  // These are 30, 90, 100, 110 and 150 lb/ac, in kg/ha.
+  rows = "A,33.6255,9\nA,100.8765,11\nA,112.085,11\nA,123.2935,12\nA,168.1275,12\n"
+  chart = Picture(samples.advice_on("block,rate,yield\n" + rows))
+  expect chart.profit.x.labels.map(label => label.value)
+    == [40.0, 60.0, 80.0, 100.0, 120.0, 140.0, 160.0]
+}
