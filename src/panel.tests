@@ -44,3 +44,25 @@ test "rates that were converted from other units aren't written over each other"
   expect chart.profit.x.labels.map(label => label.value)
     == [40.0, 60.0, 80.0, 100.0, 120.0, 140.0, 160.0]
 }
+
+type Places = Int where 0 <= it <= 4
+
+// In Helvetica and Arial, a digit is 0.556 of the font's size, and a point or a comma is half that.
+fn half_width(label: Str) -> F64 {
+  picture.text_of(label).bytes.sum(byte => if byte.is_digit() { 0.556 } else { 0.278 }) * 13.0 / 2.0
+}
+
+test "no two rates on the axis touch" (lowest: u32, gaps: [u8; 4], places: Places) {
+  var rate = Int(lowest) % (990_000 * 10.pow(places)), text = "block,rate,yield\n"
+  for gap in gaps {
+    rate += Int(gap) + 1
+    text.add("A,{F64.from_decimal(rate, -places)},100\n")
+  }
+
+  labels = Picture(samples.advice_on(text)).profit.all("middle")
+  expect labels.size >= 2
+  for i in 1..labels.size {
+    expect attribute(labels[i], "x") - attribute(labels[i - 1], "x")
+      >= half_width(labels[i]) + half_width(labels[i - 1]) + 4.0
+  }
+}
