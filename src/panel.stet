@@ -13,8 +13,9 @@ pub const side = 752.0  // where the notes beside a panel start
 // Room inside each end of the axis, for the strips that are spread around the outer rates.
 pub const inset = 22.0
 
-// The least distance between two labels on the axis of rates.
+// The room that a label needs on the axis of rates: at least this much, and more if it's long.
 const label_width = 44.0
+const character_width = 8.0
 
 pub data RateAxis { scale: Scale, ticks: List<Tick> }
 
@@ -28,14 +29,21 @@ pub fn RateAxis.new(trial: Trial) -> RateAxis {
     end: right - inset,
   }
 
-  ticks = trial.rates.map(rate => Tick { at: x.at(F64(rate)), label: words.number(rate) })
+  at_rates = trial.rates.map(rate => Tick { at: x.at(F64(rate)), label: words.number(rate) })
+  if have_room(at_rates) { return RateAxis { scale: x, ticks: at_rates } }
+  round = x.ticks(10)
+  RateAxis { scale: x, ticks: if have_room(round) { round } else { x.ticks(5) } }
+}
+
+fn have_room(ticks: [Tick]) -> Bool {
   for i in 1..ticks.size {
-    if ticks[i].at - ticks[i - 1].at < label_width {
-      return RateAxis { scale: x, ticks: x.ticks(10) }
+    characters = F64(ticks[i - 1].label.size + ticks[i].label.size) / 2.0
+    if ticks[i].at - ticks[i - 1].at < max(label_width, character_width * characters) {
+      return false
     }
   }
 
-  RateAxis { scale: x, ticks }
+  true
 }
 
 pub fn RateAxis.labels(self, top: F64, unit: Str) -> List<Html> {
