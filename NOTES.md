@@ -14,6 +14,13 @@
 - Should a near tie go to the lower rate? Where fertilizer exactly pays for itself over a stretch,
   rounding picks the rate: a slope of 1/3 with grain at $3 and fertilizer at $1 gives 2 lb/ac, and
   not 0 (edge). Both earn the same, and the whole stretch is shaded unless `--within` is 0.
+- Are "North" and "north" one block? Taken as two. A strip under a mistyped name is then a block of
+  its own and has no say in the fit, and only the chart's count of blocks shows it.
+- Should dots keep clear of a neighboring rate's? Those at one rate are spread up to 16 pixels each
+  way so that none hides another. With eight blocks from 0 to 240, rates 10 apart just clear each
+  other, and closer ones mix. Each dot's tooltip has its true rate.
+- Should a file be read in spite of faults in its other columns? One that isn't UTF-8, or has a stray
+  quote as in `2" rain`, is refused with the reason.
 
 ## Rules that must always hold
 1. I'm never advised to use a rate outside those that I tested.

@@ -52,7 +52,8 @@ in your options.
   pound, if the ends are more than 50 and at most 5,000 apart.
 - No best or nearly best rate lies outside those tested.
 - A best rate is marked as an edge just when it's the lowest or highest tested.
-- None of those rates earns more than the best one, and each lower one earns less.
+- None of those rates earns more than the best one, and each lower one earns less. A rate between
+  two of them may earn a little more.
 - Those in the nearly best band are all within the margin, and the next on either side is not.
 - The rates called nearly best under all the answers are just those that lie in each of their bands.
 - Of two runs on one trial with the same price of grain, the one with dearer fertilizer never gives
@@ -71,13 +72,14 @@ These are tested on examples, and most of them on generated trials too.
   shape of each curve as it was. Blocks that share no rate are refused.
 - **Fitting.** Each curve is of its own kind, and no curve in a plain sweep fits better. The proofs
   take a curve's yields and its error as they're computed.
-- **The cutoff for fitting about equally well,** and the cautions.
+- **The cutoff for fitting about equally well,** and the cautions. Yields that are only noise seldom
+  escape a caution, however the blocks are laid out.
 - **Profit in money.** The proofs count it in exact units, and a test works it out again in dollars.
   That test also finds no rate within the margin beyond the band.
 - **The picture.** The tests read the SVG back by the labels on its axes, to a twentieth of a pixel.
   They check where each strip, curve, peak, shade, bar and price line is, and that each row of the
-  price table is what a new run at that price would say. They don't render it, so they can't see a
-  long label that runs into another.
+  price table is what a new run at that price would say. They don't render it, so apart from the
+  rates on the axis, they can't see a long label that runs into another.
 - **The words.** The cards and the summary give every answer, with its edge label.
 
 ### Checked at run time
