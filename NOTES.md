@@ -1,26 +1,11 @@
 # Notes
 
 ## Open questions about the spec
-- How close is "close to the best profit"? Taken as within 1 unit of money per unit of area ($1/ac),
-  as university nitrogen guides do. `--within` changes it.
-- When do shapes "fit about equally well"? Taken as Mallows' Cp within 4 of the closest fit's: a
-  shape's squared error is above the least by no more than four times the variance of one strip.
-  The textbook cutoff of 2 hid the true shape's answer in about one simulated trial in nine.
-- What is "profit"? Taken as the grain's value less the fertilizer's cost. Other costs don't depend
-  on the rate, so they would move the curve but not the choice.
-- Are whole units fine enough? The best profit is that of the best round rate, so a sharp corner
-  between two of them is missed. That's under $0.55/ac with nitrogen at $0.55/lb, but can pass the
-  margin if a unit is dear, as a gallon is. Tenths would mend it, and give answers like 178.6 lb/ac.
 - Should a near tie go to the lower rate? Where fertilizer exactly pays for itself over a stretch,
   rounding picks the rate: a slope of 1/3 with grain at $3 and fertilizer at $1 gives 2 lb/ac, and
   not 0 (edge). Both earn the same, and the whole stretch is shaded unless `--within` is 0.
 - Are "North" and "north" one block? Taken as two. A strip under a mistyped name is then a block of
   its own and has no say in the fit, and only the chart's count of blocks shows it.
-- Should dots keep clear of a neighboring rate's? Those at one rate are spread up to 16 pixels each
-  way so that none hides another. With eight blocks from 0 to 240, rates 10 apart just clear each
-  other, and closer ones mix. Each dot's tooltip has its true rate.
-- Should a file be read in spite of faults in its other columns? One that isn't UTF-8, or has a stray
-  quote as in `2" rain`, is refused with the reason.
 
 ## Rules that must always hold
 1. I'm never advised to use a rate outside those that I tested.
@@ -37,16 +22,25 @@
   Block names are compared exactly, apart from spaces around them. Rows with nothing in them are
   ignored. Any other bad row, such as one with no yield, or with more or fewer cells than the
   header, stops the run with its line number.
+- A file that isn't UTF-8, or has a stray quote as in `2" rain`, is refused with the reason, even if
+  the fault is in a column that's ignored.
 - Rates and yields run from 0 to 1,000,000, and prices from 0 to 1,000,000,000. Rates are rounded to
   four decimal places, and a price may have no more than four.
 - Blocks must be linked by shared rates, directly or through other blocks, or the trial is refused.
 - Strips are plotted at their adjusted yields, which keep the field's average.
+- Dots at one rate are spread up to 16 pixels each way, so those of very close rates may mix. Each
+  dot's tooltip has its true rate.
 - No shape bends upward, and a plateau is never reached from above. So a shape may come out as a
   straight or flat line. A curve may level off beyond the highest rate.
 - A plateau starts no earlier than the second rate, since a trial can't tell earlier starts apart.
 - Rates are chosen in whole units if the trial's ends are more than 50 and at most 5,000 apart. The
   step is a tenth down to 5 apart, ten up to 50,000 apart, and so on.
+- The best profit is that of the best round rate, so a sharp corner between two of them is missed.
+  That can cost more than the margin if a unit is dear, as a gallon is.
+- Profit is the grain's value less the fertilizer's cost. The margin is $1/ac by default.
 - Fitted yields are rounded to nine decimal places, and then a tie in profit goes to the lowest rate.
+- Shapes fit about equally well when Mallows' Cp is within 4 of the closest fit's: a shape's squared
+  error is above the least by no more than four times the variance of one strip.
 - Shapes are compared, with each other and with no response at all, only by differences between
   strips of one block. A card's typical miss is measured to the dots as they're plotted.
 - A shape that fits clearly worse is drawn faintly, and gives no rate. One block of three strips
