@@ -124,3 +124,20 @@ test "an older chart is replaced" with scenarios {
     expect read_file("chart.svg") == run_command("in.csv {priced}").stdout
   })
 }
+
+// Two blocks, with North's name spelled as given on its last row.
+fn trial_with_slip(spelling: Str) -> Text {
+  "block,rate,yield\nNorth,0,120\nNorth,80,180\nNorth,160,205\n{spelling},240,200\n"
+    + "South,0,110\nSouth,80,168\nSouth,160,196\nSouth,240,206\n"
+}
+
+const corn_prices = "--grain 4.5 --fertilizer 0.55"
+
+test "north and North are one block, shown as first spelled" with scenarios {
+  with_tool(() => {
+    slipped = run_command("- {corn_prices}", input: trial_with_slip("north"))
+    expect slipped.stderr.starts_with("Best rate: 118 to 175 lb/ac")
+    expect slipped.stdout.contains("Line 5: block North, 240 lb/ac")
+    expect slipped == run_command("- {corn_prices}", input: trial_with_slip("North"))
+  })
+}
