@@ -138,6 +138,31 @@ test "neither the ground nor the order of the rows changes what fertilizer is se
   }
 }
 
+// These are five blocks, since the last four differ in more than the case of A to Z.
+const block_names: List<Text> = ["abcdefghijklm nopqrstuvwxyz", "Été", "été", "rep [1]", "rep \{1}"]
+
+fn in_any_case(name: Str, edit rng: random.Rng) -> Text {
+  name.char_list()
+    .map(letter => if rng.below(2) == 0 { "{letter}" } else { "{letter}".upper_ascii() })
+    .join("")
+}
+
+test "the case of A to Z in a block's name changes nothing but how it's shown" (seed: u32) {
+  var rng = random.new(seed), first_spellings = Map<Text, Text>()
+  var mixed = List<Strip>(), shown = List<Text>()
+  strips = corn_trial(seed)
+  for strip in strips {
+    number = strip.block.to_int() else panic("the blocks are numbered")
+    block = in_any_case(block_names[number], edit rng)
+    shown.push(first_spellings.get_or_insert(strip.block, block))
+    mixed.push(Strip { ..strip, block })
+  }
+
+  (alike, slipped) = (advice_on(csv_of(strips)), advice_on(csv_of(mixed)))
+  expect slipped.fits == alike.fits
+  expect slipped.trial.strips.map(strip => strip.block) == shown
+}
+
 test "more fertilizer on the better ground isn't taken for a response" {
   advice =
     advice_on("block,rate,yield\nA,0,120\nA,50,120\nB,50,160\nB,100,160\nC,100,200\nC,150,200\n")
