@@ -4,8 +4,6 @@
 - Should a near tie go to the lower rate? Where fertilizer exactly pays for itself over a stretch,
   rounding picks the rate: a slope of 1/3 with grain at $3 and fertilizer at $1 gives 2 lb/ac, and
   not 0 (edge). Both earn the same, and the whole stretch is shaded unless `--within` is 0.
-- Are "North" and "north" one block? Taken as two. A strip under a mistyped name is then a block of
-  its own and has no say in the fit, and only the chart's count of blocks shows it.
 
 ## Rules that must always hold
 1. I'm never advised to use a rate outside those that I tested.
@@ -16,12 +14,14 @@
 5. When shapes fit about equally well, I see all their answers.
 6. Each of my strips is plotted once.
 7. Good or poor ground in one block is never mistaken for the fertilizer's effect.
+8. Changing the case of letters A to Z in a block's name never changes a rate that I'm advised.
 
 ## Other rules
 - Column names may be in any case and order, but block, rate and yield may each come only once.
-  Block names are compared exactly, apart from spaces around them. Rows with nothing in them are
-  ignored. Any other bad row, such as one with no yield, or with more or fewer cells than the
-  header, stops the run with its line number.
+  Rows with nothing in them are ignored. Any other bad row, such as one with no yield, or with more
+  or fewer cells than the header, stops the run with its line number.
+- Block names are compared exactly, apart from spaces around them and the case of A to Z. So "Été"
+  and "été" are two blocks.
 - A file that isn't UTF-8, or has a stray quote as in `2" rain`, is refused with the reason, even if
   the fault is in a column that's ignored.
 - Rates and yields run from 0 to 1,000,000, and prices from 0 to 1,000,000,000. Rates are rounded to

@@ -28,6 +28,8 @@ rates. Other columns are ignored, and a block may lack some rates.
     North,80,190.4
     North,160,214.0
 
+Names that differ only in capital and small letters (A to Z) are one block, shown as first spelled.
+
 | Option | Meaning |
 |-|-|
 | `--grain PRICE` | The price of one unit of grain. |
@@ -66,8 +68,8 @@ runs that finish, and don't rule out a crash or an endless loop.
 
 ### Only tested
 These are tested on examples, and most of them on generated trials too.
-- **Reading the file and the options.** Each row becomes one strip, and `--out` doesn't replace a
-  trial.
+- **Reading the file and the options.** Each row becomes one strip, the case of A to Z in a block's
+  name changes no answer, and `--out` doesn't replace a trial.
 - **Removing block differences.** Better ground in any block, or reversing the rows, leaves the
   shape of each curve as it was. Blocks that share no rate are refused.
 - **Fitting.** Each curve is of its own kind, and no curve in a plain sweep fits better. The proofs

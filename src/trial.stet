@@ -82,8 +82,14 @@ pub fn Trial.tested(self) -> Tested {
 pub fn read(text: Str) -> Trial {
   var rows = csv.reader(text, ',')
   columns = read_header(edit rows)
-  var strips = List<Strip>()
-  while next_filled(edit rows) { strips.push(read_strip(rows, columns)) }
+  var strips = List<Strip>(), first_spellings = Map<Text, Text>()
+  while next_filled(edit rows) {
+    // Names that differ only in the case of A to Z are one block.
+    strip = read_strip(rows, columns)
+    block = first_spellings.get_or_insert(strip.block.lower_ascii(), strip.block)
+    strips.push(Strip { ..strip, block })
+  }
+
   Trial(strips)
 }
 
