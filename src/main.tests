@@ -141,3 +141,13 @@ test "north and North are one block, shown as first spelled" with scenarios {
     expect slipped == run_command("- {corn_prices}", input: trial_with_slip("North"))
   })
 }
+
+test "a slip that can't be guessed is answered as it's written, with a caution" with scenarios {
+  with_tool(() => {
+    slipped = run_command("- {corn_prices}", input: trial_with_slip("Nroth"))
+    caution = "Caution: Block Nroth has only one rate. Check its name."
+    expect slipped.exit_code == 0 and slipped.stderr.starts_with("Best rate: 189 to 192 lb/ac")
+    expect slipped.stderr.ends_with("\n{caution}\n")
+    expect slipped.stdout.contains(">{caution}</text>")
+  })
+}
