@@ -1,4 +1,4 @@
-import ./samples { AnyRun, advice_on, labeled, spelled, two_blocks }
+import ./samples { AnyRun, AnyTrial, advice_on, labeled, spelled, two_blocks }
 
 expect Units {}.money(4.5) == "$4.50"
 expect Units {}.money(0.555) == "$0.555"
@@ -73,4 +73,30 @@ test "a shape's typical miss is the root mean square over the strips" {
   expect closeness(hump, Units {}) == "Quadratic; typical miss 1.00 bu/ac"
   rougher = advice_on(two_blocks(samples.hump, 3.0)).fits[0]
   expect closeness(rougher, Units {}) == "Quadratic; typical miss 3.00 bu/ac"
+}
+
+// The blocks whose strips all have the same rate, in the order that the file first names them.
+fn blocks_with_one_rate(strips: [trial.Strip]) -> List<Text> {
+  var names = List<Text>()
+  for strip in strips {
+    if strips.all(other => other.block != strip.block or other.rate == strip.rate) {
+      names.push_unique(strip.block)
+    }
+  }
+
+  names
+}
+
+test "the last caution is about blocks with one rate, just when there are any" (sample: AnyTrial) {
+  advice = advice_on(sample.csv())
+  text = summary(advice, Units {})
+  names = blocks_with_one_rate(advice.trial.strips)
+  expect text.count("only one rate") == min(names.size, 1)
+  if names.size == 1 {
+    expect text.ends_with("\nCaution: Block {names[0]} has only one rate. Check its name.")
+  } else if names.size > 1 {
+    expect text.ends_with(
+      "\nCaution: Block {names[0]} and {names.size - 1} more have only one rate. Check their names."
+    )
+  }
 }
