@@ -47,6 +47,9 @@
   rules out no shape.
 - A caution appears when the response could be chance (an F test at 5%), when no rate is repeated,
   when there are only three rates, and when an answer rests on a plateau at the second rate.
+- A last caution names the first block in the file whose strips all have one rate, and counts any
+  others. The chart cuts a name to 32 letters, or 16 of double width, and the summary has it whole.
+  A control character in it, such as a line break, is shown as U+FFFD.
 - The price panel runs from free fertilizer to twice its price. If it's free already, the panel runs
   to a fifth of the grain's price.
 - A trial is refused if a shape that would answer predicts a yield of more than about nine billion.

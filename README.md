@@ -29,6 +29,8 @@ rates. Other columns are ignored, and a block may lack some rates.
     North,160,214.0
 
 Names that differ only in capital and small letters (A to Z) are one block, shown as first spelled.
+Any other slip, such as "Nroth", makes a new block. If all of a block's strips have one rate, a
+caution asks you to check its name. A slip that's repeated at two rates goes unnoticed.
 
 | Option | Meaning |
 |-|-|

@@ -23,7 +23,12 @@ pub data Fit {
 pub data Answer { response: Response, best: Best, band: Band }
 
 // Reasons to trust the answers less than their precision suggests.
-pub type Caution = no_clear_response | unrepeated | three_rates | level_by_second_rate
+pub type Caution =
+  | no_clear_response
+  | unrepeated
+  | three_rates
+  | level_by_second_rate
+  | one_rate_blocks(first: Text, others: Int)
 
 // A curve can swing far between rates when others are almost the same.
 pub data WildFit {}
@@ -111,14 +116,22 @@ pub fn advise(trial: Trial, prices: Prices, margin: Price) -> Advice {
     fits.push(Fit { shape, curve: curves[i], typical_miss, answer })
   }
 
-  cautions = Caution.all.filter(caution => match caution {
-    :no_clear_response => yardstick.could_be_chance(blocks.error_within(trial, _ => 0.0))
-    :unrepeated => trial.strips.size == trial.rates.size
-    :three_rates => trial.rates.size == 3
-    :level_by_second_rate => fits.any(fit => fit.is_level_by_second_rate(trial))
-  })
-
+  cautions = cautions_about(trial, fits, yardstick)
   Advice { trial, adjusted, prices, margin, fits, cautions }
+}
+
+fn cautions_about(trial: Trial, fits: [Fit], yardstick: Yardstick) -> List<Caution> {
+  var cautions = List<Caution>()
+  if yardstick.could_be_chance(blocks.error_within(trial, _ => 0.0)) {
+    cautions.push(:no_clear_response)
+  }
+
+  if trial.strips.size == trial.rates.size { cautions.push(:unrepeated) }
+  if trial.rates.size == 3 { cautions.push(:three_rates) }
+  if fits.any(fit => fit.is_level_by_second_rate(trial)) { cautions.push(:level_by_second_rate) }
+  names = blocks.with_one_rate(trial)
+  if names.first() is some(first) { cautions.push(:one_rate_blocks(first, names.size - 1)) }
+  cautions
 }
 
 // In two runs on one trial, the same shapes answer, and none advises more at the dearer price.

@@ -12,6 +12,9 @@ import ./yield_panel
 const width = 1060.0
 const margin = 32.0
 
+// A caution has room for a block's name of this many letters, even if they're the widest.
+const name_columns = 32
+
 pub fn draw(advice: Advice, units: Units, title: Str) -> Text {
   x = RateAxis(advice.trial)
   var parts: List<Html> = [
@@ -23,7 +26,8 @@ pub fn draw(advice: Advice, units: Units, title: Str) -> Text {
   var y = 117.0
   for caution in advice.cautions {
     y += 19.0
-    parts.push(svg.text("caution bold", margin, y, "Caution: {words.caution(caution)}"))
+    text = "Caution: {words.caution(caution, name_columns)}"
+    parts.push(svg.text("caution bold", margin, y, text))
   }
 
   y += 18.0

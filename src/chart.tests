@@ -141,6 +141,17 @@ test "cautions and the meaning of an edge are on the chart" {
   expect texts(chart, "caution small")[0] == "This is the highest rate tested. More may pay."
 }
 
+test "a long name is cut short in the chart's caution, and whole in the summary" {
+  // The second letter is twice as wide, and the third is an e with a separate accent.
+  (letter, shown) = each(("W", 31), ("北", 15), ("e\u{301}", 31))
+  name = letter.repeat(300)
+  advice = advice_on(two_blocks(samples.ramp, 0.5) + "{name},50,125\nC,50,125\n")
+  rest = "and 1 more have only one rate. Check their names."
+  expect texts(draw(advice, Units {}, "Trial"), "caution bold")
+    == ["Caution: Block {letter.repeat(shown)}… {rest}"]
+  expect words.summary(advice, Units {}).ends_with("\nCaution: Block {name} {rest}")
+}
+
 test "the top of the chart says what the summary does" (run: AnyRun) {
   advice = run.advice()
   chart = draw(advice, Units {}, "Trial")

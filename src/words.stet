@@ -1,4 +1,6 @@
 // Puts advice into words, for both the chart and the terminal.
+import printf
+import unicode
 import ./advice { Advice, Caution, Fit }
 import ./profit { Band, Best, Edge, Price }
 import ./trial { Rate }
@@ -76,11 +78,21 @@ pub fn prices(advice: Advice, units: Units) -> Text {
     + "Nearly best means within {units.money(advice.margin)}/{units.area} of the best profit."
 }
 
-pub table caution(which: Caution) -> Str {
-  :no_clear_response    => "Yield shows no clear response to the rate: these curves could be chance."
-  :unrepeated           => "No rate was repeated, so the curves may be following the ground."
-  :three_rates          => "Three rates say little about the shape. Five or more would say more."
-  :level_by_second_rate => "A shape is already level at the second rate, so a lower one might do as well."
+// A block's name is kept to one line, and cut short if it's wider than `name_columns`.
+pub fn caution(which: Caution, name_columns: Int? = none) -> Text {
+  match which {
+    :no_clear_response => "Yield shows no clear response to the rate: these curves could be chance."
+    :unrepeated => "No rate was repeated, so the curves may be following the ground."
+    :three_rates => "Three rates say little about the shape. Five or more would say more."
+    :level_by_second_rate =>
+      "A shape is already level at the second rate, so a lower one might do as well."
+    :one_rate_blocks(first, others) => {
+      var name = printf.replace_control_chars(first)
+      if name_columns is some(columns) { name = unicode.truncate(name, columns) }
+      if others == 0 { return "Block {name} has only one rate. Check its name." }
+      "Block {name} and {others} more have only one rate. Check their names."
+    }
+  }
 }
 
 fn answer_line(fit: Fit, units: Units) -> Text {

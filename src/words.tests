@@ -100,3 +100,9 @@ test "the last caution is about blocks with one rate, just when there are any" (
     )
   }
 }
+
+test "a line break in a block's name doesn't add a line to the summary" {
+  advice = advice_on(two_blocks(samples.ramp, 0.5) + "\"North\nend\",50,125\n")
+  expect summary(advice, Units {})
+    .ends_with("\nCaution: Block North\u{FFFD}end has only one rate. Check its name.")
+}
