@@ -151,3 +151,33 @@ test "a slip that can't be guessed is answered as it's written, with a caution" 
     expect slipped.stdout.contains(">{caution}</text>")
   })
 }
+
+// With grain at $3 and fertilizer at $1, every rate earns $300.
+const break_even = "block,rate,yield\nA,0,100\nA,90,130\nA,180,160\nA,270,190\n"
+
+test "if every rate earns the same, the lowest is best and all are shaded" with scenarios {
+  with_tool(() => {
+    summary = run_command("- --grain 3 --fertilizer 1 --within 0", input: break_even).stderr
+    expect summary.starts_with("Best rate: 0 lb/ac (edge)\n")
+    expect summary.count("best 0 lb/ac (edge), nearly best 0 to 270 lb/ac") == 3
+  })
+}
+
+test "a hundredth of a cent for each pound isn't a tie" with scenarios {
+  with_tool(() => {
+    summary = run_command("- --grain 3 --fertilizer 0.9999", input: break_even).stderr
+    expect summary.starts_with("Best rate: 270 lb/ac (edge)\n")
+  })
+}
+
+test "free fertilizer is best where yield levels off, in any units" with scenarios {
+  bushels = "A,0,100\nA,50,125\nA,100,150\nA,150,165\nA,200,165\nA,250,165\n"
+  kilograms = "A,0,6000\nA,50,7500\nA,100,9000\nA,150,9900\nA,200,9900\nA,250,9900\n"
+  metric = "--grain 0.2 --grain-unit kg --fertilizer-unit kg --area-unit ha"
+  with_tool(() => {
+    expect run_command("- --fertilizer 0 --grain 5", input: "block,rate,yield\n" + bushels).stderr
+      .contains("best 130 lb/ac, nearly best 130 to 250 lb/ac")
+    expect run_command("- --fertilizer 0 {metric}", input: "block,rate,yield\n" + kilograms).stderr
+      .contains("best 130 kg/ha, nearly best 130 to 250 kg/ha")
+  })
+}
