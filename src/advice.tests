@@ -1,5 +1,5 @@
 import random
-import ./samples { AnyRun, AnyTrial, advice_on, corn_trial, csv_of, two_blocks }
+import ./samples { AnyRun, AnyTie, AnyTrial, advice_at, advice_on, corn_trial, csv_of, two_blocks }
 import ./trial as trials { Rate, Strip }
 
 // In the order hump, line, curve.
@@ -255,4 +255,16 @@ test "no whole pound beats the best rate, or is wrongly left unshaded" (run: Any
       if loss < F64(advice.margin) - 1e-6 { expect answer.band.low <= rate <= answer.band.high }
     }
   }
+}
+
+fn expect_tie(text: Str, prices: Prices, from: Int, to: Int) {
+  line = advice_at(text, prices, 0).fits[1].answer else panic("the yields follow a line")
+  expect line.best.point.rate == trials.Amount(from)
+  expect line.band == profit.Band { low: trials.Amount(from), high: trials.Amount(to) }
+}
+
+// The ties are known from how the trial was made, and not from any profit that the code works out.
+test "of rates that earn the same, the lowest is best and just those are shaded" (tie: AnyTie) {
+  expect_tie(tie.csv(), tie.prices(), tie.rate(0), tie.join())
+  expect_tie(tie.csv(), Prices { ..tie.prices(), fertilizer: 0 }, tie.join(), tie.rate(5))
 }

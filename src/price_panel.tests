@@ -1,6 +1,6 @@
 import ./advice { advise }
 import ./picture { Picture, Plot, attribute, baseline, center, corners, is_near, text_of }
-import ./samples { AnyRun, advice_at, advice_on, two_blocks }
+import ./samples { AnyRun, AnyTie, advice_at, advice_on, two_blocks }
 import ./shapes { Shape }
 import ./trial { Rate }
 
@@ -89,6 +89,16 @@ fn expect_table(advice: Advice) {
 
 test "each row of the table is what a new run at that price would say" (run: AnyRun) {
   expect_table(run.advice())
+}
+
+test "the line and the table give the lowest of the rates that earn the same" (tie: AnyTie) {
+  plot = Picture(advice_at(tie.csv(), tie.prices(), 1)).price
+  (join, edge) = ("{tie.join()}", "{tie.rate(0)} (edge)")
+  expect plot.y.labels.map(label => cell_at(plot, "line_plateau", label.at))
+    == [join, join, edge, edge, edge]
+  for step, spot in corners(plot.only("curve sweep line_plateau")) {
+    expect is_near(spot.x, plot.x.at(F64(if step < 20 { tie.join() } else { tie.rate(0) })))
+  }
 }
 
 test "three answers that disagree each have their own line and column" {

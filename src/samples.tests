@@ -85,6 +85,44 @@ pub fn csv_of(strips: [Strip]) -> Text {
   "block,rate,yield\n" + strips.map(strip => "{strip.block},{strip.rate},{strip.yield}\n").join("")
 }
 
+// Yield rises in a line whose slope just pays for the fertilizer, and is level from `join()` on.
+// The prices may be in a currency of any size, and the yields run from tiny to huge with them.
+pub data AnyTie {
+  lowest: u8,
+  gap: u8,
+  past_second: u8,
+  base: u8,
+  noise: u8,
+  grain: u16,
+  fertilizer: u8,
+  zeros: Few,
+}
+
+pub fn AnyTie.rate(self, i: Int) -> Int { @lowest + i * (11 + @gap % 80) }
+
+pub fn AnyTie.join(self) -> Int { @rate(2) - @past_second % (@rate(1) - @rate(0)) }
+
+pub fn AnyTie.prices(self) -> Prices {
+  cent = 100 * 10.pow(@zeros)
+  Prices {
+    grain: Money.units(cent * (Int(@grain) + 1)),
+    fertilizer: Money.units(cent * (Int(@fertilizer) + 1)),
+  }
+}
+
+pub fn AnyTie.csv(self) -> Text {
+  slope = F64(@prices().fertilizer) / F64(@prices().grain)
+
+  // Two strips miss the plateau by the same amount each way, which doesn't move the best line.
+  miss = F64(@rate(1) - @rate(0)) * F64(@noise) / 2550.0
+  var text = "block,rate,yield\n"
+  for i, wobble in [0.0, 0.0, 0.0, miss, -miss, 0.0] {
+    text.add("A,{@rate(i)},{slope * (F64(@base + min(@rate(i), @join())) + wobble)}\n")
+  }
+
+  text
+}
+
 // A likely trial at likely prices, or any trial at any prices and margin, in cents.
 pub type AnyRun = likely(seed: u32) | odd(AnyTrial, grain: u16, fertilizer: u16, margin: u16)
 
