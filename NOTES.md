@@ -1,15 +1,14 @@
 # Notes
 
 ## Open questions about the spec
-- Should a near tie go to the lower rate? Where fertilizer exactly pays for itself over a stretch,
-  rounding picks the rate: a slope of 1/3 with grain at $3 and fertilizer at $1 gives 2 lb/ac, and
-  not 0 (edge). Both earn the same, and the whole stretch is shaded unless `--within` is 0.
+None.
 
 ## Rules that must always hold
 1. I'm never advised to use a rate outside those that I tested.
 2. A best rate that is the lowest or highest that I tested is labeled as being at the edge.
-3. Under each shape, no rate that I could be advised earns more than its best rate, and its nearly
-   best rates come within my margin of that profit.
+3. Under each shape, of rates that earn the same I'm advised the lowest, and no rate that I could be
+   advised beats it by more than the allowance in README.md. Its nearly best rates come within my
+   margin, and that allowance, of the highest profit.
 4. Dearer fertilizer never raises a shape's best rate.
 5. When shapes fit about equally well, I see all their answers.
 6. Each of my strips is plotted once.
@@ -38,7 +37,7 @@
 - The best profit is that of the best round rate, so a sharp corner between two of them is missed.
   That can cost more than the margin if a unit is dear, as a gallon is.
 - Profit is the grain's value less the fertilizer's cost. The margin is $1/ac by default.
-- Fitted yields are rounded to nine decimal places, and then a tie in profit goes to the lowest rate.
+- Fitted yields are rounded to nine decimal places.
 - Shapes fit about equally well when Mallows' Cp is within 4 of the closest fit's: a shape's squared
   error is above the least by no more than four times the variance of one strip.
 - Shapes are compared, with each other and with no response at all, only by differences between

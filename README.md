@@ -44,6 +44,16 @@ caution asks you to check its name. A slip that's repeated at two rates goes unn
 It exits with 1 for a trial that it can't use, 2 for a wrong option or an unreadable file, and 3 if
 the chart couldn't be written.
 
+## Ties
+Arithmetic leaves each profit very slightly off, so profits within a tiny **allowance** count as the
+same. It's one fifty-millionth of the value of the highest yield on a shape's curve, where a yield
+under 1 counts as 1. With 200 bu/ac at $5, that's $0.00002/ac. It's under a hundredth of a cent for
+any crop that's worth less than $5,000/ac.
+
+The best rate is the lowest whose profit is within the allowance of the highest, in the price panel
+and its table too. The allowance is also added to the margin, so `--within 0` shades all the rates
+that tie.
+
 ## What's proved and what's tested
 ### Proved
 The proofs start from the strips that were read, and end at the answers that are handed to the chart
@@ -56,9 +66,10 @@ in your options.
   pound, if the ends are more than 50 and at most 5,000 apart.
 - No best or nearly best rate lies outside those tested.
 - A best rate is marked as an edge just when it's the lowest or highest tested.
-- None of those rates earns more than the best one, and each lower one earns less. A rate between
-  two of them may earn a little more.
-- Those in the nearly best band are all within the margin, and the next on either side is not.
+- None of those rates beats the best one by more than the allowance. Each lower one earns less, and
+  is beaten by more than the allowance. A rate between two of them may earn a little more.
+- Those in the nearly best band all come within the margin plus the allowance of the highest profit,
+  and the next on either side does not.
 - The rates called nearly best under all the answers are just those that lie in each of their bands.
 - Of two runs on one trial with the same price of grain, the one with dearer fertilizer never gives
   a shape a higher best rate.
@@ -80,6 +91,8 @@ These are tested on examples, and most of them on generated trials too.
   escape a caution, however the blocks are laid out.
 - **Profit in money.** The proofs count it in exact units, and a test works it out again in dollars.
   That test also finds no rate within the margin beyond the band.
+- **That the allowance covers the arithmetic.** Trials that are built to tie, with yields and prices
+  of many sizes, get the lowest of the tied rates.
 - **The picture.** The tests read the SVG back by the labels on its axes, to a twentieth of a pixel.
   They check where each strip, curve, peak, shade, bar and price line is, and that each row of the
   price table is what a new run at that price would say. They don't render it, so apart from the

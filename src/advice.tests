@@ -93,22 +93,34 @@ test "from the file to the answer, dearer fertilizer never raises a rate" (
 
 // The proofs count profit in the code's own exact units, and stop at the ends of the band. This
 // counts it in plain dollars, and looks at the rates beyond the band too.
-test "no rate earns more than the best, and the band has all that come close" (run: AnyRun) {
+test "no rate beats the best beyond a tie, and the band has all that come close" (run: AnyRun) {
   advice = run.advice()
   for fit in advice.fits {
     answer = fit.answer else continue
     best = dollars(fit.curve, answer.best.point.rate, advice.prices)
+    allowance = allowance_in_dollars(answer, advice.prices)
+    highest = answer.response.points
+        .map(point => dollars(fit.curve, point.rate, advice.prices))
+        .max_by(amount => amount)
+      else panic("there are rates")
     for point in answer.response.points {
       // Yields are rounded to nine places, and grain here costs less than $1,000.
-      loss = best - dollars(fit.curve, point.rate, advice.prices)
-      expect loss >= -1e-6
+      loss = highest - dollars(fit.curve, point.rate, advice.prices)
+      if point.rate < answer.best.point.rate { expect loss >= allowance - 1e-6 }
       if answer.band.low <= point.rate <= answer.band.high {
-        expect loss <= F64(advice.margin) + 1e-6
+        expect loss <= F64(advice.margin) + allowance + 1e-6
       } else {
-        expect loss >= F64(advice.margin) - 1e-6
+        expect loss >= F64(advice.margin) + allowance - 1e-6
       }
     }
+
+    expect highest - best <= allowance + 1e-6
   }
+}
+
+fn allowance_in_dollars(answer: Answer, prices: Prices) -> F64 {
+  top = answer.response.points.map(point => point.yield).max() else panic("there are rates")
+  F64(prices.grain) * max(F64(top), 1.0) / 50_000_000.0
 }
 
 fn dollars(curve: Curve, rate: Rate, prices: Prices) -> F64 {
@@ -248,10 +260,11 @@ test "no whole pound beats the best rate, or is wrongly left unshaded" (run: Any
   for fit in advice.fits {
     answer = fit.answer else continue
     best = dollars(fit.curve, answer.best.point.rate, advice.prices)
+    allowance = allowance_in_dollars(answer, advice.prices)
     for pounds in tested.lowest.to_int(:up)..=tested.highest.to_int(:down) {
       rate: Rate = trials.Amount(pounds)
       loss = best - dollars(fit.curve, rate, advice.prices)
-      expect loss >= -1e-6
+      expect loss >= -allowance - 1e-6
       if loss < F64(advice.margin) - 1e-6 { expect answer.band.low <= rate <= answer.band.high }
     }
   }

@@ -103,39 +103,71 @@ fn rate_step(tested: Tested) -> Int {
   step
 }
 
-// The position of the most profitable point. Of several that tie, it's the lowest rate.
+// Fitting and rounding leave each yield a little off, and more so if yields are large. So profits
+// are the same if they differ by the value of one part in this many of the highest yield.
+const tie_parts = 50_000_000
+
+// It mustn't depend on the fertilizer's price, or a dearer price could raise the best rate.
+fn Response.allowance(self, prices: Prices) -> i128 {
+  claim result == @allowance_of(prices) and result >= 0
+
+  // Rounding to nine places doesn't shrink with the yields, so any under 1 count as 1.
+  top = @points.map(point => point.yield.units).max() else panic("there are points")
+  i128(prices.grain.units) * i128(max(top, Yield(1).units) / tie_parts)
+}
+
+spec fn Response.allowance_of(self, prices: Prices) -> Int {
+  top = @points.map(point => point.yield.units).max() else 0
+  prices.grain.units * (max(top, 1_000_000_000) / 50_000_000)
+}
+
+fn Response.highest_profit(self, prices: Prices) -> i128 {
+  claim every point in @points { profit_of(point, prices) <= result }
+  claim any point in @points { profit_of(point, prices) == result }
+
+  top = @points.max_by(point => exact_profit(point, prices)) else panic("there are points")
+  exact_profit(top, prices)
+}
+
+// No rate earns more than this point by more than `gap`.
+spec fn Response.comes_within(self, gap: Int, point: Point, prices: Prices) -> Bool {
+  every other in @points { profit_of(other, prices) <= profit_of(point, prices) + gap }
+}
+
+// The position of the lowest rate that ties with the most profitable.
 fn Response.peak(self, prices: Prices) -> Int {
   claim 0 <= result < @points.size
-  claim every point in @points {
-    profit_of(point, prices) <= profit_of(@points[result], prices)
-  }
+  claim @comes_within(@allowance_of(prices), @points[result], prices)
+  claim every i in 0..result { not @comes_within(@allowance_of(prices), @points[i], prices) }
 
-  claim every i in 0..result {
-    profit_of(@points[i], prices) < profit_of(@points[result], prices)
-  }
-
-  var peak = 0
-  for i in 1..@points.size {
-    if exact_profit(@points[i], prices) > exact_profit(@points[peak], prices) { peak = i }
-  }
-
-  peak
+  least = @highest_profit(prices) - @allowance(prices)
+  @points.find_where(point => exact_profit(point, prices) >= least)
+    else panic("the most profitable ties with itself")
 }
 
 pub type Edge = lowest | highest
 
 pub data Best { point: Point, edge: Edge? }
 
-// No rate earns more than this point, and every lower rate earns less.
+// This point is the lowest whose profit is within the allowance of the highest.
 pub spec fn Response.is_best(self, best: Point, prices: Prices) -> Bool {
-  @points.has(best) and every point in @points {
-    profit_of(point, prices) <= profit_of(best, prices)
-      and (if point.rate < best.rate { profit_of(point, prices) < profit_of(best, prices) })
+  gap = @allowance_of(prices)
+  @points.has(best) and @comes_within(gap, best, prices) and every point in @points {
+    if point.rate < best.rate { not @comes_within(gap, point, prices) }
   }
 }
 
 pub fn Response.best(self, prices: Prices) -> Best {
   claim @is_best(result.point, prices)
+
+  // No rate beats it by more than the allowance, and every lower rate earns less.
+  claim every point in @points {
+    profit_of(point, prices) <= profit_of(result.point, prices) + @allowance_of(prices)
+      and (if point.rate < result.point.rate {
+        profit_of(point, prices) < profit_of(result.point, prices)
+      })
+  }
+
   claim @tested.lowest <= result.point.rate <= @tested.highest
   claim (result.edge == :lowest) == (result.point.rate == @tested.lowest)
   claim (result.edge == :highest) == (result.point.rate == @tested.highest)
@@ -153,13 +185,24 @@ pub proof fn dearer_fertilizer_never_raises_the_best_rate(
   require cheap.grain == dear.grain, cheap.fertilizer <= dear.fertilizer
 
   claim response.best(dear).point.rate <= response.best(cheap).point.rate
+
+  // Whatever beats the cheap answer at the dear price has a lower rate, or it would have beaten it
+  // by even more at the cheap price.
+  was = response.best(cheap).point
+  prove response.allowance_of(dear) == response.allowance_of(cheap)
+  prove every point in response.points {
+    if point.rate >= was.rate {
+      profit_of(point, dear) - profit_of(was, dear)
+        <= profit_of(point, cheap) - profit_of(was, cheap)
+    }
+  }
 }
 
 // The rates from low to high, including both.
 pub data Band { low: Rate, high: Rate }
 
-// The band is the unbroken run of rates around the best that give up no more than `margin` of its
-// profit. It stops only where the next rate falls short.
+// The band is the unbroken run of rates around the best that give up no more than `margin` and the
+// allowance from the highest profit. It stops only where the next rate falls short.
 pub spec fn Response.is_nearly_best(
   self,
   band: Band,
@@ -167,16 +210,16 @@ pub spec fn Response.is_nearly_best(
   prices: Prices,
   margin: Price,
 ) -> Bool {
-  enough = profit_of(best, prices) - margin.units * 1_000_000_000
+  gap = margin.units * 1_000_000_000 + @allowance_of(prices)
   @tested.lowest <= band.low <= best.rate <= band.high <= @tested.highest
     and @points.any(point => point.rate == band.low)
     and @points.any(point => point.rate == band.high)
     and (every point in @points {
-      if band.low <= point.rate <= band.high { profit_of(point, prices) >= enough }
+      if band.low <= point.rate <= band.high { @comes_within(gap, point, prices) }
     })
     and (every i in 1..@points.size {
-      (if @points[i].rate == band.low { profit_of(@points[i - 1], prices) < enough })
-        and (if @points[i - 1].rate == band.high { profit_of(@points[i], prices) < enough })
+      (if @points[i].rate == band.low { not @comes_within(gap, @points[i - 1], prices) })
+        and (if @points[i - 1].rate == band.high { not @comes_within(gap, @points[i], prices) })
     })
 }
 
@@ -184,9 +227,23 @@ pub fn Response.nearly_best(self, prices: Prices, margin: Price) -> Band {
   claim @is_nearly_best(result, @best(prices).point, prices, margin)
 
   peak = @peak(prices)
-  least = exact_profit(@points[peak], prices) - i128(margin.units) * 1_000_000_000
+  least = @highest_profit(prices) - @allowance(prices) - i128(margin.units) * 1_000_000_000
+  spec gap = margin.units * 1_000_000_000 + @allowance_of(prices)
+  prove every point in @points {
+    @comes_within(gap, point, prices) == (profit_of(point, prices) >= least)
+  }
+
   var low = peak, high = peak
   while low > 0 and exact_profit(@points[low - 1], prices) >= least { low -= 1 }
   while high + 1 < @points.size and exact_profit(@points[high + 1], prices) >= least { high += 1 }
+  prove every i in low..high + 1 { profit_of(@points[i], prices) >= least }
+  prove every i, point in @points {
+    if @points[low].rate <= point.rate <= @points[high].rate { low <= i <= high }
+  }
+
+  prove every point in @points {
+    if @points[low].rate <= point.rate <= @points[high].rate { @comes_within(gap, point, prices) }
+  }
+
   Band { low: @points[low].rate, high: @points[high].rate }
 }

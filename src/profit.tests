@@ -37,6 +37,26 @@ test "a tie goes to the lowest rate" {
   expect plateau.best(Prices { grain: 5, fertilizer: 0 }).point.rate == 90
 }
 
+// Yields at the rates 0, 1 and 2, and level from there to 100.
+fn three_steps(yields: [F64]) -> Response {
+  response_of(0, 100, rate => yields[rate.to_int_clamped(0, 2)])
+}
+
+const free = Prices { grain: 5, fertilizer: 0 }
+
+test "the allowance is a fifty-millionth of the highest yield, or of 1" {
+  expect three_steps([199.999996, 200.0, 200.0]).best(free).point.rate == 0
+  expect three_steps([199.999995999, 200.0, 200.0]).best(free).point.rate == 1
+  expect three_steps([0.00999998, 0.01, 0.01]).best(free).point.rate == 0
+  expect three_steps([0.009999979, 0.01, 0.01]).best(free).point.rate == 1
+}
+
+test "the allowance is measured from the highest profit, and doesn't add up along the rates" {
+  creeping = three_steps([199.999994, 199.999997, 200.0])
+  expect creeping.best(free).point.rate == 1
+  expect creeping.nearly_best(free, 0) == Band { low: 1, high: 100 }
+}
+
 test "the rates between the edges are round ones, whatever the unit" {
   pounds = response_of(33.6, 200, _ => 1.0).points.map(point => point.rate)
   expect pounds[..3] == [33.6, 34, 35] and pounds.size == 168
