@@ -1,5 +1,5 @@
 // These tests run the real main on a simulated machine.
-import server/scenarios { CommandResult, read_file, run_command, write_file }
+import server/scenarios { CommandResult, read_file, read_file_bytes, run_command, write_file }
 import ./samples { AnyTrial }
 
 const small_trial = "block,rate,yield\nA,0,100\nA,100,175\nA,200,200\n"
@@ -114,6 +114,20 @@ test "no trial is lost to a chart, whatever is being read" (sample: AnyTrial) wi
     write_file("kept.csv", kept)
     expect run_command("{source} {priced} -o kept.csv", input: small_trial).exit_code == 2
     expect read_file("kept.csv") == kept
+  })
+}
+
+test "a trial that isn't UTF-8 is never replaced either" with scenarios {
+  // B0 is a spreadsheet's degree sign. It's in a note, and then in the header.
+  (before, after) = each(
+    ("block,rate,yield,note\nA,0,100,30", "\nA,100,175,\nA,200,200,\n"),
+    ("block,rate,yield,", "F\nA,0,100,30\nA,100,175,30\nA,200,200,30\n"),
+  )
+  kept = concat([before, [0xB0], after])
+  with_tool(() => {
+    write_file("kept.csv", kept)
+    expect run_command("in.csv {priced} -o kept.csv").exit_code == 2
+    expect read_file_bytes("kept.csv") == kept
   })
 }
 
