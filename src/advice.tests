@@ -49,6 +49,28 @@ test "there's no caution about the second rate when the first is best" {
   expect advice_on(two_blocks([150.0, 151.0, 151.0, 151.0], 0.0)).cautions.is_empty()
 }
 
+test "a plateau past the third rate has no caution, though the rates start at 100" {
+  text = "block,rate,yield\nA,100,160\nA,140,176\nA,180,192\nA,220,200\nA,260,200\n"
+    + "B,100,170\nB,140,186\nB,180,202\nB,220,210\nB,260,210\n"
+  advice = advice_at(text, Prices { grain: 4.5, fertilizer: 0.55 }, 1)
+  expect best_rates(advice) == [none, 200, none]
+  expect advice.cautions.is_empty()
+}
+
+test "wherever the rates start, that caution comes just when yield is level by the second" (
+  lowest: u8,
+  gap: u8,
+  beyond: u8,
+) {
+  (step, late) = (Int(gap) + 1, each(0, 1, Int(beyond)))
+  var text = "block,rate,yield\n"
+  for dose in [0, step, 2 * step, 3 * step, 4 * step] {
+    text.add("A,{lowest + dose},{100 + min(dose, step + late)}\n")
+  }
+
+  expect advice_on(text).cautions.has(:level_by_second_rate) == (late == 0)
+}
+
 test "a curve that swings out of all reason is refused" {
   expect advice_on("block,rate,yield\nA,0,0\nA,0.0001,1000\nA,1000000,0\n") fails WildFit {}
 }
