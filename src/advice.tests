@@ -71,6 +71,21 @@ test "wherever the rates start, that caution comes just when yield is level by t
   expect advice_on(text).cautions.has(:level_by_second_rate) == (late == 0)
 }
 
+test "one block with each rate twice has no caution" {
+  text = "block,rate,yield\nA,0,120\nA,80,180\nA,160,205\nA,240,200\n"
+    + "A,0,118\nA,80,176\nA,160,204\nA,240,206\n"
+  advice = advice_at(text, Prices { grain: 4.5, fertilizer: 0.55 }, 1)
+  expect best_rates(advice) == [168, 115, 154]
+  expect advice.cautions.is_empty()
+}
+
+test "the caution about repeats comes just when no two strips share a rate" (sample: AnyTrial) {
+  advice = advice_on(sample.csv())
+  strips = advice.trial.strips
+  is_repeated = strips.any(a => strips.any(b => a.line != b.line and a.rate == b.rate))
+  expect advice.cautions.has(:unrepeated) == not is_repeated
+}
+
 test "a curve that swings out of all reason is refused" {
   expect advice_on("block,rate,yield\nA,0,0\nA,0.0001,1000\nA,1000000,0\n") fails WildFit {}
 }
