@@ -131,6 +131,15 @@ test "a trial that isn't UTF-8 is never replaced either" with scenarios {
   })
 }
 
+test "a trial with a stray quote in its header isn't replaced" with scenarios {
+  kept = "block,rate,yield,2\" rain\nA,0,100,no\nA,100,175,no\nA,200,200,yes\n"
+  with_tool(() => {
+    write_file("kept.csv", kept)
+    expect run_command("in.csv {priced} -o kept.csv").exit_code == 2
+    expect read_file("kept.csv") == kept
+  })
+}
+
 test "an older chart is replaced" with scenarios {
   with_tool(() => {
     expect run_command("in.csv {priced} --title block,rate,yield -o chart.svg").exit_code == 0
