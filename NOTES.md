@@ -53,4 +53,5 @@ None.
   to a fifth of the grain's price.
 - A trial is refused if a shape that would answer predicts a yield of more than about nine billion.
 - `--out` never replaces a file whose header names block, rate and yield, nor one that it can't read.
-  Any other file is replaced, even one that was being turned into a trial on its way through a pipe.
+  That holds even if the file would be refused as a trial. Any other file is replaced, even one in
+  UTF-16, or one that was being turned into a trial on its way through a pipe.

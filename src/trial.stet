@@ -93,8 +93,13 @@ pub fn read(text: Str) -> Trial {
   Trial(strips)
 }
 
-// Whether the text begins as a trial does, whatever is wrong with its rows.
+// Whether the text begins as a trial does, whatever else is wrong with it.
 pub fn has_header(text: Str) -> Bool {
+  // A stray quote or a lone CR stops the reader, so the second look is without them.
+  has_strict_header(text) or has_strict_header(text.replace("\"", "").replace("\r", "\n"))
+}
+
+fn has_strict_header(text: Str) -> Bool {
   var rows = csv.reader(text, ',')
   _ = read_header(edit rows) catch e { return e is csv.ParseError { kind: :duplicate_column, .. } }
 
