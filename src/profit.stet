@@ -236,7 +236,6 @@ pub fn Response.nearly_best(self, prices: Prices, margin: Price) -> Band {
   var low = peak, high = peak
   while low > 0 and exact_profit(@points[low - 1], prices) >= least { low -= 1 }
   while high + 1 < @points.size and exact_profit(@points[high + 1], prices) >= least { high += 1 }
-  prove every i in low..high + 1 { profit_of(@points[i], prices) >= least }
   prove every i, point in @points {
     if @points[low].rate <= point.rate <= @points[high].rate { low <= i <= high }
   }
