@@ -14,13 +14,21 @@ None.
 6. Each of my strips is plotted once.
 7. Good or poor ground in one block is never mistaken for the fertilizer's effect.
 8. Changing the case of letters A to Z in a block's name never changes a rate that I'm advised.
+9. The rate to apply lies within every trial's tested rates, and no rate that I could be advised
+   beats its average profit by more than the allowance.
+10. Dearer fertilizer never raises the rate to apply.
+11. One trial's strips never change another trial's own answers.
+12. My usual rate never changes the advice, and is never judged outside the shared range.
+13. Money given up is never below zero.
 
 ## Other rules
 - Column names may be in any case and order, but block, rate and yield may each come only once.
   Rows with nothing in them are ignored. Any other bad row, such as one with no yield, or with more
   or fewer cells than the header, stops the run with its line number.
-- Block names are compared exactly, apart from spaces around them and the case of A to Z. So "Été"
-  and "été" are two blocks.
+- Names of blocks and trials are compared exactly, apart from spaces around them and the case of A
+  to Z. So "Été" and "été" are two blocks. A block is shown as first spelled in its own trial.
+- With `--by`, a bad row is refused with its trial's name and its line in the whole file. A row with
+  too many or too few cells gets only the line, since its name may be in the wrong cell.
 - A file that isn't UTF-8, or has a stray quote as in `2" rain`, is refused with the reason, even if
   the fault is in a column that's ignored.
 - Rates and yields run from 0 to 1,000,000, and prices from 0 to 1,000,000,000. Rates are rounded to
@@ -37,7 +45,15 @@ None.
 - The best profit is that of the best round rate, so a sharp corner between two of them is missed.
   That can cost more than the margin if a unit is dear, as a gallon is.
 - Profit is the grain's value less the fertilizer's cost. The margin is $1/ac by default.
-- Fitted yields are rounded to nine decimal places.
+- Fitted yields are rounded to nine decimal places. So is each trial's average of them, and then the
+  average of the trials.
+- The rate to apply is the one with the highest average profit, in the range that all trials share.
+  Each trial counts equally, and within it each shape that answers. Round rates, ties, edges and the
+  nearly best band work as for a shape.
+- A trial's money given up is by its own average profit, against the rate that it alone would have
+  me apply, even if that's outside the shared range.
+- Money given up is rounded to the nearest cent, and half a cent goes up. A rate between two round
+  ones may earn a little more than the rate to apply, and then gives up $0.00.
 - Shapes fit about equally well when Mallows' Cp is within 4 of the closest fit's: a shape's squared
   error is above the least by no more than four times the variance of one strip.
 - Shapes are compared, with each other and with no response at all, only by differences between
@@ -49,6 +65,12 @@ None.
 - A last caution names the first block in the file whose strips all have one rate, and counts any
   others. The chart cuts a name to 32 letters, or 16 of double width, and the summary has it whole.
   A control character in it, such as a line break, is shown as U+FFFD.
+- The chart cuts a trial's name in the same way, and then puts the trial's place in the file before
+  it, as in "#3", so that names that start alike can be told apart.
+- With `--by`, all panels share one axis, from the lowest rate of any trial to the highest. No curve
+  is drawn beyond the rates that it was fitted to.
+- A close-up under the profit panel shows the first $10/ac that's given up, or one and a half times
+  my margin if that's more.
 - The price panel runs from free fertilizer to twice its price. If it's free already, the panel runs
   to a fifth of the grain's price.
 - A trial is refused if a shape that would answer predicts a yield of more than about nine billion.
