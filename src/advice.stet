@@ -50,7 +50,7 @@ spec fn keeps_to_trial(answer: Answer, trial: Trial) -> Bool {
 }
 
 // The best rate and the band are the right ones for these prices and this margin.
-spec fn is_right(answer: Answer, prices: Prices, margin: Price) -> Bool {
+pub spec fn is_right(answer: Answer, prices: Prices, margin: Price) -> Bool {
   answer.best == answer.response.best(prices)
     and answer.response.is_best(answer.best.point, prices)
     and answer.response.is_nearly_best(answer.band, answer.best.point, prices, margin)
@@ -212,8 +212,14 @@ fn answer_for(curve: Curve, trial: Trial, prices: Prices, margin: Price) -> Answ
     identical(result.response, response_of(curve, trial)) and is_right(result, prices, margin)
   }
 
-  response = response_of(curve, trial)
-  Answer { response, best: response.best(prices), band: response.nearly_best(prices, margin) }
+  Answer(response_of(curve, trial), prices, margin)
+}
+
+pub fn Answer.new(take response: Response, prices: Prices, margin: Price) -> Answer {
+  claim identical(result.response, old response) and is_right(result, prices, margin)
+
+  (best, band) = (response.best(prices), response.nearly_best(prices, margin))
+  Answer { response, best, band }
 }
 
 fn response_of(curve: Curve, trial: Trial) -> Response {
@@ -233,7 +239,7 @@ fn response_of(curve: Curve, trial: Trial) -> Response {
   Response(trial.tested(), rate => rounded_yield(curve, rate))
 }
 
-fn rounded_yield(curve: Curve, rate: Rate) -> Yield {
+pub fn rounded_yield(curve: Curve, rate: Rate) -> Yield {
   Yield.from_float(curve.yield_at(F64(rate)), :half_even) else fail WildFit {}
 }
 
@@ -285,6 +291,11 @@ pub fn Advice.answers(self) -> List<(Shape, Answer)> {
   }
 
   @fits.filter_map(fit => (fit.shape, try fit.answer))
+}
+
+// The curves of the shapes that answer.
+pub fn Advice.curves(self) -> List<Curve> {
+  @fits.filter(fit => fit.answer is not none).map(fit => fit.curve)
 }
 
 // The rates that are nearly best under every shape that has an answer, if there are any.

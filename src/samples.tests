@@ -1,8 +1,9 @@
 // Trials that the tests of several modules use.
 import random
 import ./advice { Advice }
+import ./plan { Plan }
 import ./profit { Band, Money, Price, Prices }
-import ./trial { Amount, Rate, Strip }
+import ./trial { Amount, Named, Rate, Strip }
 
 pub const usual_prices = Prices { grain: 5, fertilizer: 0.5 }
 
@@ -134,4 +135,54 @@ pub fn AnyRun.advice(self) -> Advice {
 
   prices = Prices { grain: Money.units(100 * grain), fertilizer: Money.units(100 * fertilizer) }
   advice_at(text, prices, Money.units(100 * margin))
+}
+
+// Trials that are named 1, 2 and so on.
+pub fn numbered(texts: [Text]) -> List<Named> {
+  List.filled_by(texts.size, i => Named { name: "{i + 1}", trial: trial.read(texts[i]) })
+}
+
+pub fn plan_on(texts: [Text]) -> Plan { plan.make(numbered(texts), usual_prices, 1) }
+
+// The plan for a file that holds just this trial.
+pub fn plan_of(given: Advice) -> Plan {
+  plan.make([Named { name: none, trial: given.trial }], given.prices, given.margin)
+}
+
+// One block whose yields lie on a hump that's best at `best` at the usual prices. A rate that's d
+// from there gives up d^2 / 80.
+pub fn hump_best_at(best: Int, rates: [Int]) -> Text {
+  rows = rates.map(rate => {
+    "A,{rate},{200.0 + F64(rate) / 10.0 - F64(rate - best).powi(2) / 400.0}\n"
+  })
+
+  "block,rate,yield\n" + rows.join("")
+}
+
+// One to four likely trials, and perhaps an odd one, at any prices and margin in cents. Every
+// likely trial has some of the rates from 60 to 100, and the odd one has them all.
+pub data AnyYears {
+  seeds: [u32; 4],
+  count: u8,
+  odd: AnyTrial?,
+  grain: u16,
+  fertilizer: u8,
+  margin: u8,
+}
+
+pub fn AnyYears.texts(self) -> List<Text> {
+  var texts = @seeds[..1 + @count % 4].map(seed => csv_of(corn_trial(seed)) + "0,100,190\n")
+  if @odd is some(sample) { texts.push(sample.csv() + "0,100.05,190\n") }
+  texts
+}
+
+pub fn AnyYears.prices(self) -> Prices {
+  Prices {
+    grain: Money.units(100 * ((450 + Int(@grain)) % 2000)),
+    fertilizer: Money.units(100 * ((55 + Int(@fertilizer)) % 256)),
+  }
+}
+
+pub fn AnyYears.plan(self) -> Plan {
+  plan.make(numbered(@texts()), @prices(), Money.units(100 * Int(@margin)))
 }

@@ -1,5 +1,6 @@
 // A strip trial, and how it's read from CSV.
 import csv
+import printf
 import unicode
 
 // Generous enough for any unit that fertilizer or grain is measured in.
@@ -27,6 +28,19 @@ pub type Trial {
   claim every i in 1..@rates.size { @rates[i - 1] < @rates[i] }
   claim every strip in @strips { @rates.has(strip.rate) }
   claim every rate in @rates { @strips.any(strip => strip.rate == rate) }
+
+// A trial has a name only if its file was split into trials.
+pub data Named { name: Text?, trial: Trial }
+
+// Why a trial can't be used, and which one it is.
+pub data Refused { name: Text?, reason: Text }
+
+Refused is Shown {
+  fn text(self) -> Text {
+    name = @name else return @reason
+    "trial {printf.replace_control_chars(name)}: {@reason}"
+  }
+}
 
 // The lowest and highest rates of a trial.
 pub data Tested { lowest: Rate, highest: Rate } where lowest < highest

@@ -1,0 +1,81 @@
+// Chooses one rate to apply, by the average profit over all the trials.
+import ./advice { Advice, Answer }
+import ./profit { Price, Prices, Response, Yield }
+import ./shapes { Curve }
+import ./trial { Named, Rate, Refused, Tested }
+
+pub data Plan {
+  prices: Prices,
+  margin: Price,
+  overall: Answer,  // the rate to apply, on the average of the trials
+  trials: List<Member>,
+}
+
+// One trial's part in a plan.
+pub data Member {
+  name: Text?,
+  advice: Advice,
+  alone: Answer,  // the rate that it alone would have applied, on the average of its shapes
+}
+
+pub data NoSharedRange {}
+
+NoSharedRange is Shown {
+  fn text(self) -> Text { "the trials share no range of rates" }
+}
+
+pub fn make(trials: [Named], prices: Prices, margin: Price) -> Plan {
+  require trials.size >= 1
+
+  members = trials.map(named => member_of(named, prices, margin))
+  models = members.map(member => Model { name: member.name, curves: member.advice.curves() })
+  shared = shared_range(trials.map(named => named.trial.tested()))
+  overall = Answer(average_response(models, shared), prices, margin)
+  Plan { prices, margin, overall, trials: members }
+}
+
+fn member_of(named: Named, prices: Prices, margin: Price) -> Member {
+  given = advice.advise(named.trial, prices, margin) catch e {
+    fail Refused { name: named.name, reason: "{e}" }
+  }
+
+  model = Model { name: named.name, curves: given.curves() }
+  alone = Answer(average_response([model], named.trial.tested()), prices, margin)
+  Member { name: named.name, advice: given, alone }
+}
+
+fn shared_range(ranges: [Tested]) -> Tested {
+  lowest = ranges.map(range => range.lowest).max() else panic("there are trials")
+  highest = ranges.map(range => range.highest).min() else panic("there are trials")
+  if lowest >= highest { fail NoSharedRange {} }
+  Tested { lowest, highest }
+}
+
+// What a trial says about yield. It holds nothing that depends on the prices.
+data Model { name: Text?, curves: List<Curve> }
+
+// Each shape that answers counts equally.
+fn Model.yield_at(self, rate: Rate) -> Yield {
+  yields = @curves.map(curve => advice.rounded_yield(curve, rate)) catch e {
+    fail Refused { name: @name, reason: "{e}" }
+  }
+
+  mean(yields)
+}
+
+// Each trial counts equally, however many strips or answers it has.
+fn average_yield(models: [Model], rate: Rate) -> Yield {
+  mean(models.map(model => model.yield_at(rate)))
+}
+
+fn average_response(models: [Model], range: Tested) -> Response {
+  Response(range, rate => average_yield(models, rate))
+}
+
+// The sum is exact, so the order of the trials can't change it.
+fn mean(yields: [Yield]) -> Yield {
+  require yields.size >= 1
+
+  (total, count) = (yields.sum(yield => i128(yield.units)), i128(yields.size))
+  Yield.units(Int((2 * total + count).floor_div(2 * count)))
+}

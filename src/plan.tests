@@ -1,0 +1,134 @@
+import ./profit { Band, Money }
+import ./samples { AnyRun, AnyYears, hump_best_at, numbered, plan_of, plan_on, two_blocks }
+import ./trial { Amount }
+
+const five_rates: List<Int> = [0, 60, 120, 180, 240]
+
+fn rate_of(plan: Plan) -> Rate { plan.overall.best.point.rate }
+
+test "two years that disagree meet in the middle" {
+  plan = plan_on([hump_best_at(180, five_rates), hump_best_at(100, five_rates)])
+  expect rate_of(plan) == 140 and plan.overall.best.edge is none
+  expect plan.overall.band == Band { low: 132, high: 148 }
+  expect plan.trials.map(member => member.alone.best.point.rate) == [180, 100]
+}
+
+test "a trial counts the same however many strips it has" {
+  large = hump_best_at(180, five_rates + five_rates + five_rates)
+  expect rate_of(plan_on([large, hump_best_at(100, five_rates)])) == 140
+}
+
+test "a trial counts the same however many of its shapes answer" {
+  // All three shapes fit the line, where each pound earns $2. The hump loses that 80 past its best.
+  plan = plan_on([two_blocks(samples.still_rising, 0.0), hump_best_at(50, five_rates)])
+  expect plan.trials.map(member => member.advice.answers().size) == [3, 1]
+  expect rate_of(plan) == 130
+}
+
+test "both ends of the shared range are edges" {
+  (early, late): (List<Int>, List<Int>) = ([0, 40, 80, 120, 160], [80, 120, 160, 200, 240])
+  high = plan_on([hump_best_at(180, early), hump_best_at(180, late)])
+  expect rate_of(high) == 160 and high.overall.best.edge == :highest
+  low = plan_on([hump_best_at(50, early), hump_best_at(50, late)])
+  expect rate_of(low) == 80 and low.overall.best.edge == :lowest
+}
+
+test "the round rates go by the shared range" {
+  plan = plan_on([hump_best_at(100, [0, 40, 80, 120]), hump_best_at(101, [90, 140, 190, 240])])
+  expect rate_of(plan) == 100.5
+}
+
+test "trials that share one rate or none are refused" {
+  first = each(120, 121)
+  expect plan_on([
+    hump_best_at(99, [0, 60, 120]),
+    hump_best_at(99, [first, 180, 240]),
+  ]) fails NoSharedRange {}
+}
+
+test "a trial that can't be fitted is named" {
+  bad = each(
+    hump_best_at(99, five_rates) + "B,50,140\n",
+    "block,rate,yield\nA,0,0\nA,0.0001,1000\nA,1000000,0\n",
+  )
+  expect plan_on([hump_best_at(99, five_rates), bad]) fails Refused { name: some("2"), .. }
+}
+
+test "yields that are too large to add up can still be averaged" {
+  expect mean([9_000_000_000, 9_000_000_000, 9_000_000_003]) == 9_000_000_001
+  expect mean([-9_000_000_000, -9_000_000_002]) == -9_000_000_001
+}
+
+// The ticket's rule in plain dollars: an average of profits, where the code averages yields.
+fn own_dollars(given: Advice, rate: F64) -> F64 {
+  profits = given.fits.filter(fit => fit.answer is not none).map(fit => {
+    F64(given.prices.grain) * fit.curve.yield_at(rate) - F64(given.prices.fertilizer) * rate
+  })
+
+  profits.sum() / F64(profits.size)
+}
+
+fn dollars(plan: Plan, rate: F64) -> F64 {
+  plan.trials.sum(member => own_dollars(member.advice, rate)) / F64(plan.trials.size)
+}
+
+fn is_in_every_trial(plan: Plan, rate: Rate) -> Bool {
+  plan.trials.all(member => {
+    strips = member.advice.trial.strips
+    strips.any(strip => strip.rate <= rate) and strips.any(strip => strip.rate >= rate)
+  })
+}
+
+test "no whole pound that every trial covers earns more, or is wrongly shaded" (years: AnyYears) {
+  plan = years.plan()
+  (band, best) = (plan.overall.band, dollars(plan, F64(rate_of(plan))))
+  expect [band.low, rate_of(plan), band.high].all(rate => is_in_every_trial(plan, rate))
+
+  // The allowance is at most this, and a little more covers the rounding of yields.
+  top = plan.overall.response.points.map(point => point.yield).max() else panic("there are rates")
+  slack = F64(plan.prices.grain) * max(F64(top), 1.0) / 50_000_000.0 + 1e-7
+  for pounds in 0..=500 {
+    rate: Rate = Amount(pounds)
+    if not is_in_every_trial(plan, rate) { continue }
+    loss = best - dollars(plan, F64(rate))
+    expect loss >= -slack
+    if band.low <= rate <= band.high {
+      expect loss <= F64(plan.margin) + slack
+    } else {
+      expect loss >= F64(plan.margin) - 1e-7
+    }
+  }
+}
+
+test "dearer fertilizer never raises the rate to apply" (years: AnyYears, rise: u16) {
+  cheap = years.prices()
+  dear = Prices { ..cheap, fertilizer: cheap.fertilizer + Money.units(rise) }
+  expect rate_of(make(numbered(years.texts()), dear, 1)) <= rate_of(years.plan())
+}
+
+test "the order of the trials changes nothing" (years: AnyYears) {
+  plan = years.plan()
+  expect make(numbered(years.texts().reversed()), plan.prices, plan.margin).overall == plan.overall
+}
+
+test "each trial's own answers are those that it has alone" (years: AnyYears) {
+  plan = years.plan()
+  for i, text in years.texts() {
+    given = samples.advice_at(text, plan.prices, plan.margin)
+    expect plan.trials[i].advice == given
+    expect plan.trials[i].alone == plan_of(given).overall
+  }
+}
+
+test "if one shape answers, its answer is the rate to apply" (run: AnyRun) {
+  given = run.advice()
+  if given.answers() is [(_, only)] { expect plan_of(given).overall == only }
+}
+
+test "of rates that earn the same on average, the lowest is applied" {
+  // Each pound earns $2 in one year and loses $2 in the other.
+  (rising, falling) = (samples.still_rising, [160.0, 145.0, 130.0, 115.0])
+  trials = numbered([two_blocks(rising, 0.0), two_blocks(falling, 0.0)])
+  plan = make(trials, samples.usual_prices, 0)
+  expect rate_of(plan) == 0 and plan.overall.band == Band { low: 0, high: 150 }
+}
