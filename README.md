@@ -10,6 +10,7 @@ the closest gives its own answer.
 
 That saves the chart of a made-up trial, and prints a summary on standard error:
 
+    Apply 156 lb/ac, nearly best 144 to 167 lb/ac
     Best rate: 126 to 179 lb/ac, depending on the shape
     All three shapes fit about equally well. No rate is nearly best under all of them.
       Smooth hump: best 179 lb/ac, nearly best 169 to 189 lb/ac

@@ -16,7 +16,7 @@ fn words_on(source: Str, frame: Str) -> List<Text> {
 }
 
 fn expect_cards(advice: Advice) {
-  source = chart.draw(advice, Units {}, "Trial")
+  source = chart.draw(samples.plan_of(advice), Units {}, "Trial")
   tested = advice.trial.tested()
   for fit in advice.fits {
     style = "{fit.shape.name}{if fit.answer is none { " worse" } else { "" }}"

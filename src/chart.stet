@@ -1,8 +1,8 @@
 // Lays out the page, from top to bottom.
 import markup
-import ./advice { Advice }
 import ./cards
 import ./panel { RateAxis }
+import ./plan { Plan }
 import ./price_panel
 import ./profit_panel
 import ./svg
@@ -15,15 +15,17 @@ const margin = 32.0
 // A caution has room for a block's name of this many letters, even if they're the widest.
 const name_columns = 32
 
-pub fn draw(advice: Advice, units: Units, title: Str) -> Text {
+pub fn draw(plan: Plan, units: Units, title: Str) -> Text {
+  advice = plan.trials[0].advice
   x = RateAxis(advice.trial)
   var parts: List<Html> = [
     svg.text("heading quiet", margin, 38.0, title),
-    svg.text("headline", margin, 72.0, words.headline(advice, units)),
-    svg.text("", margin, 98.0, words.verdict(advice, units)),
-    svg.text("quiet", margin, 117.0, words.prices(advice, units)),
+    svg.text("headline", margin, 72.0, words.rate_to_apply(plan, units)),
+    svg.text("subhead", margin, 106.0, words.headline(advice, units)),
+    svg.text("", margin, 127.0, words.verdict(advice, units)),
+    svg.text("quiet", margin, 146.0, words.prices(plan, units)),
   ]
-  var y = 117.0
+  var y = 146.0
   for caution in advice.cautions {
     y += 19.0
     text = "Caution: {words.caution(caution, name_columns)}"
@@ -45,5 +47,5 @@ pub fn draw(advice: Advice, units: Units, title: Str) -> Text {
   y += price_panel.height
   parts += x.labels(y, units.rate())
 
-  svg.document(width, y + 60.0, title, words.summary(advice, units), parts)
+  svg.document(width, y + 60.0, title, words.summary(plan, units), parts)
 }

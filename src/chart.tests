@@ -1,11 +1,12 @@
-import ./advice { advise }
+import ./advice { Advice, advise }
 import ./picture { attribute, elements, texts }
 import ./profit { Price, Prices }
-import ./samples { AnyRun, AnyTrial, advice_on, two_blocks }
+import ./samples { AnyRun, AnyTrial, advice_on, plan_of, two_blocks }
 import ./shapes { Shape }
 import ./trial
 
-fn chart_of(text: Str) -> Text { draw(advice_on(text), Units {}, "Trial") }
+fn chart_for(advice: Advice) -> Text { draw(plan_of(advice), Units {}, "Trial") }
+fn chart_of(text: Str) -> Text { chart_for(advice_on(text)) }
 
 test "every strip is plotted once, inside the panel" (sample: AnyTrial) {
   text = sample.csv()
@@ -39,7 +40,7 @@ test "a shape that fits worse is still drawn, but faintly" {
 
 test "names can't become markup" {
   advice = advice_on("block,rate,yield\n<b>,0,1\n<b>,1,2\n<b>,2,2\n")
-  chart = draw(advice, Units { area: "<b>" }, "Tom & <b>\u{1}")
+  chart = draw(plan_of(advice), Units { area: "<b>" }, "Tom & <b>\u{1}")
   expect chart.contains("Tom &amp; &lt;b&gt;")
   expect not chart.contains("<b>") and not chart.contains("\u{1}")
 }
@@ -76,7 +77,7 @@ test "yield is above profit, on the same axis" {
 
 test "every answer is marked, and no other shape" (sample: AnyTrial) {
   advice = advice_on(sample.csv())
-  chart = draw(advice, Units {}, "Trial")
+  chart = chart_for(advice)
   for fit in advice.fits {
     count = if fit.answer is none { 0 } else { 1 }
     expect elements(chart, "peak {fit.shape.name}").size == count
@@ -94,14 +95,14 @@ test "the table gives the best rate from free fertilizer to twice its price" {
 test "the table labels rates at the edge" {
   // Each pound makes half a bushel, so it pays up to $2.50.
   field = trial.read(two_blocks(samples.still_rising, 1.0))
-  chart = draw(advise(field, Prices { grain: 5, fertilizer: 2 }, 1), Units {}, "Trial")
+  chart = chart_for(advise(field, Prices { grain: 5, fertilizer: 2 }, 1))
   expect texts(chart, "small end line_plateau").join(" ")
     == "150 (edge) 150 (edge) 150 (edge) 0 (edge) 0 (edge)"
 }
 
 test "each answer's line never moves right as the price rises" (sample: AnyTrial) {
   advice = advice_on(sample.csv())
-  chart = draw(advice, Units {}, "Trial")
+  chart = chart_for(advice)
   for (shape, _) in advice.answers() {
     [line] = elements(chart, "curve sweep {shape.name}") else panic("each answer has one line")
     points = line.split('"').get(3) else panic("its second attribute has the points")
@@ -114,7 +115,7 @@ test "the least and greatest prices can be drawn" {
   grain: Price = each(0, 0.0001, 1_000_000_000)
   fertilizer: Price = each(0, 0.0001, 1_000_000_000)
   advice = advise(trial.read(two_blocks(samples.ramp, 5.0)), Prices { grain, fertilizer }, 1)
-  expect not draw(advice, Units {}, "Trial").contains("NaN")
+  expect not chart_for(advice).contains("NaN")
 }
 
 test "each shape that fits about as well has its answer on a card" {
@@ -126,7 +127,7 @@ test "each shape that fits about as well has its answer on a card" {
 test "a card's rate was within the trial, and says edge just when it's at one" (sample: AnyTrial) {
   advice = advice_on(sample.csv())
   (lowest, highest) = (advice.trial.rates[0], advice.trial.rates[advice.trial.rates.size - 1])
-  answers = texts(draw(advice, Units {}, "Trial"), "answer")
+  answers = texts(chart_for(advice), "answer")
   expect answers.size == advice.fits.count(fit => fit.answer is not none)
   for answer in answers {
     rate = trial.Amount.read(answer.cut(' ').0) else panic("it starts with the rate")
@@ -147,23 +148,24 @@ test "a long name is cut short in the chart's caution, and whole in the summary"
   name = letter.repeat(300)
   advice = advice_on(two_blocks(samples.ramp, 0.5) + "{name},50,125\nC,50,125\n")
   rest = "and 1 more have only one rate. Check their names."
-  expect texts(draw(advice, Units {}, "Trial"), "caution bold")
+  expect texts(chart_for(advice), "caution bold")
     == ["Caution: Block {letter.repeat(shown)}… {rest}"]
-  expect words.summary(advice, Units {}).ends_with("\nCaution: Block {name} {rest}")
+  expect words.summary(plan_of(advice), Units {}).ends_with("\nCaution: Block {name} {rest}")
 }
 
 test "the top of the chart says what the summary does" (run: AnyRun) {
   advice = run.advice()
-  chart = draw(advice, Units {}, "Trial")
-  lines = words.summary(advice, Units {}).lines().map(line => "{line}")
+  chart = chart_for(advice)
+  lines = words.summary(plan_of(advice), Units {}).lines().map(line => "{line}")
   expect texts(chart, "headline") == [lines[0]]
-  expect texts(chart, "")[0] == lines[1]
-  expect texts(chart, "quiet")[0] == lines[5]
-  expect texts(chart, "caution bold") == lines[6..]
+  expect texts(chart, "subhead") == [lines[1]]
+  expect texts(chart, "")[0] == lines[2]
+  expect texts(chart, "quiet")[0] == lines[6]
+  expect texts(chart, "caution bold") == lines[7..]
 }
 
 test "nothing is written beyond the page" (run: AnyRun) {
-  lines = draw(run.advice(), Units {}, "Trial").lines().map(line => "{line}")
+  lines = chart_for(run.advice()).lines().map(line => "{line}")
   for text in lines.filter(line => line.starts_with("<text ")) {
     expect 0.0 < attribute(text, "x") < attribute(lines[0], "width")
     expect 0.0 < attribute(text, "y") < attribute(lines[0], "height")

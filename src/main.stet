@@ -2,10 +2,10 @@
 import cli
 import io
 import system
-import ./advice
 import ./chart
+import ./plan
 import ./profit { Money, Prices }
-import ./trial
+import ./trial { Named }
 import ./words { Units }
 
 // Charts where more fertilizer stops paying, from a strip trial.
@@ -50,22 +50,19 @@ fn holds_trial(out: Path) -> Bool {
 
 fn run(options: Options) {
   // The advice is for the trial that was read, at the grower's own prices and margin.
-  claim before advice.advise(field, prices, margin) {
+  claim before plan.make(trials, prices, margin) {
     prices.grain == options.grain
       and prices.fertilizer == options.fertilizer
       and margin == options.within
       and last trial.read returned parsed
-      and identical(parsed, field)
+      and trials.size == 1
+      and identical(parsed, trials[0].trial)
   }
 
   // The chart and the summary are both made from that advice, just as it was given.
-  claim before chart.draw(drawn, _, _) {
-    last advice.advise returned given and identical(given, drawn)
-  }
+  claim before chart.draw(drawn, _, _) { last plan.make returned given and identical(given, drawn) }
 
-  claim before words.summary(told, _) {
-    last advice.advise returned given and identical(given, told)
-  }
+  claim before words.summary(told, _) { last plan.make returned given and identical(given, told) }
 
   if options.out is some(out) {
     is_taken = holds_trial(out.path()) catch e { fail Failure.read_failed("{e}") }
@@ -78,7 +75,11 @@ fn run(options: Options) {
 
   text = bytes.utf8() else fail Failure.bad_trial("the trial isn't UTF-8 text")
   prices = Prices { grain: options.grain, fertilizer: options.fertilizer }
-  findings = advice.advise(trial.read(text), prices, options.within) catch e {
+  findings = plan.make(
+    [Named { name: none, trial: trial.read(text) }],
+    prices,
+    options.within,
+  ) catch e {
     fail Failure.bad_trial("{e}")
   }
 

@@ -1,5 +1,6 @@
 // These tests run the real main on a simulated machine.
 import server/scenarios { CommandResult, read_file, read_file_bytes, run_command, write_file }
+import ./picture
 import ./samples { AnyTrial }
 
 const small_trial = "block,rate,yield\nA,0,100\nA,100,175\nA,200,200\n"
@@ -35,6 +36,7 @@ test "the margin and the units can be chosen" with scenarios {
 test "README's example" with scenarios {
   with_tool(() => {
     expect run_command("- --grain 4.50 --fertilizer 0.55", input: example).stderr == """
+      Apply 156 lb/ac, nearly best 144 to 167 lb/ac
       Best rate: 126 to 179 lb/ac, depending on the shape
       All three shapes fit about equally well. No rate is nearly best under all of them.
         Smooth hump: best 179 lb/ac, nearly best 169 to 189 lb/ac
@@ -156,10 +158,19 @@ fn trial_with_slip(spelling: Str) -> Text {
 
 const corn_prices = "--grain 4.5 --fertilizer 0.55"
 
+test "the rate to apply comes first, in the summary and on the chart" with scenarios {
+  with_tool(() => {
+    run = run_command("- {corn_prices}", input: trial_with_slip("North"))
+    apply = "Apply 156 lb/ac, nearly best 144 to 167 lb/ac"
+    expect run.stderr.starts_with("{apply}\nBest rate: 118 to 175 lb/ac, depending on the shape\n")
+    expect picture.texts(run.stdout, "headline") == [apply]
+  })
+}
+
 test "north and North are one block, shown as first spelled" with scenarios {
   with_tool(() => {
     slipped = run_command("- {corn_prices}", input: trial_with_slip("north"))
-    expect slipped.stderr.starts_with("Best rate: 118 to 175 lb/ac")
+    expect slipped.stderr.lines()[1].starts_with("Best rate: 118 to 175 lb/ac")
     expect slipped.stdout.contains("Line 5: block North, 240 lb/ac")
     expect slipped == run_command("- {corn_prices}", input: trial_with_slip("North"))
   })
@@ -169,7 +180,8 @@ test "a slip that can't be guessed is answered as it's written, with a caution" 
   with_tool(() => {
     slipped = run_command("- {corn_prices}", input: trial_with_slip("Nroth"))
     caution = "Caution: Block Nroth has only one rate. Check its name."
-    expect slipped.exit_code == 0 and slipped.stderr.starts_with("Best rate: 189 to 192 lb/ac")
+    expect slipped.exit_code == 0
+      and slipped.stderr.lines()[1].starts_with("Best rate: 189 to 192 lb/ac")
     expect slipped.stderr.ends_with("\n{caution}\n")
     expect slipped.stdout.contains(">{caution}</text>")
   })
@@ -181,7 +193,8 @@ const break_even = "block,rate,yield\nA,0,100\nA,90,130\nA,180,160\nA,270,190\n"
 test "if every rate earns the same, the lowest is best and all are shaded" with scenarios {
   with_tool(() => {
     summary = run_command("- --grain 3 --fertilizer 1 --within 0", input: break_even).stderr
-    expect summary.starts_with("Best rate: 0 lb/ac (edge)\n")
+    expect summary.lines()[0] == "Apply 0 lb/ac (edge), nearly best 0 to 270 lb/ac"
+    expect summary.lines()[1] == "Best rate: 0 lb/ac (edge)"
     expect summary.count("best 0 lb/ac (edge), nearly best 0 to 270 lb/ac") == 3
   })
 }
@@ -189,7 +202,8 @@ test "if every rate earns the same, the lowest is best and all are shaded" with 
 test "a hundredth of a cent for each pound isn't a tie" with scenarios {
   with_tool(() => {
     summary = run_command("- --grain 3 --fertilizer 0.9999", input: break_even).stderr
-    expect summary.starts_with("Best rate: 270 lb/ac (edge)\n")
+    expect summary.starts_with("Apply 270 lb/ac (edge), ")
+    expect summary.lines()[1] == "Best rate: 270 lb/ac (edge)"
   })
 }
 

@@ -2,6 +2,7 @@
 // that placed the marks, so a mistake in one of those can't cancel itself out.
 import ./advice { Advice }
 import ./chart
+import ./samples
 import ./svg { Spot }
 import ./words { Units }
 
@@ -97,7 +98,7 @@ pub fn Plot.expect_at(self, spot: Spot, rate: F64, value: F64) {
 pub data Picture { yield: Plot, profit: Plot, price: Plot }
 
 pub fn Picture.new(advice: Advice) -> Picture {
-  source = chart.draw(advice, Units {}, "Trial")
+  source = chart.draw(samples.plan_of(advice), Units {}, "Trial")
   parts = source.split_text("<rect class=\"panel\"").list()
   expect parts.size == 4
 

@@ -159,8 +159,8 @@ pub fn hump_best_at(best: Int, rates: [Int]) -> Text {
   "block,rate,yield\n" + rows.join("")
 }
 
-// One to four likely trials, and perhaps an odd one, at any prices and margin in cents. Every
-// likely trial has some of the rates from 60 to 100, and the odd one has them all.
+// One to four likely trials, and perhaps an odd one, at any prices and margin in cents. Each gets a
+// strip at about 100, so that they all cover the rates from 60 to there.
 pub data AnyYears {
   seeds: [u32; 4],
   count: u8,

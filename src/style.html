@@ -9,6 +9,7 @@ line, polyline { fill: none; stroke: currentColor; stroke-linejoin: round }
 .small { font-size: 12px }
 .heading { font-size: 14px; font-weight: bold }
 .headline { font-size: 27px; font-weight: bold }
+.subhead { font-size: 16px; font-weight: bold }
 .middle { text-anchor: middle }
 .end { text-anchor: end }
 .strip { fill: #22282e; fill-opacity: 0.7; stroke: #ffffff; stroke-width: 0.8 }

@@ -2,6 +2,7 @@
 import printf
 import unicode
 import ./advice { Advice, Caution, Fit }
+import ./plan { Plan }
 import ./profit { Band, Best, Edge, Price }
 import ./trial { Rate }
 
@@ -51,6 +52,10 @@ pub fn closeness(fit: Fit, units: Units) -> Text {
   "{fit.shape.technical_name}; typical miss {measure(fit.typical_miss)} {units.yield()}"
 }
 
+pub fn rate_to_apply(plan: Plan, units: Units) -> Text {
+  "Apply {best_rate(plan.overall.best, units.rate())}, nearly best {band(plan.overall.band, units)}"
+}
+
 pub fn headline(advice: Advice, units: Units) -> Text {
   bests = advice.fits.filter_map(fit => fit.answer?.best)
   low = bests.min_by(best => best.point.rate) else panic("the closest fit has an answer")
@@ -72,10 +77,10 @@ pub fn verdict(advice: Advice, units: Units) -> Text {
   "{subject} shapes fit about equally well. {agreement}"
 }
 
-pub fn prices(advice: Advice, units: Units) -> Text {
-  "Grain at {units.money(advice.prices.grain)}/{units.grain}, "
-    + "fertilizer at {units.money(advice.prices.fertilizer)}/{units.fertilizer}. "
-    + "Nearly best means within {units.money(advice.margin)}/{units.area} of the best profit."
+pub fn prices(plan: Plan, units: Units) -> Text {
+  "Grain at {units.money(plan.prices.grain)}/{units.grain}, "
+    + "fertilizer at {units.money(plan.prices.fertilizer)}/{units.fertilizer}. "
+    + "Nearly best means within {units.money(plan.margin)}/{units.area} of the best profit."
 }
 
 // A block's name is kept to one line, and cut short if it's wider than `name_columns`.
@@ -100,10 +105,15 @@ fn answer_line(fit: Fit, units: Units) -> Text {
   "best {best_rate(answer.best, units.rate())}, nearly best {band(answer.band, units)}"
 }
 
-pub fn summary(advice: Advice, units: Units) -> Text {
-  var lines: List<Text> = [headline(advice, units), verdict(advice, units)]
+pub fn summary(plan: Plan, units: Units) -> Text {
+  advice = plan.trials[0].advice
+  var lines: List<Text> = [
+    rate_to_apply(plan, units),
+    headline(advice, units),
+    verdict(advice, units),
+  ]
   for fit in advice.fits { lines.push("  {fit.shape.title}: {answer_line(fit, units)}") }
-  lines.push(prices(advice, units))
+  lines.push(prices(plan, units))
   for each in advice.cautions { lines.push("Caution: {caution(each)}") }
   lines.join("\n")
 }

@@ -1,11 +1,14 @@
-import ./samples { AnyRun, AnyTrial, advice_on, labeled, spelled, two_blocks }
+import ./samples { AnyRun, AnyTrial, advice_on, labeled, plan_of, spelled, two_blocks }
 
 expect Units {}.money(4.5) == "$4.50"
 expect Units {}.money(0.555) == "$0.555"
 expect Units { currency: "Rp" }.money(12000) == "Rp12,000.00"
 
+fn summary_of(advice: Advice) -> Text { summary(plan_of(advice), Units {}) }
+
 test "one shape's answer" {
-  expect summary(advice_on(two_blocks(samples.ramp, 0.5)), Units {}) == """
+  expect summary_of(advice_on(two_blocks(samples.ramp, 0.5))) == """
+    Apply 130 lb/ac, nearly best 130 to 132 lb/ac
     Best rate: 130 lb/ac
     One shape fits clearly better than the others.
       Smooth hump: fits clearly worse
@@ -24,16 +27,21 @@ test "shapes that disagree give a range" {
 }
 
 test "a best rate at either edge is labeled wherever it's given" {
-  rising = summary(advice_on(two_blocks(samples.still_rising, 1.0)), Units {})
-  expect rising.count("150 lb/ac (edge)") == 4
-  flat = summary(advice_on(two_blocks([150.0, 150.0, 150.0, 150.0], 1.0)), Units {})
-  expect flat.count(" 0 lb/ac (edge)") == 4
+  rising = summary_of(advice_on(two_blocks(samples.still_rising, 1.0)))
+  expect rising.count("150 lb/ac (edge)") == 5
+  flat = summary_of(advice_on(two_blocks([150.0, 150.0, 150.0, 150.0], 1.0)))
+  expect flat.count(" 0 lb/ac (edge)") == 5
   expect flat.contains("Caution: Yield shows no clear response")
 }
 
 test "the summary spans all the answers, and gives each one" (run: AnyRun) {
   advice = run.advice()
-  lines = summary(advice, Units {}).lines().map(line => "{line}")
+  all_lines = summary_of(advice).lines().map(line => "{line}")
+  overall = plan_of(advice).overall
+  expect all_lines[0]
+    == "Apply {labeled(overall.best.point.rate, " lb/ac", advice)}, nearly best {spelled(overall.band)}"
+
+  lines = all_lines[1..]
   rates = advice.fits.filter_map(fit => fit.answer?.best.point.rate).sorted()
   (low, high) = (rates[0], rates[rates.size - 1])
   expect lines[0]
@@ -89,7 +97,7 @@ fn blocks_with_one_rate(strips: [trial.Strip]) -> List<Text> {
 
 test "the last caution is about blocks with one rate, just when there are any" (sample: AnyTrial) {
   advice = advice_on(sample.csv())
-  text = summary(advice, Units {})
+  text = summary_of(advice)
   names = blocks_with_one_rate(advice.trial.strips)
   expect text.count("only one rate") == min(names.size, 1)
   if names.size == 1 {
@@ -103,6 +111,6 @@ test "the last caution is about blocks with one rate, just when there are any" (
 
 test "a line break in a block's name doesn't add a line to the summary" {
   advice = advice_on(two_blocks(samples.ramp, 0.5) + "\"North\nend\",50,125\n")
-  expect summary(advice, Units {})
+  expect summary_of(advice)
     .ends_with("\nCaution: Block North\u{FFFD}end has only one rate. Check its name.")
 }
