@@ -21,11 +21,19 @@ pub fn draw(plan: Plan, units: Units, title: Str) -> Text {
   var parts: List<Html> = [
     svg.text("heading quiet", margin, 38.0, title),
     svg.text("headline", margin, 72.0, words.rate_to_apply(plan, units)),
-    svg.text("subhead", margin, 106.0, words.headline(advice, units)),
-    svg.text("", margin, 127.0, words.verdict(advice, units)),
-    svg.text("quiet", margin, 146.0, words.prices(plan, units)),
   ]
-  var y = 146.0
+  var y = 72.0
+  if words.usual(plan, units) is some(line) {
+    y += 26.0
+    parts.push(svg.text("subhead usual", margin, y, line))
+  }
+
+  parts += [
+    svg.text("subhead", margin, y + 34.0, words.headline(advice, units)),
+    svg.text("", margin, y + 55.0, words.verdict(advice, units)),
+    svg.text("quiet", margin, y + 74.0, words.prices(plan, units)),
+  ]
+  y += 74.0
   for caution in advice.cautions {
     y += 19.0
     text = "Caution: {words.caution(caution, name_columns)}"

@@ -2,10 +2,11 @@
 import cli
 import io
 import system
+import unicode
 import ./chart
 import ./plan
 import ./profit { Money, Prices }
-import ./trial { Named }
+import ./trial { Named, Rate }
 import ./words { Units }
 
 // Charts where more fertilizer stops paying, from a strip trial.
@@ -15,6 +16,7 @@ data Options {
   grain: Quote,       // the price of one unit of grain
   fertilizer: Quote,  // the price of one unit of the rate, such as a pound of nitrogen
   within: Quote = 1,  // how much profit per unit of area a nearly best rate may give up
+  usual: UsualRate?,  // the rate that you usually apply, to see what it gives up
   out: cli.File?,     // where to save the SVG, in place of standard output
   title: Text = "Fertilizer payoff",
   grain_unit: Text = "bu",
@@ -27,11 +29,24 @@ Options is cli.Cli {
   file as "TRIAL",
   grain as "--grain PRICE",
   fertilizer as "--fertilizer PRICE",
+  usual as "--usual RATE",
   out as "-o --out",
   within as "--within MONEY"
 }
 
 type Quote = Money where 0 <= it <= 1_000_000_000, "must be from 0 to 1,000,000,000"
+
+// It's read as a rate in the file is, so it may have an exponent or more than four places.
+data UsualRate { rate: Rate }
+
+UsualRate is Shown {
+  fn text(self) -> Text { @rate.text() }
+}
+
+UsualRate is FromText {
+  misfit = "must be a number from 0 to 1,000,000"
+  fn read(text: Str) -> UsualRate? { UsualRate { rate: try trial.read_rate(unicode.trim(text)) } }
+}
 
 fn Options.units(self) -> Units {
   Units { fertilizer: @fertilizer_unit, grain: @grain_unit, area: @area_unit, currency: @currency }
@@ -50,10 +65,11 @@ fn holds_trial(out: Path) -> Bool {
 
 fn run(options: Options) {
   // The advice is for the trial that was read, at the grower's own prices and margin.
-  claim before plan.make(trials, prices, margin) {
+  claim before plan.make(trials, prices, margin, usual) {
     prices.grain == options.grain
       and prices.fertilizer == options.fertilizer
       and margin == options.within
+      and usual == options.usual?.rate
       and last trial.read returned parsed
       and trials.size == 1
       and identical(parsed, trials[0].trial)
@@ -79,6 +95,7 @@ fn run(options: Options) {
     [Named { name: none, trial: trial.read(text) }],
     prices,
     options.within,
+    options.usual?.rate,
   ) catch e {
     fail Failure.bad_trial("{e}")
   }

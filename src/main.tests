@@ -218,3 +218,39 @@ test "free fertilizer is best where yield levels off, in any units" with scenari
       .contains("best 130 kg/ha, nearly best 130 to 250 kg/ha")
   })
 }
+
+test "the usual rate gets the second line, in the summary and on the chart" with scenarios {
+  // The blocks lie on a hump that's best at 112.5, and a rate that's d from there gives up d^2
+  // / 50.
+  (usual, line) = each(
+    ("150", "Your usual 150 lb/ac gives up $28.12/ac."),
+    ("1.5e2", "Your usual 150 lb/ac gives up $28.12/ac."),
+    ("12.345678", "Your usual 12.3457 lb/ac gives up $200.61/ac."),
+    ("250.5", "Your usual 250.5 lb/ac can't be judged outside 0 to 250 lb/ac."),
+  )
+  hump = samples.two_blocks(samples.hump, 1.0)
+  with_tool(() => {
+    run = run_command("- {priced} --usual {usual}", input: hump)
+    (first, some(rest)) =
+      run_command("- {priced}", input: hump).stderr.cut('\n') else panic("it has several lines")
+    expect run.stderr == "{first}\n{line}\n{rest}"
+    expect picture.texts(run.stdout, "subhead usual") == [line.replace("'", "&#39;")]
+  })
+}
+
+test "a bad usual rate is a wrong option" with scenarios {
+  bad = each("", "n/a", "-1", "NaN", "inf", "1000001", "1,5")
+  with_tool(() => {
+    run = run_command("in.csv {priced} --usual={bad}")
+    expect run.exit_code == 2 and run.stdout == ""
+    expect run.stderr.contains("--usual") and run.stderr.contains("from 0 to 1,000,000")
+  })
+}
+
+test "money given up is shown in full at the highest price" with scenarios {
+  steep = "block,rate,yield\nA,0,0\nA,1,500000\nA,2,1000000\n"
+  with_tool(() => {
+    expect run_command("- --grain 1000000000 --fertilizer 0 --usual 0", input: steep).stderr
+      .contains("gives up $1,000,000,000,000,000.00/ac.")
+  })
+}

@@ -1,6 +1,6 @@
 // Chooses one rate to apply, by the average profit over all the trials.
 import ./advice { Advice, Answer }
-import ./profit { Price, Prices, Response, Yield }
+import ./profit { Point, Price, Prices, Response, Yield }
 import ./shapes { Curve }
 import ./trial { Named, Rate, Refused, Tested }
 
@@ -9,7 +9,12 @@ pub data Plan {
   margin: Price,
   overall: Answer,  // the rate to apply, on the average of the trials
   trials: List<Member>,
+  usual: Usual?,
 }
+
+pub type Usual =
+  | judged(at: Point, cents_given_up: i128)
+  | outside(Rate)  // beyond the shared range, where some trial has nothing to say
 
 // One trial's part in a plan.
 pub data Member {
@@ -24,14 +29,22 @@ NoSharedRange is Shown {
   fn text(self) -> Text { "the trials share no range of rates" }
 }
 
-pub fn make(trials: [Named], prices: Prices, margin: Price) -> Plan {
+pub fn make(trials: [Named], prices: Prices, margin: Price, usual: Rate? = none) -> Plan {
   require trials.size >= 1
 
   members = trials.map(named => member_of(named, prices, margin))
   models = members.map(member => Model { name: member.name, curves: member.advice.curves() })
   shared = shared_range(trials.map(named => named.trial.tested()))
   overall = Answer(average_response(models, shared), prices, margin)
-  Plan { prices, margin, overall, trials: members }
+  judged = usual.map(rate => judge(rate, models, overall, prices))
+  Plan { prices, margin, overall, trials: members, usual: judged }
+}
+
+fn judge(usual: Rate, models: [Model], overall: Answer, prices: Prices) -> Usual {
+  shared = overall.response.tested
+  if usual < shared.lowest or usual > shared.highest { return :outside(usual) }
+  at = Point { rate: usual, yield: average_yield(models, usual) }
+  :judged(at, at.cents_given_up(overall.best.point, prices))
 }
 
 fn member_of(named: Named, prices: Prices, margin: Price) -> Member {

@@ -132,3 +132,39 @@ test "of rates that earn the same on average, the lowest is applied" {
   plan = make(trials, samples.usual_prices, 0)
   expect rate_of(plan) == 0 and plan.overall.band == Band { low: 0, high: 150 }
 }
+
+fn with_usual(texts: [Text], usual: Rate) -> Usual? {
+  make(numbered(texts), samples.usual_prices, 1, usual).usual
+}
+
+test "the usual rate is judged at exactly that rate, right up to the shared range's ends" {
+  texts = [hump_best_at(180, five_rates), hump_best_at(100, [80, 140, 200, 260])]
+  (usual, cents): (Rate, i128) = each((187.5, 2820), (140, 0), (141, 1), (80, 4500), (240, 12500))
+  expect with_usual(texts, usual) is some(:judged(_, found)) and found == cents
+  beyond: Rate = each(79.9999, 240.0001)
+  expect with_usual(texts, beyond) == :outside(beyond)
+}
+
+test "a usual rate that beats the round ones gives up nothing" {
+  // Yield levels off at 130.5, which earns $0.25 more than 131 does.
+  corner = two_blocks([100.0, 125.0, 150.0, 165.25, 165.25, 165.25], 0.0)
+  expect with_usual([corner], 130.5) is some(:judged(_, 0))
+}
+
+test "the usual rate gives up what it does in dollars, and changes nothing else" (
+  years: AnyYears,
+  hundredths: u16,
+) {
+  (plain, usual): (Plan, Rate) =
+    (years.plan(), Amount.units(100 * ((8000 + Int(hundredths)) % 20_000)))
+  plan = make(numbered(years.texts()), plain.prices, plain.margin, usual)
+  expect Plan { ..plan, usual: none } == plain
+  if not is_in_every_trial(plan, usual) {
+    expect plan.usual == :outside(usual)
+    return
+  }
+
+  some(:judged(at, cents)) = plan.usual else panic("every trial covers it")
+  loss = max(dollars(plan, F64(rate_of(plan))) - dollars(plan, F64(usual)), 0.0)
+  expect at.rate == usual and (F64(cents) / 100.0 - loss).abs() <= 0.005 + 1e-7
+}

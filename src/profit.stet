@@ -32,6 +32,15 @@ pub fn Point.profit(self, prices: Prices) -> F64 {
   F64(exact_profit(self, prices)) / F64(profit_units)
 }
 
+const cent = 100_000_000_000  // in units of profit
+
+// What this point earns less than `chosen`, to the nearest cent. It's 0 if it earns more, as a rate
+// between two round ones may.
+pub fn Point.cents_given_up(self, chosen: Point, prices: Prices) -> i128 {
+  loss = max(exact_profit(chosen, prices) - exact_profit(self, prices), 0)
+  (loss + cent / 2) / cent
+}
+
 // A fitted shape's yield at each rate that may be recommended.
 pub type Response { pub readonly tested: Tested, pub readonly points: List<Point> }
   claim @points.size >= 2

@@ -63,3 +63,9 @@ test "the rates between the edges are round ones, whatever the unit" {
   tons = response_of(0, 1.5, _ => 1.0).points.map(point => point.rate)
   expect tons[..3] == [0, 0.01, 0.02] and tons.size == 151
 }
+
+test "money given up is rounded to the nearest cent, and is never below zero" {
+  chosen = Point { rate: 0, yield: 100 }
+  (yield, cents): (Yield, i128) = each((99.999000001, 0), (99.999, 1), (99.9971, 1), (101, 0))
+  expect Point { rate: 0, yield }.cents_given_up(chosen, usual) == cents
+}

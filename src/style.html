@@ -16,6 +16,7 @@ line, polyline { fill: none; stroke: currentColor; stroke-linejoin: round }
 .hump { color: #0068a8 }
 .line_plateau { color: #c85200 }
 .curve_plateau { color: #00805c }
+.usual { color: #b0177a }
 .curve { stroke-width: 2.4; stroke-linecap: round }
 .curve.line_plateau { stroke-dasharray: 9 6 }
 .curve.curve_plateau { stroke-dasharray: 2 5 }

@@ -156,12 +156,16 @@ fn read_strip(rows: csv.Reader, columns: Columns) -> Strip {
   if cells.size != columns.count { fail csv.ParseError { line, kind: :wrong_cell_count } }
   block = cells[columns.block]
   if block.is_empty() { fail TrialError.no_block(line) }
-  rate = Amount.from_float(number(cells[columns.rate], line, "rate"), :half_even)
-    else panic("its range was checked")
-  Strip { line, block, rate, yield: number(cells[columns.yield], line, "yield") }
+  rate = read_rate(cells[columns.rate]) else fail TrialError.bad_number(line, "rate")
+  yield = read_number(cells[columns.yield]) else fail TrialError.bad_number(line, "yield")
+  Strip { line, block, rate, yield }
 }
 
-fn number(cell: Str, line: Int, column: Str) -> F64 {
-  if cell.to_float() is some(value) and 0.0 <= value <= F64(max_amount) { return value }
-  fail TrialError.bad_number(line, column)
+pub fn read_rate(text: Str) -> Rate? {
+  Amount.from_float(try read_number(text), :half_even) else panic("its range was checked")
+}
+
+fn read_number(text: Str) -> F64? {
+  value = try text.to_float()
+  if 0.0 <= value <= F64(max_amount) { value } else { none }
 }

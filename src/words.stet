@@ -23,6 +23,10 @@ pub fn Units.money(self, price: Price) -> Text {
   "{@currency}{digits}"
 }
 
+fn Units.given_up(self, cents: i128) -> Text {
+  "gives up {@currency}{(cents / 100).text().with_commas()}.{Int(cents % 100).zero_pad(2)}/{@area}"
+}
+
 pub fn number(rate: Rate) -> Text { rate.text().without_trailing_zeros() }
 
 // Small amounts, such as tonnes, need another digit.
@@ -54,6 +58,17 @@ pub fn closeness(fit: Fit, units: Units) -> Text {
 
 pub fn rate_to_apply(plan: Plan, units: Units) -> Text {
   "Apply {best_rate(plan.overall.best, units.rate())}, nearly best {band(plan.overall.band, units)}"
+}
+
+pub fn usual(plan: Plan, units: Units) -> Text? {
+  match try plan.usual {
+    :judged(at, cents) => "Your usual {number(at.rate)} {units.rate()} {units.given_up(cents)}."
+    :outside(rate) => {
+      shared = plan.overall.response.tested
+      range = band(Band { low: shared.lowest, high: shared.highest }, units)
+      "Your usual {number(rate)} {units.rate()} can't be judged outside {range}."
+    }
+  }
 }
 
 pub fn headline(advice: Advice, units: Units) -> Text {
@@ -107,11 +122,9 @@ fn answer_line(fit: Fit, units: Units) -> Text {
 
 pub fn summary(plan: Plan, units: Units) -> Text {
   advice = plan.trials[0].advice
-  var lines: List<Text> = [
-    rate_to_apply(plan, units),
-    headline(advice, units),
-    verdict(advice, units),
-  ]
+  var lines: List<Text> = [rate_to_apply(plan, units)]
+  if usual(plan, units) is some(line) { lines.push(line) }
+  lines += [headline(advice, units), verdict(advice, units)]
   for fit in advice.fits { lines.push("  {fit.shape.title}: {answer_line(fit, units)}") }
   lines.push(prices(plan, units))
   for each in advice.cautions { lines.push("Caution: {caution(each)}") }

@@ -3,6 +3,8 @@ import ./samples { AnyRun, AnyTrial, advice_on, labeled, plan_of, spelled, two_b
 expect Units {}.money(4.5) == "$4.50"
 expect Units {}.money(0.555) == "$0.555"
 expect Units { currency: "Rp" }.money(12000) == "Rp12,000.00"
+expect Units {}.given_up(5) == "gives up $0.05/ac"
+expect Units { currency: "R", area: "ha" }.given_up(123_450) == "gives up R1,234.50/ha"
 
 fn summary_of(advice: Advice) -> Text { summary(plan_of(advice), Units {}) }
 
