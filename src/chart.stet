@@ -46,8 +46,8 @@ pub fn draw(plan: Plan, units: Units, title: Str) -> Text {
 
   parts += yield_panel.draw(advice, units, x, y)
   y += yield_panel.height + 38.0
-  parts += profit_panel.draw(advice, units, x, y)
-  y += profit_panel.height(advice)
+  parts += profit_panel.draw(plan, units, x, y)
+  y += profit_panel.height(plan)
   parts += x.labels(y, units.rate())
 
   y += 76.0

@@ -196,3 +196,9 @@ fn style_of(chart: Str, class: Str, property: Str) -> Text {
   value = rule.cut('}').0.cut_text(" {property}: ").1 else panic("the rule sets that property")
   value.cut(';').0.trim()
 }
+
+test "the average's curve and band are wider than any shape's" {
+  (chart, class) = (chart_of(two_blocks(samples.ramp, 5.0)), each("curve", "band", "drop"))
+  expect picture.number(style_of(chart, "{class}.apply", "stroke-width"))
+    > 1.5 * picture.number(style_of(chart, class, "stroke-width"))
+}

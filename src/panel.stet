@@ -85,10 +85,10 @@ pub fn Panel.frame(self, heading: Str, ticks: [Tick]) -> List<Html> {
 }
 
 // The shade is translucent, so it's deepest where the shapes agree.
-pub fn Panel.shade(self, bands: [Band]) -> List<Html> {
+pub fn Panel.shade(self, bands: [Band], class: Str = "shade") -> List<Html> {
   bands.map(band => {
     (from, to) = @x.extent(band)
-    svg.box("shade", from, @top, to - from, @height)
+    svg.box(class, from, @top, to - from, @height)
   })
 }
 

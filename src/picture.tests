@@ -2,6 +2,7 @@
 // that placed the marks, so a mistake in one of those can't cancel itself out.
 import ./advice { Advice }
 import ./chart
+import ./plan { Plan }
 import ./samples
 import ./svg { Spot }
 import ./words { Units }
@@ -97,8 +98,10 @@ pub fn Plot.expect_at(self, spot: Spot, rate: F64, value: F64) {
 
 pub data Picture { yield: Plot, profit: Plot, price: Plot }
 
-pub fn Picture.new(advice: Advice) -> Picture {
-  source = chart.draw(samples.plan_of(advice), Units {}, "Trial")
+pub fn Picture.new(advice: Advice) -> Picture { Picture.of(samples.plan_of(advice)) }
+
+pub fn Picture.of(plan: Plan) -> Picture {
+  source = chart.draw(plan, Units {}, "Trial")
   parts = source.split_text("<rect class=\"panel\"").list()
   expect parts.size == 4
 

@@ -1,5 +1,5 @@
 import ./profit { Band, Money }
-import ./samples { AnyRun, AnyYears, hump_best_at, numbered, plan_of, plan_on, two_blocks }
+import ./samples { AnyRun, AnyYears, dollars, hump_best_at, numbered, plan_of, plan_on, two_blocks }
 import ./trial { Amount }
 
 const five_rates: List<Int> = [0, 60, 120, 180, 240]
@@ -57,19 +57,6 @@ test "a trial that can't be fitted is named" {
 test "yields that are too large to add up can still be averaged" {
   expect mean([9_000_000_000, 9_000_000_000, 9_000_000_003]) == 9_000_000_001
   expect mean([-9_000_000_000, -9_000_000_002]) == -9_000_000_001
-}
-
-// The ticket's rule in plain dollars: an average of profits, where the code averages yields.
-fn own_dollars(given: Advice, rate: F64) -> F64 {
-  profits = given.fits.filter(fit => fit.answer is not none).map(fit => {
-    F64(given.prices.grain) * fit.curve.yield_at(rate) - F64(given.prices.fertilizer) * rate
-  })
-
-  profits.sum() / F64(profits.size)
-}
-
-fn dollars(plan: Plan, rate: F64) -> F64 {
-  plan.trials.sum(member => own_dollars(member.advice, rate)) / F64(plan.trials.size)
 }
 
 fn is_in_every_trial(plan: Plan, rate: Rate) -> Bool {

@@ -1,72 +1,100 @@
-// The middle panel: profit under each shape that has an answer, and its nearly best rates.
+// The middle panel: the average profit and the rate to apply, over the curves that it averages.
 import markup
-import ./advice { Advice, Answer }
+import ./advice { Answer }
 import ./panel { Panel, RateAxis }
+import ./plan { Plan }
+import ./profit { Point, Prices }
 import ./scale
-import ./shapes { Shape }
-import ./svg
+import ./svg { Spot }
 import ./words { Units }
 
 const curves_height = 190.0
 const lane_height = 22.0
 
-// Below the curves, each answer has a lane that shows its band.
-pub fn height(advice: Advice) -> F64 {
-  curves_height + lane_height * F64(advice.answers().size) + 8.0
+// Below the curves are lanes: one for the rate to apply, one for each shape's answer, and one for
+// the usual rate.
+pub fn height(plan: Plan) -> F64 {
+  lanes = 1
+    + plan.trials[0].advice.answers().size
+    + if plan.usual is some(:judged(_, _)) { 1 } else { 0 }
+  curves_height + lane_height * F64(lanes) + 8.0
 }
 
-pub fn draw(advice: Advice, units: Units, x: RateAxis, top: F64) -> List<Html> {
-  answers = advice.answers()
-  profits = answers.flat_map(((_, answer)) => {
-    answer.response.points.map(point => point.profit(advice.prices))
-  })
-
-  area = Panel {
-    x,
-    y: scale.around(profits, top + curves_height, top),
-    top,
-    height: height(advice),
-  }
+pub fn draw(plan: Plan, units: Units, x: RateAxis, top: F64) -> List<Html> {
+  (answers, prices) = (plan.trials[0].advice.answers(), plan.prices)
+  var points =
+    plan.overall.response.points + answers.flat_map(((_, answer)) => answer.response.points)
+  if plan.usual is some(:judged(at, _)) { points.push(at) }
+  y = scale.around(points.map(point => point.profit(prices)), top + curves_height, top)
+  area = Panel { x, y, top, height: height(plan) }
+  first_lane = top + curves_height + lane_height / 2.0
 
   var parts = area.frame("Profit, {units.currency}/{units.area}", area.y.ticks(6))
   parts += area.shade(answers.map(((_, answer)) => answer.band))
+  parts += area.shade([plan.overall.band], "shade apply")
+  parts += answers.map(((shape, answer)) => curve(shape.name, answer, prices, area))
+  parts.push(curve("apply", plan.overall, prices, area))
   for i, (shape, answer) in answers {
-    spots = answer.response.points.map(point => {
-      area.spot(F64(point.rate), point.profit(advice.prices))
-    })
-
-    parts.push(svg.path("curve {shape.name}", spots))
-    lane = top + curves_height + lane_height * (F64(i) + 0.5)
-    parts += marks(advice, units, shape, answer, area, lane)
+    lane = first_lane + lane_height * F64(i + 1)
+    parts += marks(shape.name, shape.title, answer, prices, units, area, lane)
   }
 
+  if plan.usual is some(:judged(at, _)) {
+    parts += usual_marks(at, prices, units, area, first_lane + lane_height * F64(answers.size + 1))
+  }
+
+  parts += marks("apply", "Apply", plan.overall, prices, units, area, first_lane)
   parts + area.note([
     "The grain's value, less the cost",
-    "of the fertilizer.",
+    "of the fertilizer. The wide curve is",
+    "the average of the shapes that answer.",
     "",
-    "Shaded rates come within {units.money(advice.margin)}/{units.area}",
-    "of a shape's best profit.",
+    "Shaded rates come within {units.money(plan.margin)}/{units.area}",
+    "of the best profit: purple for the",
+    "average, and yellow for a shape.",
   ])
 }
 
-// A dot on the peak, and a line from it down to the band in the shape's lane.
+fn spot_of(point: Point, prices: Prices, area: Panel) -> Spot {
+  area.spot(F64(point.rate), point.profit(prices))
+}
+
+fn curve(class: Str, answer: Answer, prices: Prices, area: Panel) -> Html {
+  svg.path("curve {class}", answer.response.points.map(point => spot_of(point, prices, area)))
+}
+
+fn tooltip(title: Str, point: Point, rate: Str, prices: Prices, units: Units) -> Text {
+  "{title}: {units.currency}{point.profit(prices).to_fixed(2)}/{units.area} at {rate}"
+}
+
+// A dot on the peak, and a line from it down to the band in the answer's lane.
 fn marks(
-  advice: Advice,
-  units: Units,
-  shape: Shape,
+  class: Str,
+  title: Str,
   answer: Answer,
+  prices: Prices,
+  units: Units,
   area: Panel,
   lane: F64,
 ) -> List<Html> {
-  best_profit = answer.best.point.profit(advice.prices)
-  peak = area.spot(F64(answer.best.point.rate), best_profit)
+  peak = spot_of(answer.best.point, prices, area)
   (from, to) = area.x.extent(answer.band)
   best = words.best_rate(answer.best, units.rate())
-  tooltip = "{shape.title}: {units.currency}{best_profit.to_fixed(2)}/{units.area} at {best}"
   [
-    svg.line("drop {shape.name}", peak.x, peak.y, peak.x, lane),
-    svg.line("band {shape.name}", from, lane, to, lane),
-    svg.dot("peak {shape.name}", peak, 5.0, tooltip),
-    svg.text("small {shape.name}", panel.side, lane + 4.0, "{shape.title}: {best}"),
+    svg.line("drop {class}", peak.x, peak.y, peak.x, lane),
+    svg.line("band {class}", from, lane, to, lane),
+    svg.dot("peak {class}", peak, 5.0, tooltip(title, answer.best.point, best, prices, units)),
+    svg.text("small {class}", panel.side, lane + 4.0, "{title}: {best}"),
+  ]
+}
+
+// A dot on the average curve, and a line from it down to the last lane.
+fn usual_marks(at: Point, prices: Prices, units: Units, area: Panel, lane: F64) -> List<Html> {
+  (spot, rate) = (spot_of(at, prices, area), "{words.number(at.rate)} {units.rate()}")
+  [
+    svg.line("drop usual", spot.x, spot.y, spot.x, lane),
+    svg.line("band usual", spot.x - 1.5, lane, spot.x + 1.5, lane),
+    svg.dot("peak usual", spot, 5.0, tooltip("Your usual", at, rate, prices, units)),
+    svg.text("small usual", panel.side, lane + 4.0, "Your usual: {rate}"),
   ]
 }

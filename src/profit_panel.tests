@@ -1,6 +1,8 @@
+import ./advice { Advice }
 import ./picture { Picture, Plot, attribute, center, corners, is_near, texts }
 import ./profit { Band }
-import ./samples { AnyRun, advice_on, two_blocks }
+import ./samples { AnyRun, advice_on, dollars, plan_of, two_blocks }
+import ./trial { Amount, Rate }
 
 // Each shape's profit is worked out here from its curve, and not taken from its answer.
 fn expect_profits_in_place(advice: Advice) {
@@ -99,4 +101,46 @@ test "three answers that disagree each have their own curve and band" {
 test "the note gives the margin that was asked for" {
   advice = samples.advice_at(two_blocks(samples.hump, 1.0), samples.usual_prices, 2.5)
   expect Picture(advice).profit.source.contains("Shaded rates come within $2.50/ac")
+}
+
+fn expect_average_in_place(plan: Plan) {
+  (plot, answer) = (Picture.of(plan).profit, plan.overall)
+  line = corners(plot.only("curve apply"))
+  expect line.size == answer.response.points.size
+  for i, point in answer.response.points {
+    plot.expect_at(line[i], F64(point.rate), dollars(plan, F64(point.rate)))
+  }
+
+  peak = center(plot.only("peak apply"))
+  expect is_near(peak.x, plot.x.at(F64(answer.best.point.rate)))
+  expect line.has(peak) and line.all(spot => spot.y >= peak.y)
+
+  (shade, bar) = (plot.only("shade apply"), plot.only("band apply"))
+  x = attribute(shade, "x")
+  expect_covers(plot, x, x + attribute(shade, "width"), answer.band)
+  expect_covers(plot, attribute(bar, "x1"), attribute(bar, "x2"), answer.band)
+  expect line.all(spot => spot.y < attribute(bar, "y1")) and attribute(bar, "y1") < plot.bottom
+}
+
+test "the average is drawn with the rate to apply at its top, and its band" (run: AnyRun) {
+  advice = run.advice()
+  plan = plan_of(advice)
+  expect_average_in_place(plan)
+  expect texts(Picture.of(plan).profit.source, "small apply")
+    == ["Apply: {samples.labeled(plan.overall.best.point.rate, " lb/ac", advice)}"]
+}
+
+test "the usual rate is marked on the average, just when it can be judged" (tenths: u8) {
+  usual: Rate = Amount.units(11_000 * Int(tenths))
+  plan = plan_of(advice_on(two_blocks(samples.ramp, 5.0)), usual)
+  plot = Picture.of(plan).profit
+  if usual > 250 {
+    expect not plot.source.contains("usual")
+    return
+  }
+
+  plot.expect_at(center(plot.only("peak usual")), F64(usual), dollars(plan, F64(usual)))
+  expect texts(plot.source, "small usual") == ["Your usual: {F64(usual)} lb/ac"]
+  lane = attribute(plot.only("band usual"), "y1")
+  expect attribute(plot.only("band curve_plateau"), "y1") + 14.0 < lane < plot.bottom
 }

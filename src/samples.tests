@@ -145,8 +145,21 @@ pub fn numbered(texts: [Text]) -> List<Named> {
 pub fn plan_on(texts: [Text]) -> Plan { plan.make(numbered(texts), usual_prices, 1) }
 
 // The plan for a file that holds just this trial.
-pub fn plan_of(given: Advice) -> Plan {
-  plan.make([Named { name: none, trial: given.trial }], given.prices, given.margin)
+pub fn plan_of(given: Advice, usual: Rate? = none) -> Plan {
+  plan.make([Named { name: none, trial: given.trial }], given.prices, given.margin, usual)
+}
+
+// The ticket's rule in plain dollars: an average of profits, where the code averages yields.
+pub fn own_dollars(given: Advice, rate: F64) -> F64 {
+  profits = given.fits.filter(fit => fit.answer is not none).map(fit => {
+    F64(given.prices.grain) * fit.curve.yield_at(rate) - F64(given.prices.fertilizer) * rate
+  })
+
+  profits.sum() / F64(profits.size)
+}
+
+pub fn dollars(all: Plan, rate: F64) -> F64 {
+  all.trials.sum(member => own_dollars(member.advice, rate)) / F64(all.trials.size)
 }
 
 // One block whose yields lie on a hump that's best at `best` at the usual prices. A rate that's d

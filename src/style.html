@@ -16,7 +16,8 @@ line, polyline { fill: none; stroke: currentColor; stroke-linejoin: round }
 .hump { color: #0068a8 }
 .line_plateau { color: #c85200 }
 .curve_plateau { color: #00805c }
-.usual { color: #b0177a }
+.apply { color: #3d1a78; font-weight: bold }
+.usual { color: #a8106a }
 .curve { stroke-width: 2.4; stroke-linecap: round }
 .curve.line_plateau { stroke-dasharray: 9 6 }
 .curve.curve_plateau { stroke-dasharray: 2 5 }
@@ -25,6 +26,12 @@ line, polyline { fill: none; stroke: currentColor; stroke-linejoin: round }
 .band { stroke-width: 7 }
 .drop { stroke-width: 1 }
 .peak { fill: currentColor; stroke: #ffffff; stroke-width: 1.5 }
+.curve.apply { stroke-width: 4.5 }
+.shade.apply { fill: #6a3fc0; fill-opacity: 0.3 }
+.band.apply { stroke-width: 13 }
+.drop.apply { stroke-width: 2.4 }
+.peak.apply { stroke: currentColor; stroke-width: 6 }
+.drop.usual { stroke-width: 1.6; stroke-dasharray: 5 3 }
 .bold { font-weight: bold }
 .today { fill: #eeeee8 }
 .edge { stroke-dasharray: 2 3 }
