@@ -2,6 +2,7 @@
 import markup
 import ./cards
 import ./panel { RateAxis }
+import ./peak_panel
 import ./plan { Plan }
 import ./price_panel
 import ./profit_panel
@@ -48,6 +49,11 @@ pub fn draw(plan: Plan, units: Units, title: Str) -> Text {
   y += yield_panel.height + 38.0
   parts += profit_panel.draw(plan, units, x, y)
   y += profit_panel.height(plan)
+  parts += x.labels(y, units.rate())
+
+  y += 76.0
+  parts += peak_panel.draw(plan, units, x, y)
+  y += peak_panel.height
   parts += x.labels(y, units.rate())
 
   y += 76.0

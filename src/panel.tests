@@ -21,12 +21,13 @@ test "each axis is evenly marked, and each label has its grid line" (run: AnyRun
   }
 
   // The rates are written just under the panels that they serve.
-  for plot in [chart.profit, chart.price] {
+  for plot in [chart.profit, chart.peak, chart.price] {
     expect plot.all("middle").all(label => 12.0 < attribute(label, "y") - plot.bottom < 24.0)
   }
 
-  expect chart.price.x == chart.profit.x
-  expect chart.yield.bottom < chart.profit.top and chart.profit.bottom < chart.price.top
+  expect chart.price.x == chart.profit.x == chart.peak.x
+  expect chart.yield.bottom < chart.profit.top and chart.profit.bottom < chart.peak.top
+  expect chart.peak.bottom < chart.price.top
 }
 
 test "the rates that were tested are marked, unless they'd crowd each other" {
