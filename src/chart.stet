@@ -10,7 +10,7 @@ import ./svg
 import ./words { Units }
 import ./yield_panel
 
-const width = 1060.0
+const width = 1160.0
 const margin = 32.0
 
 // A caution has room for a block's name of this many letters, even if they're the widest.
@@ -57,7 +57,7 @@ pub fn draw(plan: Plan, units: Units, title: Str) -> Text {
   parts += x.labels(y, units.rate())
 
   y += 76.0
-  parts += price_panel.draw(advice, units, x, y)
+  parts += price_panel.draw(plan, units, x, y)
   y += price_panel.height
   parts += x.labels(y, units.rate())
 

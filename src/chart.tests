@@ -89,7 +89,7 @@ test "the table gives the best rate from free fertilizer to twice its price" {
   // The hump's slope is 1 - rate / 125, and the price ratios are 0, 0.05, 0.1, 0.15 and 0.2.
   chart = chart_of(two_blocks(samples.hump, 1.0))
   expect texts(chart, "small end hump") == ["125", "119", "112", "106", "100"]
-  expect texts(chart, "small end quiet") == ["$10.00", "$5.00", "$3.33", "$2.50"]
+  expect texts(chart, "small end quiet") == ["–", "$10.00", "$5.00", "$3.33", "$2.50"]
 }
 
 test "the table labels rates at the edge" {

@@ -1,7 +1,8 @@
 // The bottom panel: how each answer moves with prices.
 import markup
-import ./advice { Advice }
+import ./advice { Answer }
 import ./panel { Panel, RateAxis }
+import ./plan { Plan }
 import ./profit { Money, Price, Prices }
 import ./scale { Scale, Tick }
 import ./svg
@@ -13,11 +14,24 @@ const padding = 16.0
 // The sweep runs from free fertilizer to twice its price. Every tenth step is a row of the table.
 const steps = 40
 const steps_per_row = 10
+const grain_column_width = 104.0
 const column_width = 68.0
 const line_height = 13.0
 
-pub fn draw(advice: Advice, units: Units, x: RateAxis, top: F64) -> List<Html> {
-  sweep = price_sweep(advice.prices)
+// An answer that has a line in the panel and a column in the table.
+data Series { class: Text, title: Text, heading: Text, answer: Answer }
+
+fn series_of(plan: Plan) -> List<Series> {
+  shapes = plan.trials[0].advice.answers().map(((shape, answer)) => {
+    Series { class: shape.name, title: shape.title, heading: shape.nickname, answer }
+  })
+
+  [Series { class: "apply", title: "Apply", heading: "Apply", answer: plan.overall }] + shapes
+}
+
+pub fn draw(plan: Plan, units: Units, x: RateAxis, top: F64) -> List<Html> {
+  series = series_of(plan)
+  sweep = price_sweep(plan.prices)
   rows = List.filled_by(steps / steps_per_row + 1, row => sweep[row * steps_per_row])
   y = Scale {
     low: 0.0,
@@ -31,29 +45,30 @@ pub fn draw(advice: Advice, units: Units, x: RateAxis, top: F64) -> List<Html> {
     "Best rate at other fertilizer prices, {units.currency}/{units.fertilizer}",
     rows.map(row => Tick { at: y.at(F64(row.fertilizer)), label: units.money(row.fertilizer) }),
   )
-  today = y.at(F64(advice.prices.fertilizer))
-  table_width = column_width * F64(advice.answers().size + 1)
+  today = y.at(F64(plan.prices.fertilizer))
+  table_width = grain_column_width + column_width * F64(series.size)
   parts.push(svg.box("today", panel.side - 6.0, today - 15.0, table_width + 10.0, 30.0))
   parts.push(svg.line("quiet", panel.left, today, panel.right, today))
   parts += edge_marks(area)
-  parts += column(area, 0, "quiet", "Or grain at", rows, row => {
-    if equivalent_grain_price(advice.prices, row.fertilizer) is some(price) {
+  parts += column(area, 0, "quiet", "Same as grain at", rows, row => {
+    if equivalent_grain_price(plan.prices, row.fertilizer) is some(price) {
       units.money(price)
     } else {
-      ""
+      "–"
     }
   })
 
-  for i, (shape, answer) in advice.answers() {
+  // The rate to apply is the first column, and is drawn last so that nothing covers it.
+  for i, Series { class, title, heading, answer } in reverse series {
     spots = sweep.map(prices => {
       area.spot(F64(answer.response.best(prices).point.rate), F64(prices.fertilizer))
     })
 
-    parts.push(svg.path("curve sweep {shape.name}", spots))
-    spot = area.spot(F64(answer.best.point.rate), F64(advice.prices.fertilizer))
-    tooltip = "{shape.title}: {words.best_rate(answer.best, units.rate())} at your prices"
-    parts.push(svg.dot("peak now {shape.name}", spot, 5.0, tooltip))
-    parts += column(area, i + 1, shape.name, shape.nickname, rows, row => {
+    parts.push(svg.path("curve sweep {class}", spots))
+    spot = area.spot(F64(answer.best.point.rate), F64(plan.prices.fertilizer))
+    tooltip = "{title}: {words.best_rate(answer.best, units.rate())} at your prices"
+    parts.push(svg.dot("peak now {class}", spot, 5.0, tooltip))
+    parts += column(area, i + 1, class, heading, rows, row => {
       // A label goes under its rate, since a long rate leaves no room beside it.
       words.best_rate(answer.response.best(row)).replace(" ", "\n")
     })
@@ -109,7 +124,7 @@ fn column(
   rows: [Prices],
   cell: fn(Prices) -> Text,
 ) -> List<Html> {
-  x = panel.side + column_width * F64(position + 1) - 4.0
+  x = panel.side + grain_column_width + column_width * F64(position) - 4.0
   var parts: List<Html> = [svg.text("small end bold {class}", x, area.top - 9.0, heading)]
   for row in rows {
     lines = cell(row).lines().map(line => "{line}")

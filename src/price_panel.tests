@@ -1,8 +1,9 @@
-import ./advice { advise }
+import ./advice { Advice, advise }
 import ./picture { Picture, Plot, attribute, baseline, center, corners, is_near, text_of }
-import ./samples { AnyRun, AnyTie, advice_at, advice_on, two_blocks }
+import ./plan as plans
+import ./samples { AnyRun, AnyTie, advice_at, advice_on, plan_of, two_blocks }
 import ./shapes { Shape }
-import ./trial { Rate }
+import ./trial { Named, Rate }
 
 // Each shape's best rate at another price, by asking again as a grower would.
 fn rates_at(advice: Advice, fertilizer: Price) -> List<Rate?> {
@@ -110,7 +111,7 @@ test "three answers that disagree each have their own line and column" {
 test "each price of grain is level with the price of fertilizer that has the same effect" {
   plot = Picture(advice_on(two_blocks(samples.hump, 1.0))).price
   expect [0.0, 0.25, 0.5, 0.75, 1.0].map(price => cell_at(plot, "quiet", plot.y.at(price)))
-    == ["", "$10.00", "$5.00", "$3.33", "$2.50"]
+    == ["–", "$10.00", "$5.00", "$3.33", "$2.50"]
 }
 
 test "if fertilizer is free, the panel runs to a fifth of the grain's price" {
@@ -118,6 +119,7 @@ test "if fertilizer is free, the panel runs to a fifth of the grain's price" {
   expect Picture(advice).price.y.labels.map(label => label.value) == [0.0, 0.3, 0.6, 0.9, 1.2]
   expect_lines_in_place(advice)
   expect_table(advice)
+  expect picture.texts(Picture(advice).price.source, "small end quiet").join("") == "–––––"
 }
 
 test "an answer at the edge is labeled on its dot and in its column" {
@@ -134,4 +136,37 @@ test "the edges are marked at the lowest and highest rates tested" {
   expect attribute(plot.only("quiet small"), "x") < plot.x.at(70.0)
   expect text_of(plot.only("quiet small end")) == "edge: highest tested"
   expect attribute(plot.only("quiet small end"), "x") > plot.x.at(200.0)
+}
+
+fn expect_rate_to_apply(plan: Plan) {
+  plot = Picture.of(plan).price
+  trials = plan.trials.map(member => Named { name: member.name, trial: member.advice.trial })
+  line = corners(plot.only("curve sweep apply"))
+  expect line.size == 41
+  for row, label in plot.y.labels {
+    fertilizer = Money.from_float(label.value, :half_even) else panic("it's a price")
+    best = plans.make(trials, Prices { ..plan.prices, fertilizer }, plan.margin).overall.best
+    rate = best.point.rate
+    is_edge = trials.any(named => named.trial.rates[0] == rate or named.trial.rates.last() == rate)
+    expect cell_at(plot, "apply", label.at) == "{F64(rate)}{if is_edge { " (edge)" } else { "" }}"
+    plot.expect_at(line[10 * row], F64(rate), label.value)
+  }
+
+  for i in 1..line.size {
+    expect line[i].x <= line[i - 1].x and line[i].y <= line[i - 1].y
+  }
+
+  now = center(plot.only("peak now apply"))
+  plot.expect_at(now, F64(plan.overall.best.point.rate), F64(plan.prices.fertilizer))
+}
+
+test "the rate to apply's line and column are what new runs would say" (run: AnyRun) {
+  expect_rate_to_apply(plan_of(run.advice()))
+}
+
+test "the table's headings are in order" {
+  plot = Picture(advice_on(two_blocks(samples.ramp, 5.0))).price
+  headings = plot.source.lines().filter(line => line.contains("small end bold"))
+  expect headings.sorted_by(line => attribute(line, "x")).map(line => text_of(line))
+    == ["Same as grain at", "Apply", "Hump", "Line", "Curve"]
 }
