@@ -9,6 +9,8 @@ const max_amount = 1_000_000
 // Each shape has three parameters, so fewer rates can't determine it.
 const min_rates = 3
 
+const max_trials = 20
+
 // Fertilizer per unit of area.
 pub type Amount = Decimal(4)
 pub type Rate = Amount where 0 <= it <= 1_000_000
@@ -50,6 +52,9 @@ pub type TrialError =
   | no_block(line: Int)
   | bad_number(line: Int, column: Text)
   | too_few_rates(found: Int)
+  | missing_name_column(Text)
+  | no_name(line: Int, column: Text)
+  | too_many_trials(line: Int, column: Text)
 
 TrialError is Shown {
   fn text(self) -> Text {
@@ -60,6 +65,10 @@ TrialError is Shown {
         "line {line}: the {column} must be a number from 0 to {max_amount.with_commas()}"
       :too_few_rates(found) =>
         "a curve needs at least {min_rates} different rates, and this trial has {found}"
+      :missing_name_column(name) => "no {name} column: --by must name a column of the first line"
+      :no_name(line, column) => "line {line}: the {column} is blank"
+      :too_many_trials(line, column) =>
+        "line {line}: this {column} makes more than {max_trials} trials"
     }
   }
 }
@@ -96,15 +105,55 @@ pub fn Trial.tested(self) -> Tested {
 pub fn read(text: Str) -> Trial {
   var rows = csv.reader(text, ',')
   columns = read_header(edit rows)
-  var strips = List<Strip>(), first_spellings = Map<Text, Text>()
+  var gathered = Gathered {}
   while next_filled(edit rows) {
-    // Names that differ only in the case of A to Z are one block.
-    strip = read_strip(rows, columns)
-    block = first_spellings.get_or_insert(strip.block.lower_ascii(), strip.block)
-    strips.push(Strip { ..strip, block })
+    gathered.add(read_strip(read_cells(rows, columns), rows.line, columns))
   }
 
-  Trial(strips)
+  Trial(take gathered.strips)
+}
+
+// Splits the rows into trials by a column of names. They're in the order of their first rows.
+pub fn read_by(text: Str, column: Str) -> List<Named> {
+  var rows = csv.reader(text, ',')
+  columns = read_header(edit rows)
+  heading = column_key(column)
+  at = find_column(rows, heading) catch TrialError(_) {
+    fail TrialError.missing_name_column(heading)
+  }
+
+  var groups = Map<Text, Gathered>()
+  while next_filled(edit rows) {
+    (cells, line) = (read_cells(rows, columns), rows.line)
+    name = cells[at]
+    if name.is_empty() { fail TrialError.no_name(line, heading) }
+    edit group = groups.get_or_insert_by(name.lower_ascii(), () => Gathered { name })
+    strip = read_strip(cells, line, columns) catch e {
+      fail Refused { name: group.name, reason: "{e}" }
+    }
+
+    group.add(strip)
+    if groups.size > max_trials { fail TrialError.too_many_trials(line, heading) }
+  }
+
+  if groups.is_empty() { fail TrialError.too_few_rates(0) }
+  groups.map((_, group) => {
+    trial = Trial(group.strips) catch e { fail Refused { name: group.name, reason: "{e}" } }
+    Named { name: group.name, trial }
+  })
+}
+
+// The strips of one trial that have been read so far.
+type Gathered {
+  name: Text? = none,
+  strips: List<Strip> = [],
+  first_spellings: Map<Text, Text> = Map(),
+}
+
+// Names that differ only in the case of A to Z are one block.
+fn Gathered.add(edit self, strip: Strip) {
+  block = @first_spellings.get_or_insert(strip.block.lower_ascii(), strip.block)
+  @strips.push(Strip { ..strip, block })
 }
 
 // Whether the text begins as a trial does, whatever else is wrong with it.
@@ -142,8 +191,10 @@ fn read_header(edit rows: csv.Reader) -> Columns {
   }
 }
 
+fn column_key(heading: Str) -> Text { unicode.trim(heading).lower_ascii() }
+
 fn find_column(header: csv.Reader, name: Str) -> Int {
-  names = header.row.map(cell => unicode.trim(cell).lower_ascii())
+  names = header.row.map(cell => column_key(cell))
   if names.count(each => each == name) > 1 {
     fail csv.ParseError { line: header.line, kind: :duplicate_column }
   }
@@ -151,9 +202,15 @@ fn find_column(header: csv.Reader, name: Str) -> Int {
   names.find(name) else fail TrialError.missing_column(name)
 }
 
-fn read_strip(rows: csv.Reader, columns: Columns) -> Strip {
-  (cells, line) = (rows.row.map(cell => unicode.trim(cell)), rows.line)
-  if cells.size != columns.count { fail csv.ParseError { line, kind: :wrong_cell_count } }
+fn read_cells(rows: csv.Reader, columns: Columns) -> List<Str> {
+  if rows.row.size != columns.count {
+    fail csv.ParseError { line: rows.line, kind: :wrong_cell_count }
+  }
+
+  rows.row.map(cell => unicode.trim(cell))
+}
+
+fn read_strip(cells: [Str], line: Int, columns: Columns) -> Strip {
   block = cells[columns.block]
   if block.is_empty() { fail TrialError.no_block(line) }
   rate = read_rate(cells[columns.rate]) else fail TrialError.bad_number(line, "rate")

@@ -109,3 +109,78 @@ test "a header is known whatever is in its other cells, and however its line end
 }
 
 expect has_header("\"a note\non two lines\",block,rate,yield\n")
+
+const two_fields = """
+  block,rate,yield, Field
+  North,0,1,Home
+  north,0,4,Creek
+  NORTH,5,5, creek
+  north,5,2,HOME
+  north,9,6,Creek
+  North,9,3,Home
+
+  """
+
+test "rows are split into trials, and names are shown as first spelled in each" {
+  trials = read_by(two_fields, each("field", " FIELD "))
+  expect trials.map(named => named.name) == ["Home", "Creek"]
+  expect trials[0].trial.strips.map(strip => (strip.line, strip.block))
+    == [(2, "North"), (5, "North"), (7, "North")]
+  expect trials[1].trial.strips.map(strip => (strip.line, strip.block))
+    == [(3, "north"), (4, "north"), (6, "north")]
+}
+
+expect read_by(two_fields, "year") fails TrialError.missing_name_column("year")
+expect read_by(two_fields + "A,0,1,\u{A0}\n", "field") fails TrialError.no_name(8, "field")
+expect read_by(two_fields + "A,0,1\n", "field") fails csv.ParseError { line: 8, .. }
+expect read_by("block,rate,yield,year\n", "year") fails TrialError.too_few_rates(0)
+
+expect read_by("year,block,rate,yield,Year\n", "year") fails csv.ParseError {
+  kind: :duplicate_column,
+  ..,
+}
+
+test "a trial that would be refused alone is named" {
+  (row, message) = each(
+    ("A,0,x,creek", "trial Creek: line 8: the yield must be a number from 0 to 1,000,000"),
+    (",0,1,home", "trial Home: line 8: the block is blank"),
+    (
+      "A,0,1,\"a\nb\"",
+      "trial a\u{FFFD}b: a curve needs at least 3 different rates, and this trial has 1",
+    ),
+  )
+  _ = read_by(two_fields + "{row}\n", "field") catch e {
+    expect "{e}" == message
+    return
+  }
+
+  expect false
+}
+
+test "there may be 20 trials, and no more" {
+  rows = List.filled_by(60, i => "A,{i / 20},1,{i % 20}\n")
+  text = "block,rate,yield,year\n" + rows.join("")
+  expect read_by(text, "year").size == 20
+  expect read_by(text + "A,0,1,20\n", "year") fails TrialError.too_many_trials(62, "year")
+}
+
+// The first two are one name, and the others aren't.
+const spellings: List<Text> = ["Été b", "Été B", "été b"]
+
+test "each trial is read as if the other trials' rows were blank" (
+  rows: List<(Few, Few, Few, Few)>,
+) {
+  all = rows + List.filled_by<(Few, Few, Few, Few)>(9, i => (i % 3, 0, i / 3, 1))
+  lines = all.map(((name, block, rate, yield)) => {
+    "{spellings[block]},{rate},{yield},{spellings[name]}\n"
+  })
+
+  header = "block,rate,yield,field\n"
+  trials = read_by(header + lines.join(""), "field")
+  expect trials.size == 2 and trials[0].name == spellings[all[0].0]
+  for named in trials {
+    is_third = named.name == spellings[2]
+    own = List.filled_by(all.size, i => if (all[i].0 == 2) == is_third { lines[i] } else { "\n" })
+    expect named.trial == read(header + own.join(""))
+  }
+}
