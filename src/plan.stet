@@ -20,7 +20,8 @@ pub type Usual =
 pub data Member {
   name: Text?,
   advice: Advice,
-  alone: Answer,  // the rate that it alone would have applied, on the average of its shapes
+  alone: Answer,         // the rate that it alone would have applied, on the average of its shapes
+  cents_given_up: i128,  // by the rate to apply, against that one
 }
 
 pub data NoSharedRange {}
@@ -32,13 +33,22 @@ NoSharedRange is Shown {
 pub fn make(trials: [Named], prices: Prices, margin: Price, usual: Rate? = none) -> Plan {
   require trials.size >= 1
 
-  members = trials.map(named => member_of(named, prices, margin))
-  models = members.map(member => Model { name: member.name, curves: member.advice.curves() })
+  advices = trials.map(named => advise(named, prices, margin))
+  models =
+    List.filled_by(trials.size, i => Model { name: trials[i].name, curves: advices[i].curves() })
   shared = shared_range(trials.map(named => named.trial.tested()))
   overall = Answer(average_response(models, shared), prices, margin)
+  var members = List<Member>()
+  for i, given in take advices {
+    members.push(member_of(given, models[i], overall.best.point.rate))
+  }
+
   judged = usual.map(rate => judge(rate, models, overall, prices))
   Plan { prices, margin, overall, trials: members, usual: judged }
 }
+
+// Whether the trials came from splitting a file, and so have names. If not, there's just one.
+pub fn Plan.is_split(self) -> Bool { @trials[0].name is not none }
 
 fn judge(usual: Rate, models: [Model], overall: Answer, prices: Prices) -> Usual {
   shared = overall.response.tested
@@ -47,14 +57,17 @@ fn judge(usual: Rate, models: [Model], overall: Answer, prices: Prices) -> Usual
   :judged(at, at.cents_given_up(overall.best.point, prices))
 }
 
-fn member_of(named: Named, prices: Prices, margin: Price) -> Member {
-  given = advice.advise(named.trial, prices, margin) catch e {
+fn advise(named: Named, prices: Prices, margin: Price) -> Advice {
+  advice.advise(named.trial, prices, margin) catch e {
     fail Refused { name: named.name, reason: "{e}" }
   }
+}
 
-  model = Model { name: named.name, curves: given.curves() }
-  alone = Answer(average_response([model], named.trial.tested()), prices, margin)
-  Member { name: named.name, advice: given, alone }
+fn member_of(take given: Advice, model: Model, applied: Rate) -> Member {
+  alone = Answer(average_response([model], given.trial.tested()), given.prices, given.margin)
+  at = Point { rate: applied, yield: model.yield_at(applied) }
+  cents_given_up = at.cents_given_up(alone.best.point, given.prices)
+  Member { name: model.name, advice: given, alone, cents_given_up }
 }
 
 fn shared_range(ranges: [Tested]) -> Tested {

@@ -155,3 +155,27 @@ test "the usual rate gives up what it does in dollars, and changes nothing else"
   loss = max(dollars(plan, F64(rate_of(plan))) - dollars(plan, F64(usual)), 0.0)
   expect at.rate == usual and (F64(cents) / 100.0 - loss).abs() <= 0.005 + 1e-7
 }
+
+test "a trial's loss is against its own rate, even if that's outside the shared range" {
+  plan = plan_on([hump_best_at(200, five_rates), hump_best_at(100, [0, 40, 80, 120])])
+  expect rate_of(plan) == 120
+  expect plan.trials.map(member => member.cents_given_up) == [8000, 500]
+}
+
+test "a trial loses nothing by a finer rate that suits it better than its own" {
+  plan = plan_on([
+    hump_best_at(100, [90, 110, 130]),
+    two_blocks([100.0, 125.0, 150.0, 150.25, 150.25], 0.0),
+  ])
+  expect rate_of(plan) == 100.5 and plan.trials[1].alone.best.point.rate == 101
+  expect plan.trials[1].cents_given_up == 0
+}
+
+test "each trial gives up what it does in dollars" (years: AnyYears) {
+  plan = years.plan()
+  for member in plan.trials {
+    (own, applied) = (F64(rate_of(plan_of(member.advice))), F64(rate_of(plan)))
+    loss = samples.own_dollars(member.advice, own) - samples.own_dollars(member.advice, applied)
+    expect (F64(member.cents_given_up) / 100.0 - max(loss, 0.0)).abs() <= 0.005 + 1e-7
+  }
+}

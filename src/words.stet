@@ -2,7 +2,7 @@
 import printf
 import unicode
 import ./advice { Advice, Caution, Fit }
-import ./plan { Plan }
+import ./plan { Member, Plan }
 import ./profit { Band, Best, Edge, Price }
 import ./trial { Rate }
 
@@ -23,7 +23,7 @@ pub fn Units.money(self, price: Price) -> Text {
   "{@currency}{digits}"
 }
 
-fn Units.given_up(self, cents: i128) -> Text {
+pub fn Units.given_up(self, cents: i128) -> Text {
   "gives up {@currency}{(cents / 100).text().with_commas()}.{Int(cents % 100).zero_pad(2)}/{@area}"
 }
 
@@ -98,7 +98,12 @@ pub fn prices(plan: Plan, units: Units) -> Text {
     + "Nearly best means within {units.money(plan.margin)}/{units.area} of the best profit."
 }
 
-// A block's name is kept to one line, and cut short if it's wider than `name_columns`.
+// The name of a block or a trial is kept to one line, and cut short if it's wider than `columns`.
+fn shown_name(name: Str, columns: Int? = none) -> Text {
+  line = printf.replace_control_chars(name)
+  unicode.truncate(line, columns else return line)
+}
+
 pub fn caution(which: Caution, name_columns: Int? = none) -> Text {
   match which {
     :no_clear_response => "Yield shows no clear response to the rate: these curves could be chance."
@@ -107,8 +112,7 @@ pub fn caution(which: Caution, name_columns: Int? = none) -> Text {
     :level_by_second_rate =>
       "A shape is already level at the second rate, so a lower one might do as well."
     :one_rate_blocks(first, others) => {
-      var name = printf.replace_control_chars(first)
-      if name_columns is some(columns) { name = unicode.truncate(name, columns) }
+      name = shown_name(first, name_columns)
       if others == 0 { return "Block {name} has only one rate. Check its name." }
       "Block {name} and {others} more have only one rate. Check their names."
     }
@@ -120,13 +124,30 @@ fn answer_line(fit: Fit, units: Units) -> Text {
   "best {best_rate(answer.best, units.rate())}, nearly best {band(answer.band, units)}"
 }
 
+fn answer_lines(advice: Advice, units: Units) -> List<Text> {
+  [headline(advice, units), verdict(advice, units)]
+    + advice.fits.map(fit => "  {fit.shape.title}: {answer_line(fit, units)}")
+}
+
+fn caution_lines(advice: Advice) -> List<Text> {
+  advice.cautions.map(each => "Caution: {caution(each)}")
+}
+
+fn trial_lines(member: Member, units: Units) -> List<Text> {
+  name = shown_name(member.name else panic("the file was split"))
+  ["Trial {name}: the rate to apply {units.given_up(member.cents_given_up)}."]
+    + (answer_lines(member.advice, units) + caution_lines(member.advice)).map(line => "  {line}")
+}
+
 pub fn summary(plan: Plan, units: Units) -> Text {
-  advice = plan.trials[0].advice
   var lines: List<Text> = [rate_to_apply(plan, units)]
   if usual(plan, units) is some(line) { lines.push(line) }
-  lines += [headline(advice, units), verdict(advice, units)]
-  for fit in advice.fits { lines.push("  {fit.shape.title}: {answer_line(fit, units)}") }
-  lines.push(prices(plan, units))
-  for each in advice.cautions { lines.push("Caution: {caution(each)}") }
+  if plan.is_split() {
+    lines += plan.trials.flat_map(member => trial_lines(member, units)) + [prices(plan, units)]
+  } else {
+    advice = plan.trials[0].advice
+    lines += answer_lines(advice, units) + [prices(plan, units)] + caution_lines(advice)
+  }
+
   lines.join("\n")
 }

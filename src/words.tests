@@ -1,4 +1,5 @@
-import ./samples { AnyRun, AnyTrial, advice_on, labeled, plan_of, spelled, two_blocks }
+import ./plan as plans
+import ./samples { AnyRun, AnyTrial, AnyYears, advice_on, labeled, plan_of, spelled, two_blocks }
 
 expect Units {}.money(4.5) == "$4.50"
 expect Units {}.money(0.555) == "$0.555"
@@ -115,4 +116,26 @@ test "a line break in a block's name doesn't add a line to the summary" {
   advice = advice_on(two_blocks(samples.ramp, 0.5) + "\"North\nend\",50,125\n")
   expect summary_of(advice)
     .ends_with("\nCaution: Block North\u{FFFD}end has only one rate. Check its name.")
+}
+
+test "each trial's answers and cautions are indented under it, and the prices come last" (
+  years: AnyYears,
+) {
+  plan = years.plan()
+  var expected: List<Text> = [rate_to_apply(plan, Units {})]
+  for i, member in plan.trials {
+    lost = (F64(member.cents_given_up) / 100.0).to_fixed(2).with_commas()
+    expected.push("Trial {i + 1}: the rate to apply gives up ${lost}/ac.")
+    for line in summary_of(member.advice).lines()[1..] {
+      if not line.starts_with("Grain at ") { expected.push("  {line}") }
+    }
+  }
+
+  expect summary(plan, Units {}) == (expected + [prices(plan, Units {})]).join("\n")
+}
+
+test "a line break in a trial's name doesn't add a line to the summary" {
+  named = trial.Named { name: "Home\nfarm", trial: trial.read(two_blocks(samples.ramp, 0.5)) }
+  expect summary(plans.make([named], samples.usual_prices, 1), Units {}).lines()[1]
+    == "Trial Home\u{FFFD}farm: the rate to apply gives up $0.00/ac."
 }
