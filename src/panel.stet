@@ -3,7 +3,7 @@ import markup
 import ./profit { Band }
 import ./scale { Scale, Tick }
 import ./svg { Spot }
-import ./trial { Trial }
+import ./trial { Rate }
 import ./words
 
 pub const left = 90.0
@@ -20,16 +20,17 @@ const character_width = 8.0
 pub data RateAxis { scale: Scale, ticks: List<Tick> }
 
 // Marks the rates that were tested, or round numbers if those would crowd each other.
-pub fn RateAxis.new(trial: Trial) -> RateAxis {
-  tested = trial.tested()
+pub fn RateAxis.new(tested: [Rate]) -> RateAxis {
+  var rates = tested.sorted()
+  rates.dedup()
   x = Scale {
-    low: F64(tested.lowest),
-    high: F64(tested.highest),
+    low: F64(rates[0]),
+    high: F64(rates[rates.size - 1]),
     start: left + inset,
     end: right - inset,
   }
 
-  at_rates = trial.rates.map(rate => Tick { at: x.at(F64(rate)), label: words.number(rate) })
+  at_rates = rates.map(rate => Tick { at: x.at(F64(rate)), label: words.number(rate) })
   if have_room(at_rates) { return RateAxis { scale: x, ticks: at_rates } }
   round = x.ticks(10)
   RateAxis { scale: x, ticks: if have_room(round) { round } else { x.ticks(5) } }
@@ -46,9 +47,14 @@ fn have_room(ticks: [Tick]) -> Bool {
   true
 }
 
-pub fn RateAxis.labels(self, top: F64, unit: Str) -> List<Html> {
+pub fn axis_title(unit: Str) -> Text { "Fertilizer rate, {unit}" }
+
+pub fn RateAxis.tick_labels(self, top: F64) -> List<Html> {
   @ticks.map(tick => svg.text("middle", tick.at, top + 18.0, tick.label))
-    + [svg.text("middle quiet", (left + right) / 2.0, top + 37.0, "Fertilizer rate, {unit}")]
+}
+
+pub fn RateAxis.labels(self, top: F64, unit: Str) -> List<Html> {
+  @tick_labels(top) + [svg.text("middle quiet", (left + right) / 2.0, top + 37.0, axis_title(unit))]
 }
 
 // Where a band starts and ends on the page. A band of one rate is widened enough to be seen.

@@ -3,7 +3,7 @@ import ./samples { AnyRun }
 
 test "each axis is evenly marked, and each label has its grid line" (run: AnyRun) {
   chart = Picture(run.advice())
-  for plot in [chart.yield, chart.profit, chart.price] {
+  for plot in [chart.yields[0], chart.profit, chart.price] {
     grid = plot.all("grid")
     expect grid.size == plot.x.labels.size + plot.y.labels.size
     for label in plot.x.labels {
@@ -26,7 +26,7 @@ test "each axis is evenly marked, and each label has its grid line" (run: AnyRun
   }
 
   expect chart.price.x == chart.profit.x == chart.peak.x
-  expect chart.yield.bottom < chart.profit.top and chart.profit.bottom < chart.peak.top
+  expect chart.yields[0].bottom < chart.profit.top and chart.profit.bottom < chart.peak.top
   expect chart.peak.bottom < chart.price.top
 }
 

@@ -96,20 +96,24 @@ pub fn Plot.expect_at(self, spot: Spot, rate: F64, value: F64) {
   expect @holds(spot)
 }
 
-pub data Picture { yield: Plot, profit: Plot, peak: Plot, price: Plot }
+pub data Picture { yields: List<Plot>, profit: Plot, peak: Plot, price: Plot }
 
 pub fn Picture.new(advice: Advice) -> Picture { Picture.of(samples.plan_of(advice)) }
 
 pub fn Picture.of(plan: Plan) -> Picture {
   source = chart.draw(plan, Units {}, "Trial")
   parts = source.split_text("<rect class=\"panel\"").list()
-  expect parts.size == 5
+  count = plan.trials.size
+  expect parts.size == count + 4
 
-  // Yield has no rates of its own under it, and is read by those under profit.
+  // A lone yield panel has no rates of its own under it, and is read by those under profit.
   Picture {
-    yield: Plot(parts[1], parts[2]),
-    profit: Plot(parts[2], parts[2]),
-    peak: Plot(parts[3], parts[3]),
-    price: Plot(parts[4], parts[4]),
+    yields: List.filled_by(
+      count,
+      i => Plot(parts[i + 1], parts[if plan.is_split() { i + 1 } else { 2 }]),
+    ),
+    profit: Plot(parts[count + 1], parts[count + 1]),
+    peak: Plot(parts[count + 2], parts[count + 2]),
+    price: Plot(parts[count + 3], parts[count + 3]),
   }
 }

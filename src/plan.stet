@@ -1,7 +1,7 @@
 // Chooses one rate to apply, by the average profit over all the trials.
 import ./advice { Advice, Answer }
 import ./profit { Point, Price, Prices, Response, Yield }
-import ./shapes { Curve }
+import ./shapes { Curve, Shape }
 import ./trial { Named, Rate, Refused, Tested }
 
 pub data Plan {
@@ -49,6 +49,12 @@ pub fn make(trials: [Named], prices: Prices, margin: Price, usual: Rate? = none)
 
 // Whether the trials came from splitting a file, and so have names. If not, there's just one.
 pub fn Plan.is_split(self) -> Bool { @trials[0].name is not none }
+
+// The shapes' answers that are drawn beside the rate to apply. Named trials keep theirs to their
+// own panels.
+pub fn Plan.shape_answers(self) -> List<(Shape, Answer)> {
+  if @is_split() { [] } else { @trials[0].advice.answers() }
+}
 
 fn judge(usual: Rate, models: [Model], overall: Answer, prices: Prices) -> Usual {
   shared = overall.response.tested

@@ -6,6 +6,7 @@ import ./plan { Plan }
 import ./profit { Money, Price, Prices }
 import ./scale { Scale, Tick }
 import ./svg
+import ./trial { Rate }
 import ./words { Units }
 
 pub const height = 180.0
@@ -22,7 +23,7 @@ const line_height = 13.0
 data Series { class: Text, title: Text, heading: Text, answer: Answer }
 
 fn series_of(plan: Plan) -> List<Series> {
-  shapes = plan.trials[0].advice.answers().map(((shape, answer)) => {
+  shapes = plan.shape_answers().map(((shape, answer)) => {
     Series { class: shape.name, title: shape.title, heading: shape.nickname, answer }
   })
 
@@ -49,7 +50,7 @@ pub fn draw(plan: Plan, units: Units, x: RateAxis, top: F64) -> List<Html> {
   table_width = grain_column_width + column_width * F64(series.size)
   parts.push(svg.box("today", panel.side - 6.0, today - 15.0, table_width + 10.0, 30.0))
   parts.push(svg.line("quiet", panel.left, today, panel.right, today))
-  parts += edge_marks(area)
+  parts += edge_marks(plan, area)
   parts += column(area, 0, "quiet", "Same as grain at", rows, row => {
     if equivalent_grain_price(plan.prices, row.fertilizer) is some(price) {
       units.money(price)
@@ -105,14 +106,22 @@ fn equivalent_grain_price(today: Prices, fertilizer: Price) -> Price? {
   }
 }
 
-fn edge_marks(area: Panel) -> List<Html> {
-  (first, last, bottom) = (area.x.scale.start, area.x.scale.end, area.top + height)
-  [
-    svg.line("edge quiet", first, area.top, first, bottom),
-    svg.line("edge quiet", last, area.top, last, bottom),
-    svg.text("quiet small", first + 6.0, bottom - 3.0, "edge: lowest tested"),
-    svg.text("quiet small end", last - 6.0, area.top + 12.0, "edge: highest tested"),
-  ]
+fn edge_marks(plan: Plan, area: Panel) -> List<Html> {
+  (range, kind) = (plan.overall.response.tested, if plan.is_split() { "shared" } else { "tested" })
+  edge_mark(area, range.lowest, area.top + height - 3.0, "edge: lowest {kind}")
+    + edge_mark(area, range.highest, area.top + 12.0, "edge: highest {kind}")
+}
+
+// The label is on the side of the line that has more room.
+fn edge_mark(area: Panel, rate: Rate, y: F64, label: Str) -> List<Html> {
+  x = area.x.scale.at(F64(rate))
+  text = if x < (panel.left + panel.right) / 2.0 {
+    svg.text("quiet small", x + 6.0, y, label)
+  } else {
+    svg.text("quiet small end", x - 6.0, y, label)
+  }
+
+  [svg.line("edge quiet", x, area.top, x, area.top + height), text]
 }
 
 // One column of the table beside the panel. Each cell is level with its price on the axis.

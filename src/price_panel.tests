@@ -1,7 +1,7 @@
 import ./advice { Advice, advise }
 import ./picture { Picture, Plot, attribute, baseline, center, corners, is_near, text_of }
 import ./plan as plans
-import ./samples { AnyRun, AnyTie, advice_at, advice_on, plan_of, two_blocks }
+import ./samples { AnyRun, AnyTie, AnyYears, advice_at, advice_on, plan_of, two_blocks }
 import ./shapes { Shape }
 import ./trial { Named, Rate }
 
@@ -169,4 +169,18 @@ test "the table's headings are in order" {
   headings = plot.source.lines().filter(line => line.contains("small end bold"))
   expect headings.sorted_by(line => attribute(line, "x")).map(line => text_of(line))
     == ["Same as grain at", "Apply", "Hump", "Line", "Curve"]
+}
+
+test "with several trials, only the rate to apply is shown, within their shared range" (
+  years: AnyYears,
+) {
+  plan = years.plan()
+  expect_rate_to_apply(plan)
+  (plot, shared) = (Picture.of(plan).price, plan.overall.response.tested)
+  expect Shape.all.all(shape => not plot.source.contains("{shape.name}\""))
+  [low, high] = plot.all("edge quiet") else panic("there are two edges")
+  expect is_near(attribute(low, "x1"), plot.x.at(F64(shared.lowest)))
+  expect is_near(attribute(high, "x1"), plot.x.at(F64(shared.highest)))
+  expect plot.source.contains(">edge: lowest shared<")
+    and plot.source.contains(">edge: highest shared<")
 }

@@ -14,14 +14,12 @@ const lane_height = 22.0
 // Below the curves are lanes: one for the rate to apply, one for each shape's answer, and one for
 // the usual rate.
 pub fn height(plan: Plan) -> F64 {
-  lanes = 1
-    + plan.trials[0].advice.answers().size
-    + if plan.usual is some(:judged(_, _)) { 1 } else { 0 }
+  lanes = 1 + plan.shape_answers().size + if plan.usual is some(:judged(_, _)) { 1 } else { 0 }
   curves_height + lane_height * F64(lanes) + 8.0
 }
 
 pub fn draw(plan: Plan, units: Units, x: RateAxis, top: F64) -> List<Html> {
-  (answers, prices) = (plan.trials[0].advice.answers(), plan.prices)
+  (answers, prices) = (plan.shape_answers(), plan.prices)
   var points =
     plan.overall.response.points + answers.flat_map(((_, answer)) => answer.response.points)
   if plan.usual is some(:judged(at, _)) { points.push(at) }

@@ -55,7 +55,7 @@ fn expect_covers(plot: Plot, from: F64, to: F64, band: Band) {
 fn expect_bands_in_place(advice: Advice) {
   chart = Picture(advice)
   bands = advice.fits.filter_map(fit => fit.answer?.band)
-  for plot in [chart.yield, chart.profit] {
+  for plot in [chart.yields[0], chart.profit] {
     shades = plot.all("shade")
     expect shades.size == bands.size
     for i, shade in shades {

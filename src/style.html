@@ -4,6 +4,7 @@ text { fill: currentColor }
 line, polyline { fill: none; stroke: currentColor; stroke-linejoin: round }
 .paper { fill: #ffffff }
 .panel { fill: #f8f8f5 }
+.rule { color: #c4c8c4 }
 .grid { color: #e2e3dd }
 .quiet { color: #5d666e }
 .small { font-size: 12px }

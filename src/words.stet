@@ -63,12 +63,19 @@ pub fn rate_to_apply(plan: Plan, units: Units) -> Text {
 pub fn usual(plan: Plan, units: Units) -> Text? {
   match try plan.usual {
     :judged(at, cents) => "Your usual {number(at.rate)} {units.rate()} {units.given_up(cents)}."
-    :outside(rate) => {
-      shared = plan.overall.response.tested
-      range = band(Band { low: shared.lowest, high: shared.highest }, units)
-      "Your usual {number(rate)} {units.rate()} can't be judged outside {range}."
-    }
+    :outside(rate) => "Your usual {number(rate)} {units.rate()} can't be judged outside {shared_range(plan, units)}."
   }
+}
+
+fn shared_range(plan: Plan, units: Units) -> Text {
+  shared = plan.overall.response.tested
+  band(Band { low: shared.lowest, high: shared.highest }, units)
+}
+
+// What the rate to apply rests on, when a file was split into trials.
+pub fn basis(plan: Plan, units: Units) -> Text {
+  "It has the highest average profit over {plan.trials.size.with_noun("trial", "trials")}, "
+    + "in the shared range of {shared_range(plan, units)}."
 }
 
 pub fn headline(advice: Advice, units: Units) -> Text {
@@ -104,7 +111,7 @@ fn shown_name(name: Str, columns: Int? = none) -> Text {
   unicode.truncate(line, columns else return line)
 }
 
-pub fn caution(which: Caution, name_columns: Int? = none) -> Text {
+fn caution(which: Caution, name_columns: Int? = none) -> Text {
   match which {
     :no_clear_response => "Yield shows no clear response to the rate: these curves could be chance."
     :unrepeated => "No rate was repeated, so the curves may be following the ground."
@@ -117,6 +124,18 @@ pub fn caution(which: Caution, name_columns: Int? = none) -> Text {
       "Block {name} and {others} more have only one rate. Check their names."
     }
   }
+}
+
+// The chart has room for a name of this many letters, even if they're the widest.
+const chart_columns = 32
+
+pub fn chart_caution(which: Caution) -> Text { "Caution: {caution(which, chart_columns)}" }
+
+// A trial's name on the chart. Names that are cut short may look alike, so they get a number too.
+pub fn trial_label(plan: Plan, position: Int) -> Text {
+  name = plan.trials[position].name else panic("the file was split")
+  short = shown_name(name, chart_columns)
+  if short == shown_name(name) { short } else { "#{position + 1} {short}" }
 }
 
 fn answer_line(fit: Fit, units: Units) -> Text {

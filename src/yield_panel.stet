@@ -5,30 +5,43 @@ import ./panel { Panel, RateAxis }
 import ./scale
 import ./shapes { Curve }
 import ./svg { Spot }
-import ./trial { Rate, Strip }
+import ./trial { Rate, Strip, Tested }
 import ./words { Units }
 
 pub const height = 270.0
 
 pub fn draw(advice: Advice, units: Units, x: RateAxis, top: F64) -> List<Html> {
+  area = area_for(advice, x, top, height)
+  area.frame("Yield, {units.yield()}", area.y.ticks(8))
+    + plot(advice, units, area)
+    + area.note(explanation(advice, units))
+}
+
+// A panel that has room for all the strips and curves.
+pub fn area_for(advice: Advice, x: RateAxis, top: F64, pixels: F64) -> Panel {
+  tested = advice.trial.tested()
   yields = advice.trial.strips.map(strip => advice.adjusted.yield_of(strip))
-    + advice.fits.flat_map(fit => outline(fit.curve, x).map(rate => fit.curve.yield_at(rate)))
-  area = Panel { x, y: scale.around(yields, top + height, top), top, height }
-  var parts = area.frame("Yield, {units.yield()}", area.y.ticks(8))
-  parts += area.shade(advice.answers().map(((_, answer)) => answer.band))
+    + advice.fits.flat_map(fit => outline(fit.curve, tested).map(rate => fit.curve.yield_at(rate)))
+  Panel { x, y: scale.around(yields, top + pixels, top), top, height: pixels }
+}
+
+pub fn plot(advice: Advice, units: Units, area: Panel) -> List<Html> {
+  tested = advice.trial.tested()
+  var parts = area.shade(advice.answers().map(((_, answer)) => answer.band))
   for fit in advice.fits {
-    spots = outline(fit.curve, x).map(rate => area.spot(rate, fit.curve.yield_at(rate)))
+    spots = outline(fit.curve, tested).map(rate => area.spot(rate, fit.curve.yield_at(rate)))
     weight = if fit.answer is none { " worse" } else { "" }
     parts.push(svg.path("curve {fit.shape.name}{weight}", spots))
   }
 
-  parts + strip_dots(advice, units, area) + area.note(explanation(advice, units))
+  parts + strip_dots(advice, units, area)
 }
 
 // The rates to draw a curve through. The join is one of them, to keep a corner sharp.
-fn outline(curve: Curve, x: RateAxis) -> List<F64> {
-  span = x.scale.high - x.scale.low
-  var rates = List.filled_by(121, i => x.scale.low + span * F64(i) / 120.0)
+fn outline(curve: Curve, tested: Tested) -> List<F64> {
+  low = F64(tested.lowest)
+  span = F64(tested.highest) - low
+  var rates = List.filled_by(121, i => low + span * F64(i) / 120.0)
   if curve.join < span { rates.push(curve.origin + curve.join) }
   rates.sorted_by(rate => rate)
 }

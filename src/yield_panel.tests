@@ -1,8 +1,9 @@
-import ./picture { Picture, center, corners, is_near }
-import ./samples { AnyRun, advice_on, two_blocks }
+import ./picture { Picture, Plot, center, corners, is_near }
+import ./samples { AnyRun, AnyYears, advice_on, two_blocks }
 
-fn expect_strips_in_place(advice: Advice) {
-  plot = Picture(advice).yield
+fn expect_strips_in_place(advice: Advice) { expect_strips_on(Picture(advice).yields[0], advice) }
+
+fn expect_strips_on(plot: Plot, advice: Advice) {
   (dots, strips) = (plot.all("strip"), advice.trial.strips)
   expect dots.size == strips.size
   var by_rate = Map<Rate, List<F64>>()
@@ -28,15 +29,16 @@ test "each strip is drawn at its own rate and its adjusted yield" (run: AnyRun) 
 test "the dots read back as the trial's rates and yields" {
   advice = advice_on(two_blocks(samples.ramp, 0.0))
   expect_strips_in_place(advice)
-  plot = Picture(advice).yield
+  plot = Picture(advice).yields[0]
   for i, dot in plot.all("strip") {
     expect (plot.x.value_at(center(dot).x) - 50.0 * F64(i / 2)).abs() < 1.0
     expect plot.y.value_at(center(dot).y).round_to(1) == samples.ramp[i / 2]
   }
 }
 
-fn expect_curves_in_place(advice: Advice) {
-  plot = Picture(advice).yield
+fn expect_curves_in_place(advice: Advice) { expect_curves_on(Picture(advice).yields[0], advice) }
+
+fn expect_curves_on(plot: Plot, advice: Advice) {
   tested = advice.trial.tested()
   for fit in advice.fits {
     line =
@@ -64,7 +66,7 @@ test "each shape is drawn along its own curve, across the rates tested" (run: An
 test "a line that levels off is drawn with its corner" {
   advice = advice_on(two_blocks(samples.ramp, 0.0))
   expect_curves_in_place(advice)
-  plot = Picture(advice).yield
+  plot = Picture(advice).yields[0]
   line = corners(plot.only("curve line_plateau"))
   for spot in line {
     rate = plot.x.value_at(spot.x)
@@ -76,7 +78,15 @@ test "a line that levels off is drawn with its corner" {
 
 test "the note counts the strips and blocks, and says how far the blocks differ" {
   note =
-    picture.texts(Picture(advice_on(two_blocks(samples.ramp, 0.0))).yield.source, "quiet small")
+    picture.texts(Picture(advice_on(two_blocks(samples.ramp, 0.0))).yields[0].source, "quiet small")
   expect note[0] == "12 strips in 2 blocks."
   expect note.join(" ").contains("outyielded the poorest by 20.0 bu/ac")
+}
+
+test "with several trials, each panel has just its own strips and curves" (years: AnyYears) {
+  plan = years.plan()
+  for i, plot in Picture.of(plan).yields {
+    expect_strips_on(plot, plan.trials[i].advice)
+    expect_curves_on(plot, plan.trials[i].advice)
+  }
 }
