@@ -37,6 +37,9 @@ pub fn draw(plan: Plan, units: Units, x: RateAxis, top: F64) -> List<Html> {
     "A close-up of the wide curve above.",
     "It shows what each rate gives up",
     "against the rate to apply.",
+    "",
+    "Shaded rates come within {units.money(plan.margin)}/{units.area}",
+    "of the best average profit.",
   ])
 }
 

@@ -1,7 +1,7 @@
 import ./advice { Advice }
-import ./picture { Picture, Plot, attribute, center, corners, is_near, texts }
+import ./picture { Picture, Plot, attribute, center, corners, is_near, text_of, texts }
 import ./profit { Band }
-import ./samples { AnyRun, advice_on, dollars, plan_of, two_blocks }
+import ./samples { AnyRun, AnyYears, advice_on, dollars, plan_of, two_blocks }
 import ./trial { Amount, Rate }
 
 // Each shape's profit is worked out here from its curve, and not taken from its answer.
@@ -143,4 +143,44 @@ test "the usual rate is marked on the average, just when it can be judged" (tent
   expect texts(plot.source, "small usual") == ["Your usual: {F64(usual)} lb/ac"]
   lane = attribute(plot.only("band usual"), "y1")
   expect attribute(plot.only("band curve_plateau"), "y1") + 14.0 < lane < plot.bottom
+}
+
+// Finds each trial's curve as a reader would, by following the dotted line from its name.
+fn expect_trials_in_place(plan: Plan) {
+  plot = Picture.of(plan).profit
+  lines = plot.source.lines().map(line => "{line}")
+  expect lines.count(line => line.contains("class=\"curve trial ")) == plan.trials.size
+  for i, member in plan.trials {
+    at = lines.find_where(line => line.contains("\"small name ") and text_of(line) == "{i + 1}")
+      else panic("each trial is named")
+    (line, peak, leader) = (corners(lines[at - 3]), center(lines[at - 2]), corners(lines[at - 1]))
+    expect leader.first() == line.last()
+    expect is_near(leader[leader.size - 1].y + picture.baseline, attribute(lines[at], "y"))
+    expect line.size == member.alone.response.points.size
+    for j, point in member.alone.response.points {
+      plot.expect_at(line[j], F64(point.rate), samples.own_dollars(member.advice, F64(point.rate)))
+    }
+
+    expect line.has(peak) and line.all(spot => spot.y >= peak.y)
+  }
+
+  expect corners(plot.only("leader apply")).first() == corners(plot.only("curve apply")).last()
+  names = lines.filter(line => line.contains("\"small name ")).map(line => attribute(line, "y"))
+  expect names.size == plan.trials.size + 1
+  expect plot.top < names[0]
+    and names[names.size - 1] < attribute(plot.only("small apply"), "y") - 12.0
+  for i in 1..names.size { expect names[i] - names[i - 1] >= 14.0 }
+}
+
+test "with several trials, each has its own average under the overall one" (years: AnyYears) {
+  plan = years.plan()
+  expect_average_in_place(plan)
+  expect_trials_in_place(plan)
+  expect not Picture.of(plan).profit.source.contains("hump\"")
+}
+
+test "20 trials each have room for a name, even if their curves end in one place" {
+  odd_one = samples.hump_best_at(each(0, 100, 250), [0, 100, 200])
+  plan = samples.plan_on(List.filled(19, samples.hump_best_at(100, [0, 100, 200])) + [odd_one])
+  expect_trials_in_place(plan)
 }

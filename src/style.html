@@ -19,6 +19,10 @@ line, polyline { fill: none; stroke: currentColor; stroke-linejoin: round }
 .curve_plateau { color: #00805c }
 .apply { color: #3d1a78; font-weight: bold }
 .usual { color: #a8106a }
+.tint0 { color: #55626c }
+.tint1 { color: #96601e }
+.tint2 { color: #1f7a94 }
+.tint3 { color: #66740c }
 .curve { stroke-width: 2.4; stroke-linecap: round }
 .curve.line_plateau { stroke-dasharray: 9 6 }
 .curve.curve_plateau { stroke-dasharray: 2 5 }
@@ -33,6 +37,8 @@ line, polyline { fill: none; stroke: currentColor; stroke-linejoin: round }
 .drop.apply { stroke-width: 2.4 }
 .peak.apply { stroke: currentColor; stroke-width: 6 }
 .drop.usual { stroke-width: 1.6; stroke-dasharray: 5 3 }
+.curve.trial { stroke-width: 1.3 }
+.leader { stroke-width: 1; stroke-dasharray: 1 2 }
 .bold { font-weight: bold }
 .today { fill: #eeeee8 }
 .edge { stroke-dasharray: 2 3 }
