@@ -202,3 +202,12 @@ test "the average's curve and band are wider than any shape's" {
   expect picture.number(style_of(chart, "{class}.apply", "stroke-width"))
     > 1.5 * picture.number(style_of(chart, class, "stroke-width"))
 }
+
+test "with several trials, the top of the chart says what the rate rests on" {
+  rates: List<List<Int>> = [[0, 80, 160], [40, 120, 200]]
+  plan = samples.plan_on(rates.map(tested => samples.hump_best_at(100, tested)))
+  chart = draw(plan, Units {}, "Years")
+  expect texts(chart, "headline") == [words.summary(plan, Units {}).lines()[0]]
+  expect texts(chart, "")[0].ends_with("over 2 trials, in the shared range of 40 to 160 lb/ac.")
+  expect texts(chart, "quiet")[0].starts_with("Grain at $5.00/bu, fertilizer at $0.50/lb.")
+}

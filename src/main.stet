@@ -6,16 +6,17 @@ import unicode
 import ./chart
 import ./plan
 import ./profit { Money, Prices }
-import ./trial { Named, Rate }
+import ./trial { Rate }
 import ./words { Units }
 
-// Charts where more fertilizer stops paying, from a strip trial.
+// Charts where more fertilizer stops paying, from strip trials.
 data Options {
   // a CSV file with the columns block, rate and yield, or - for standard input
   file: cli.FileOrDash,
   grain: Quote,       // the price of one unit of grain
   fertilizer: Quote,  // the price of one unit of the rate, such as a pound of nitrogen
   within: Quote = 1,  // how much profit per unit of area a nearly best rate may give up
+  by: Text?,          // a column, such as year or field, that splits the rows into trials
   usual: UsualRate?,  // the rate that you usually apply, to see what it gives up
   out: cli.File?,     // where to save the SVG, in place of standard output
   title: Text = "Fertilizer payoff",
@@ -29,6 +30,7 @@ Options is cli.Cli {
   file as "TRIAL",
   grain as "--grain PRICE",
   fertilizer as "--fertilizer PRICE",
+  by as "--by COLUMN",
   usual as "--usual RATE",
   out as "-o --out",
   within as "--within MONEY"
@@ -64,15 +66,14 @@ fn holds_trial(out: Path) -> Bool {
 }
 
 fn run(options: Options) {
-  // The advice is for the trial that was read, at the grower's own prices and margin.
+  // The advice is for the trials that were read, at the grower's own prices and margin.
   claim before plan.make(trials, prices, margin, usual) {
     prices.grain == options.grain
       and prices.fertilizer == options.fertilizer
       and margin == options.within
       and usual == options.usual?.rate
-      and last trial.read returned parsed
-      and trials.size == 1
-      and identical(parsed, trials[0].trial)
+      and last trial.read_all returned parsed
+      and identical(parsed, trials)
   }
 
   // The chart and the summary are both made from that advice, just as it was given.
@@ -92,7 +93,7 @@ fn run(options: Options) {
   text = bytes.utf8() else fail Failure.bad_trial("the trial isn't UTF-8 text")
   prices = Prices { grain: options.grain, fertilizer: options.fertilizer }
   findings = plan.make(
-    [Named { name: none, trial: trial.read(text) }],
+    trial.read_all(text, options.by),
     prices,
     options.within,
     options.usual?.rate,

@@ -100,6 +100,11 @@ pub fn Trial.tested(self) -> Tested {
   Tested { lowest: lowest.rate, highest: highest.rate }
 }
 
+// The file is one trial, unless there's a column to split it by.
+pub fn read_all(text: Str, column: Text?) -> List<Named> {
+  if column is some(name) { read_by(text, name) } else { [Named { name: none, trial: read(text) }] }
+}
+
 // Reads one strip from each row. A row that can't be used is refused and never skipped, so that no
 // strip goes missing from the chart.
 pub fn read(text: Str) -> Trial {
@@ -114,7 +119,7 @@ pub fn read(text: Str) -> Trial {
 }
 
 // Splits the rows into trials by a column of names. They're in the order of their first rows.
-pub fn read_by(text: Str, column: Str) -> List<Named> {
+fn read_by(text: Str, column: Str) -> List<Named> {
   var rows = csv.reader(text, ',')
   columns = read_header(edit rows)
   heading = column_key(column)

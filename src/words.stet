@@ -74,8 +74,8 @@ fn shared_range(plan: Plan, units: Units) -> Text {
 
 // What the rate to apply rests on, when a file was split into trials.
 pub fn basis(plan: Plan, units: Units) -> Text {
-  "It has the highest average profit over {plan.trials.size.with_noun("trial", "trials")}, "
-    + "in the shared range of {shared_range(plan, units)}."
+  "The rate to apply has the highest average profit over "
+    + "{plan.trials.size.with_noun("trial", "trials")}, in the shared range of {shared_range(plan, units)}."
 }
 
 pub fn headline(advice: Advice, units: Units) -> Text {
