@@ -168,6 +168,35 @@ pub proof fn dearer_fertilizer_never_raises_an_answer(
   }
 }
 
+// The advice has this trial's curves, and the right ones answer. The prices play no part in that.
+pub spec fn is_fitted_to(advice: Advice, trial: Trial) -> Bool {
+  compare(trial) returns comparison and follows(advice, comparison)
+}
+
+pub proof fn prices_never_change_the_curves(one: Advice, other: Advice, trial: Trial) {
+  require is_fitted_to(one, trial), is_fitted_to(other, trial)
+
+  claim identical(answering(one.fits), answering(other.fits))
+
+  same_curves(one.fits, other.fits)
+}
+
+pub spec fn answering(fits: [Fit]) -> [Curve] {
+  last = fits.last() else return []
+  answering(fits[..fits.size - 1]) + if last.answer is none { [] } else { [last.curve] }
+}
+
+proof fn same_curves(one: [Fit], other: [Fit]) {
+  require one.size == other.size
+  require every i, fit in one {
+    identical(fit.curve, other[i].curve) and (fit.answer is none) == (other[i].answer is none)
+  }
+
+  claim identical(answering(one), answering(other))
+
+  if one.size > 0 { same_curves(one[..one.size - 1], other[..other.size - 1]) }
+}
+
 // How closely each shape fits a trial. The lists are in the order of `Shape.all`.
 data Comparison { adjusted: Adjusted, curves: List<Curve>, errors: List<F64>, yardstick: Yardstick }
 
@@ -217,6 +246,7 @@ fn answer_for(curve: Curve, trial: Trial, prices: Prices, margin: Price) -> Answ
 
 pub fn Answer.new(take response: Response, prices: Prices, margin: Price) -> Answer {
   claim identical(result.response, old response) and is_right(result, prices, margin)
+  claim result.band == result.response.nearly_best(prices, margin)
 
   (best, band) = (response.best(prices), response.nearly_best(prices, margin))
   Answer { response, best, band }
@@ -295,7 +325,16 @@ pub fn Advice.answers(self) -> List<(Shape, Answer)> {
 
 // The curves of the shapes that answer.
 pub fn Advice.curves(self) -> List<Curve> {
-  @fits.filter(fit => fit.answer is not none).map(fit => fit.curve)
+  claim identical(result, answering(@fits))
+
+  var curves = List<Curve>()
+  for i, fit in @fits {
+    invariant identical(curves, answering(@fits[..i]))
+
+    if fit.answer is not none { curves.push(fit.curve) }
+  }
+
+  curves
 }
 
 // The rates that are nearly best under every shape that has an answer, if there are any.

@@ -2,7 +2,7 @@
 import ./advice { Advice, Answer }
 import ./profit { Point, Price, Prices, Response, Yield }
 import ./shapes { Curve, Shape }
-import ./trial { Named, Rate, Refused, Tested }
+import ./trial { Named, Rate, Refused, Tested, Trial }
 
 pub data Plan {
   prices: Prices,
@@ -30,21 +30,129 @@ NoSharedRange is Shown {
   fn text(self) -> Text { "the trials share no range of rates" }
 }
 
+// The answer lies among every trial's rates, and has a label just when it's at the edge of one's.
+spec fn keeps_to_trials(answer: Answer, trials: [Named]) -> Bool {
+  rate = answer.best.point.rate
+  answer.band.low <= rate <= answer.band.high
+    and (every named in trials {
+      named.trial.strips.any(strip => strip.rate <= answer.band.low)
+        and named.trial.strips.any(strip => strip.rate >= answer.band.high)
+    })
+    and (answer.best.edge == :lowest) == trials.any(named => named.trial.tested().lowest == rate)
+    and (answer.best.edge == :highest) == trials.any(named => named.trial.tested().highest == rate)
+}
+
+spec fn covers(trials: [Named], rate: Rate) -> Bool {
+  every named in trials {
+    named.trial.tested().lowest <= rate <= named.trial.tested().highest
+  }
+}
+
 pub fn make(trials: [Named], prices: Prices, margin: Price, usual: Rate? = none) -> Plan {
   require trials.size >= 1
 
-  advices = trials.map(named => advise(named, prices, margin))
-  models =
-    List.filled_by(trials.size, i => Model { name: trials[i].name, curves: advices[i].curves() })
-  shared = shared_range(trials.map(named => named.trial.tested()))
+  claim if succeeds { result.prices == prices and result.margin == margin }
+  claim if succeeds {
+    keeps_to_trials(result.overall, trials) and advice.is_right(result.overall, prices, margin)
+  }
+
+  claim if succeeds {
+    result.overall.band == result.overall.response.nearly_best(prices, margin)
+  }
+
+  // Each trial's own answers come from its own strips, and from nothing else in the file.
+  claim if succeeds {
+    result.trials.size == trials.size and every i, member in result.trials {
+      member.name == trials[i].name and is_advice_on(member.advice, trials[i].trial, prices, margin)
+    }
+  }
+
+  // The average is of those trials' own curves, over the whole range that they share.
+  claim if succeeds {
+    identical(
+      result.overall.response,
+      average_response(
+        models_of(trials, result.trials.map(member => member.advice)),
+        shared_range(trials),
+      ),
+    )
+  }
+
+  claim if succeeds {
+    every member in result.trials { member.cents_given_up >= 0 }
+  }
+
+  claim if succeeds {
+    match result.usual {
+      some(:judged(at, cents)) => usual == at.rate and covers(trials, at.rate) and cents >= 0
+      some(:outside(rate)) => usual == rate and not covers(trials, rate)
+      none => usual is none
+    }
+  }
+
+  advices = advise_each(trials, prices, margin)
+  models = models_of(trials, advices)
+  shared = shared_range(trials)
   overall = Answer(average_response(models, shared), prices, margin)
+  prove covers(trials, overall.band.low) and covers(trials, overall.band.high)
+  prove keeps_to_trials(overall, trials)
+  spec all = advices
   var members = List<Member>()
   for i, given in take advices {
+    invariant members.size == i and every j, member in members {
+      member.name == trials[j].name
+        and identical(member.advice, all[j])
+        and member.cents_given_up >= 0
+    }
+
     members.push(member_of(given, models[i], overall.best.point.rate))
   }
 
+  prove identical(members.map(member => member.advice), all)
   judged = usual.map(rate => judge(rate, models, overall, prices))
   Plan { prices, margin, overall, trials: members, usual: judged }
+}
+
+// In two runs on the same trials, the one with dearer fertilizer never applies more. If the prices
+// are the same, then so is the rate, whatever the usual rates are.
+pub proof fn dearer_fertilizer_never_raises_the_rate_to_apply(
+  trials: [Named],
+  cheap: Prices,
+  dear: Prices,
+  margins: (Price, Price),
+  usuals: (Rate?, Rate?),
+) {
+  require trials.size >= 1, cheap.grain == dear.grain, cheap.fertilizer <= dear.fertilizer
+
+  claim if make(trials, cheap, margins.0, usuals.0) returns before
+      and make(trials, dear, margins.1, usuals.1) returns after {
+    after.overall.best.point.rate <= before.overall.best.point.rate
+      and (if cheap == dear and margins.0 == margins.1 { identical(after.overall, before.overall) })
+  }
+
+  if make(trials, cheap, margins.0, usuals.0) returns before
+      and make(trials, dear, margins.1, usuals.1) returns after {
+    (was, now) =
+      (before.trials.map(member => member.advice), after.trials.map(member => member.advice))
+    same_models(trials, was, now)
+    prove identical(before.overall.response, after.overall.response)
+    profit.dearer_fertilizer_never_raises_the_best_rate(before.overall.response, cheap, dear)
+  }
+}
+
+proof fn same_models(trials: [Named], was: [Advice], now: [Advice]) {
+  require was.size == now.size == trials.size
+  require every i, named in trials {
+    advice.is_fitted_to(was[i], named.trial) and advice.is_fitted_to(now[i], named.trial)
+  }
+
+  claim identical(models_of(trials, was), models_of(trials, now))
+
+  prove every i, named in trials {
+    identical(advice.answering(was[i].fits), advice.answering(now[i].fits))
+  } by {
+    advice.prices_never_change_the_curves(was[i], now[i], named.trial)
+  }
 }
 
 // Whether the trials came from splitting a file, and so have names. If not, there's just one.
@@ -63,20 +171,65 @@ fn judge(usual: Rate, models: [Model], overall: Answer, prices: Prices) -> Usual
   :judged(at, at.cents_given_up(overall.best.point, prices))
 }
 
-fn advise(named: Named, prices: Prices, margin: Price) -> Advice {
-  advice.advise(named.trial, prices, margin) catch e {
-    fail Refused { name: named.name, reason: "{e}" }
+fn advise_each(trials: [Named], prices: Prices, margin: Price) -> List<Advice> {
+  claim if succeeds { result.size == trials.size }
+  claim if succeeds {
+    every i, given in result { is_advice_on(given, trials[i].trial, prices, margin) }
   }
+
+  var advices = List<Advice>()
+  for i, named in trials {
+    invariant advices.size == i
+      and every j, given in advices { is_advice_on(given, trials[j].trial, prices, margin) }
+
+    given = advice.advise(named.trial, prices, margin) catch e {
+      fail Refused { name: named.name, reason: "{e}" }
+    }
+
+    advices.push(given)
+  }
+
+  advices
+}
+
+spec fn is_advice_on(given: Advice, trial: Trial, prices: Prices, margin: Price) -> Bool {
+  advice.advise(trial, prices, margin) returns alone
+    and identical(given, alone)
+    and advice.is_fitted_to(given, trial)
 }
 
 fn member_of(take given: Advice, model: Model, applied: Rate) -> Member {
+  claim if succeeds {
+    result.name == model.name and identical(result.advice, old given) and result.cents_given_up >= 0
+  }
+
   alone = Answer(average_response([model], given.trial.tested()), given.prices, given.margin)
   at = Point { rate: applied, yield: model.yield_at(applied) }
   cents_given_up = at.cents_given_up(alone.best.point, given.prices)
   Member { name: model.name, advice: given, alone, cents_given_up }
 }
 
-fn shared_range(ranges: [Tested]) -> Tested {
+fn shared_range(trials: [Named]) -> Tested {
+  claim if succeeds {
+    every rate: Rate {
+      covers(trials, rate) == (result.lowest <= rate <= result.highest)
+    }
+  }
+
+  claim if fails {
+    every low: Rate {
+      every high: Rate {
+        not (low < high and covers(trials, low) and covers(trials, high))
+      }
+    }
+  }
+
+  claim if succeeds {
+    trials.any(named => named.trial.tested().lowest == result.lowest)
+      and trials.any(named => named.trial.tested().highest == result.highest)
+  }
+
+  ranges = trials.map(named => named.trial.tested())
   lowest = ranges.map(range => range.lowest).max() else panic("there are trials")
   highest = ranges.map(range => range.highest).min() else panic("there are trials")
   if lowest >= highest { fail NoSharedRange {} }
@@ -86,27 +239,85 @@ fn shared_range(ranges: [Tested]) -> Tested {
 // What a trial says about yield. It holds nothing that depends on the prices.
 data Model { name: Text?, curves: List<Curve> }
 
-// Each shape that answers counts equally.
+fn models_of(trials: [Named], advices: [Advice]) -> List<Model> {
+  require trials.size == advices.size
+
+  claim result.size == trials.size and every i, model in result {
+    model.name == trials[i].name and identical(model.curves, advice.answering(advices[i].fits))
+  }
+
+  List.filled_by(trials.size, i => Model { name: trials[i].name, curves: advices[i].curves() })
+}
+
+// The whole number that's nearest to a mean.
+spec fn nearest(total: Int, count: Int) -> Int {
+  claim if count >= 1 { 2 * (result * count - total).abs() <= count }
+
+  if count >= 1 { (2 * total + count).floor_div(2 * count) } else { 0 }
+}
+
+// These three are in a Yield's units. Each shape that answers counts equally within its trial, and
+// each trial counts equally, however many strips or answers it has.
+spec fn shape_units(curve: Curve, rate: Rate) -> Int {
+  if Yield.from_float(curve.yield_at(F64(rate)), :half_even) is some(yield) {
+    yield.units
+  } else {
+    0
+  }
+}
+
+spec fn trial_units(model: Model, rate: Rate) -> Int {
+  nearest(model.curves.sum(curve => shape_units(curve, rate)), model.curves.size)
+}
+
+spec fn average_units(models: [Model], rate: Rate) -> Int {
+  nearest(models.sum(model => trial_units(model, rate)), models.size)
+}
+
 fn Model.yield_at(self, rate: Rate) -> Yield {
-  yields = @curves.map(curve => advice.rounded_yield(curve, rate)) catch e {
-    fail Refused { name: @name, reason: "{e}" }
+  claim if succeeds { result.units == trial_units(self, rate) }
+
+  var yields = List<Yield>()
+  for i, curve in @curves {
+    invariant yields.size == i
+      and yields.sum(yield => yield.units) == @curves[..i].sum(each => shape_units(each, rate))
+
+    yields.push(advice.rounded_yield(curve, rate) catch e {
+      fail Refused { name: @name, reason: "{e}" }
+    })
   }
 
   mean(yields)
 }
 
-// Each trial counts equally, however many strips or answers it has.
 fn average_yield(models: [Model], rate: Rate) -> Yield {
-  mean(models.map(model => model.yield_at(rate)))
+  claim if succeeds { result.units == average_units(models, rate) }
+
+  var yields = List<Yield>()
+  for i, model in models {
+    invariant yields.size == i
+      and yields.sum(yield => yield.units) == models[..i].sum(each => trial_units(each, rate))
+
+    yields.push(model.yield_at(rate))
+  }
+
+  mean(yields)
 }
 
 fn average_response(models: [Model], range: Tested) -> Response {
+  claim if succeeds { result.tested == range }
+  claim if succeeds {
+    every point in result.points { point.yield.units == average_units(models, point.rate) }
+  }
+
   Response(range, rate => average_yield(models, rate))
 }
 
 // The sum is exact, so the order of the trials can't change it.
 fn mean(yields: [Yield]) -> Yield {
   require yields.size >= 1
+
+  claim result.units == nearest(yields.sum(yield => yield.units), yields.size)
 
   (total, count) = (yields.sum(yield => i128(yield.units)), i128(yields.size))
   Yield.units(Int((2 * total + count).floor_div(2 * count)))

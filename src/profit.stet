@@ -37,6 +37,10 @@ const cent = 100_000_000_000  // in units of profit
 // What this point earns less than `chosen`, to the nearest cent. It's 0 if it earns more, as a rate
 // between two round ones may.
 pub fn Point.cents_given_up(self, chosen: Point, prices: Prices) -> i128 {
+  spec gap = profit_of(chosen, prices) - profit_of(self, prices)
+  claim result >= 0
+  claim 2 * (result * 100_000_000_000 - max(gap, 0)).abs() <= 100_000_000_000
+
   loss = max(exact_profit(chosen, prices) - exact_profit(self, prices), 0)
   (loss + cent / 2) / cent
 }
@@ -76,6 +80,11 @@ pub fn Response.new<E>(tested: Tested, yield_at: fn(Rate) -> Yield fails E) -> R
   while next < tested.highest.units {
     invariant every point in points { point.yield == yield_at(point.rate) }
     invariant points.size >= 1 and next == (points[points.size - 1].rate.units / step + 1) * step
+    invariant points[0].rate == tested.lowest and points[points.size - 1].rate < tested.highest
+    invariant is_rising(points)
+    invariant every i in 1..points.size {
+      points[i].rate.units == (points[i - 1].rate.units / step + 1) * step
+    }
 
     rate: Rate = Amount.units(next)
     points.push(Point { rate, yield: yield_at(rate) })
