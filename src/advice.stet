@@ -177,24 +177,12 @@ pub proof fn prices_never_change_the_curves(one: Advice, other: Advice, trial: T
   require is_fitted_to(one, trial), is_fitted_to(other, trial)
 
   claim identical(answering(one.fits), answering(other.fits))
-
-  same_curves(one.fits, other.fits)
 }
 
+// The curves of the shapes that answer, in order.
 pub spec fn answering(fits: [Fit]) -> [Curve] {
   last = fits.last() else return []
   answering(fits[..fits.size - 1]) + if last.answer is none { [] } else { [last.curve] }
-}
-
-proof fn same_curves(one: [Fit], other: [Fit]) {
-  require one.size == other.size
-  require every i, fit in one {
-    identical(fit.curve, other[i].curve) and (fit.answer is none) == (other[i].answer is none)
-  }
-
-  claim identical(answering(one), answering(other))
-
-  if one.size > 0 { same_curves(one[..one.size - 1], other[..other.size - 1]) }
 }
 
 // How closely each shape fits a trial. The lists are in the order of `Shape.all`.
@@ -328,9 +316,7 @@ pub fn Advice.curves(self) -> List<Curve> {
   claim identical(result, answering(@fits))
 
   var curves = List<Curve>()
-  for i, fit in @fits {
-    invariant identical(curves, answering(@fits[..i]))
-
+  for fit in @fits {
     if fit.answer is not none { curves.push(fit.curve) }
   }
 

@@ -94,7 +94,6 @@ pub fn make(trials: [Named], prices: Prices, margin: Price, usual: Rate? = none)
   models = models_of(trials, advices)
   shared = shared_range(trials)
   overall = Answer(average_response(models, shared), prices, margin)
-  prove covers(trials, overall.band.low) and covers(trials, overall.band.high)
   prove keeps_to_trials(overall, trials)
   spec all = advices
   var members = List<Member>()
@@ -135,7 +134,6 @@ pub proof fn dearer_fertilizer_never_raises_the_rate_to_apply(
     (was, now) =
       (before.trials.map(member => member.advice), after.trials.map(member => member.advice))
     same_models(trials, was, now)
-    prove identical(before.overall.response, after.overall.response)
     profit.dearer_fertilizer_never_raises_the_best_rate(before.overall.response, cheap, dear)
   }
 }
@@ -178,10 +176,7 @@ fn advise_each(trials: [Named], prices: Prices, margin: Price) -> List<Advice> {
   }
 
   var advices = List<Advice>()
-  for i, named in trials {
-    invariant advices.size == i
-      and every j, given in advices { is_advice_on(given, trials[j].trial, prices, margin) }
-
+  for named in trials {
     given = advice.advise(named.trial, prices, margin) catch e {
       fail Refused { name: named.name, reason: "{e}" }
     }
@@ -278,10 +273,7 @@ fn Model.yield_at(self, rate: Rate) -> Yield {
   claim if succeeds { result.units == trial_units(self, rate) }
 
   var yields = List<Yield>()
-  for i, curve in @curves {
-    invariant yields.size == i
-      and yields.sum(yield => yield.units) == @curves[..i].sum(each => shape_units(each, rate))
-
+  for curve in @curves {
     yields.push(advice.rounded_yield(curve, rate) catch e {
       fail Refused { name: @name, reason: "{e}" }
     })

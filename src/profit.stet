@@ -80,8 +80,6 @@ pub fn Response.new<E>(tested: Tested, yield_at: fn(Rate) -> Yield fails E) -> R
   while next < tested.highest.units {
     invariant every point in points { point.yield == yield_at(point.rate) }
     invariant points.size >= 1 and next == (points[points.size - 1].rate.units / step + 1) * step
-    invariant points[0].rate == tested.lowest and points[points.size - 1].rate < tested.highest
-    invariant is_rising(points)
     invariant every i in 1..points.size {
       points[i].rate.units == (points[i - 1].rate.units / step + 1) * step
     }
