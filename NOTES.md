@@ -69,6 +69,8 @@ None.
   it, as in "#3", so that names that start alike can be told apart.
 - With `--by`, all panels share one axis, from the lowest rate of any trial to the highest. No curve
   is drawn beyond the rates that it was fitted to.
+- With `--by`, each trial's curve in the profit panel has a dot at the rate that it alone would have
+  me apply.
 - A close-up under the profit panel shows the first $20/ac that's given up, or one and a half times
   my margin if that's more.
 - The price panel runs from free fertilizer to twice its price. If it's free already, the panel runs

@@ -3,7 +3,8 @@
 Reads a strip trial, removes the differences between blocks, and fits a smooth hump, a line that
 levels off and a curve that levels off. It draws an SVG with yield above profit, shades the nearly
 best rates, and shows how the best rate moves with prices. Every shape that fits about as well as
-the closest gives its own answer.
+the closest gives its own answer, and their average gives one rate to apply, from one trial or from
+several.
 
     stet build
     tmp/main examples/corn.csv --grain 4.50 --fertilizer 0.55 -o payoff.svg
@@ -19,6 +20,47 @@ That saves the chart of a made-up trial, and prints a summary on standard error:
     Grain at $4.50/bu, fertilizer at $0.55/lb. Nearly best means within $1.00/ac of the best profit.
 
 In a browser, rest the pointer on a strip's dot to see its block and its measured yield.
+
+## Several years
+Put all your trials in one file, with a column such as year or field that tells them apart. `--by`
+names that column, and `--usual` asks what your usual rate costs you.
+
+    tmp/main examples/years.csv --by year --usual 200 --grain 4.50 --fertilizer 0.55 -o payoff.svg
+
+Those three made-up years give:
+
+    Apply 162 lb/ac, nearly best 151 to 174 lb/ac
+    Your usual 200 lb/ac gives up $9.82/ac.
+    Trial 2024: the rate to apply gives up $15.24/ac.
+      Best rate: 207 lb/ac
+      Two shapes fit about equally well. Nearly best under both: 196 to 219 lb/ac.
+        Smooth hump: best 207 lb/ac, nearly best 196 to 219 lb/ac
+        Line that levels off: fits clearly worse
+        Curve that levels off: best 207 lb/ac, nearly best 196 to 219 lb/ac
+    Trial 2025: the rate to apply gives up $16.74/ac.
+      Best rate: 111 to 124 lb/ac, depending on the shape
+      Two shapes fit about equally well. Nearly best under both: 114 to 120 lb/ac.
+        Smooth hump: best 124 lb/ac, nearly best 114 to 134 lb/ac
+        Line that levels off: fits clearly worse
+        Curve that levels off: best 111 lb/ac, nearly best 102 to 120 lb/ac
+    Trial 2026: the rate to apply gives up $0.04/ac.
+      Best rate: 160 lb/ac
+      One shape fits clearly better than the others.
+        Smooth hump: fits clearly worse
+        Line that levels off: fits clearly worse
+        Curve that levels off: best 160 lb/ac, nearly best 150 to 170 lb/ac
+    Grain at $4.50/bu, fertilizer at $0.55/lb. Nearly best means within $1.00/ac of the best profit.
+
+The rate to apply has the highest average profit. Each trial counts equally, whatever its size or
+cautions, and within a trial so does each shape that answers. It's chosen from the **shared range**,
+which every trial covers: here that's 40 to 200 lb/ac. Either end of that is an edge, and a usual
+rate outside it isn't judged. Each trial's line says what the rate to apply gives up in that trial,
+against the rate that it alone would have you apply.
+
+There may be up to 20 trials, with their rows in any order. Each is fitted as if it were alone in a
+file, and their names are compared as blocks' are. The chart gives each a small yield panel. Below
+those are each trial's average profit and the overall one, a close-up of the peak, and the rate to
+apply at other prices.
 
 ## Your own trial
 Give a CSV file, or `-` for standard input, with a row for each strip and at least three different
@@ -38,12 +80,14 @@ caution asks you to check its name. A slip that's repeated at two rates goes unn
 | `--grain PRICE` | The price of one unit of grain. |
 | `--fertilizer PRICE` | The price of one unit of the rate: a pound of nitrogen, and not a ton of product. |
 | `--within MONEY` | The profit per acre that a nearly best rate may give up. It's 1 by default. |
+| `--by COLUMN` | Splits the rows into trials by that column. Without it, the file is one trial. |
+| `--usual RATE` | Says how much average profit that rate gives up. It never changes the advice. |
 | `-o FILE` | Saves the SVG, in place of printing it. |
 | `--title TEXT` | Names the trial on the chart. |
 | `--grain-unit`, `--fertilizer-unit`, `--area-unit`, `--currency` | Labels only, in place of bu, lb, ac and $. |
 
-It exits with 1 for a trial that it can't use, 2 for a wrong option or an unreadable file, and 3 if
-the chart couldn't be written.
+It exits with 1 for a trial that it can't use or trials that share no range of rates, 2 for a wrong
+option or an unreadable file, and 3 if the chart couldn't be written.
 
 ## Ties
 Arithmetic leaves each profit very slightly off, so profits within a tiny **allowance** count as the
@@ -53,7 +97,7 @@ any crop that's worth less than $5,000/ac.
 
 The best rate is the lowest whose profit is within the allowance of the highest, in the price panel
 and its table too. The allowance is also added to the margin, so `--within 0` shades all the rates
-that tie.
+that tie. The rate to apply follows the same rules, with the average yield as its curve.
 
 ## What's proved and what's tested
 ### Proved
@@ -74,8 +118,24 @@ in your options.
 - The rates called nearly best under all the answers are just those that lie in each of their bands.
 - Of two runs on one trial with the same price of grain, the one with dearer fertilizer never gives
   a shape a higher best rate.
-- Strips at three or more rates are refused only while their blocks are compared, or for a fitted
-  yield that's too large to hold, and never for the prices.
+- The fitting of a trial with three or more rates is refused only while its blocks are compared, or
+  for a fitted yield that's too large to hold, and never for the prices.
+
+And of the rate to apply:
+- It and its band lie within every trial's tested rates. It's marked as an edge just when it's the
+  lowest or highest rate of some trial.
+- It's chosen from both ends of the shared range and every round rate between them, on the average
+  yield. That counts each trial equally, and within it each shape that answers. Each of those two
+  averages is rounded to nine decimal places.
+- None of those rates beats its average profit by more than the allowance, and each lower one is
+  beaten by more than that. Its band follows the same rule as a shape's.
+- Of two runs on the same trials with the same price of grain, the one with dearer fertilizer never
+  gives a higher rate to apply.
+- Each trial's shapes, answers and cautions are just those that its strips would get alone. Sorting
+  the rows into trials is only tested.
+- Your usual rate never changes the rate to apply or its band, and is judged just when it's within
+  every trial's rates.
+- Money given up is never below zero. The amounts are only tested.
 
 Of the drawing, it's only proved that as many dots are made as there are strips. The proofs cover
 runs that finish, and don't rule out a crash or an endless loop.
@@ -83,7 +143,8 @@ runs that finish, and don't rule out a crash or an endless loop.
 ### Only tested
 These are tested on examples, and most of them on generated trials too.
 - **Reading the file and the options.** Each row becomes one strip, the case of A to Z in a block's
-  name changes no answer, and `--out` doesn't replace a trial.
+  name changes no answer, and `--out` doesn't replace a trial. With `--by`, each trial is read as if
+  the other trials' rows were blank.
 - **Removing block differences.** Better ground in any block, or reversing the rows, leaves the
   shape of each curve as it was. Blocks that share no rate are refused.
 - **Fitting.** Each curve is of its own kind, and no curve in a plain sweep fits better. The proofs
@@ -91,14 +152,16 @@ These are tested on examples, and most of them on generated trials too.
 - **The cutoff for fitting about equally well,** and the cautions. Yields that are only noise seldom
   escape a caution, however the blocks are laid out.
 - **Profit in money.** The proofs count it in exact units, and a test works it out again in dollars.
-  That test also finds no rate within the margin beyond the band.
+  That test also finds no rate within the margin beyond the band. The average profit, and what a
+  trial or your usual rate gives up, are worked out again in the same way.
+- **Refusing several trials.** Each reason gives its message, and no chart is written.
 - **That the allowance covers the arithmetic.** Trials that are built to tie, with yields and prices
   of many sizes, get the lowest of the tied rates.
 - **The picture.** The tests read the SVG back by the labels on its axes, to a twentieth of a pixel.
   They check where each strip, curve, peak, shade, bar and price line is, and that each row of the
   price table is what a new run at that price would say. They don't render it, so apart from the
   rates on the axis, they can't see a long label that runs into another.
-- **The words.** The cards and the summary give every answer, with its edge label.
+- **The words.** The cards, the trials' panels and the summary give every answer, with its edge label.
 
 ### Checked at run time
 Bounds, overflow, and the ranges of rates, yields and prices.
