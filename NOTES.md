@@ -1,7 +1,10 @@
 # Notes
 
 ## Open questions about the spec
-None.
+- `--step` is to choose between the multiples on either side of the rate to apply, but one or both
+  may lie outside the rates that were tested. Rule 1 wins: a multiple outside the shared range is
+  passed over, even if the curves say that it earns more. If both are, a line says that there's no
+  setting, and the run still succeeds. Is that what you want?
 
 ## Rules that must always hold
 1. I'm never advised to use a rate outside those that I tested.
@@ -20,6 +23,9 @@ None.
 11. One trial's strips never change another trial's own answers.
 12. My usual rate never changes the advice, and is never judged outside the shared range.
 13. Money given up is never below zero.
+14. Any setting that I'm given is a whole multiple of my step, and lies within every trial's tested
+    rates.
+15. The step never changes the rate to apply, its band or any trial's own answers.
 
 ## Other rules
 - Column names may be in any case and order, but block, rate and yield may each come only once.
@@ -54,6 +60,10 @@ None.
   me apply, even if that's outside the shared range.
 - Money given up is rounded to the nearest cent, and half a cent goes up. A rate between two round
   ones may earn a little more than the rate to apply, and then gives up $0.00.
+- Rules 3 and 9 compare the round rates and the two edges. A setting may fall between those, and so
+  earn a little more than the rate to apply. Its money is shown as for my usual rate, so that's $0.00.
+- A setting isn't a best rate, so it has no edge label.
+- A step is rounded to four decimal places, and must then be from 0.0001 to 1,000,000.
 - Shapes fit about equally well when Mallows' Cp is within 4 of the closest fit's: a shape's squared
   error is above the least by no more than four times the variance of one strip.
 - Shapes are compared, with each other and with no response at all, only by differences between
