@@ -2,7 +2,7 @@
 import ./advice { Advice, Answer }
 import ./profit { Point, Price, Prices, Response, Yield }
 import ./shapes { Curve, Shape }
-import ./trial { Named, Rate, Refused, Tested, Trial }
+import ./trial { Amount, Named, Rate, Refused, Tested, Trial }
 
 pub data Plan {
   prices: Prices,
@@ -10,11 +10,19 @@ pub data Plan {
   overall: Answer,  // the rate to apply, on the average of the trials
   trials: List<Member>,
   usual: Usual?,
+  setting: Setting?,
 }
 
 pub type Usual =
   | judged(at: Point, cents_given_up: i128)
   | outside(Rate)  // beyond the shared range, where some trial has nothing to say
+
+// An applicator's settings are the whole multiples of its step, counted from 0.
+pub type Step = Amount where 0 < it <= 1_000_000
+
+pub type Setting =
+  | chosen(at: Point, cents_given_up: i128)
+  | none_in_range(Step)  // no multiple lies in the shared range
 
 // One trial's part in a plan.
 pub data Member {
@@ -48,7 +56,13 @@ spec fn covers(trials: [Named], rate: Rate) -> Bool {
   }
 }
 
-pub fn make(trials: [Named], prices: Prices, margin: Price, usual: Rate? = none) -> Plan {
+pub fn make(
+  trials: [Named],
+  prices: Prices,
+  margin: Price,
+  usual: Rate? = none,
+  step: Step? = none,
+) -> Plan {
   require trials.size >= 1
 
   claim if succeeds { result.prices == prices and result.margin == margin }
@@ -109,7 +123,8 @@ pub fn make(trials: [Named], prices: Prices, margin: Price, usual: Rate? = none)
 
   prove identical(members.map(member => member.advice), all)
   judged = usual.map(rate => judge(rate, models, overall, prices))
-  Plan { prices, margin, overall, trials: members, usual: judged }
+  setting = step.map(size => choose_setting(size, models, overall, prices))
+  Plan { prices, margin, overall, trials: members, usual: judged, setting }
 }
 
 // In two runs on the same trials, the one with dearer fertilizer never applies more. If the prices
@@ -167,6 +182,28 @@ fn judge(usual: Rate, models: [Model], overall: Answer, prices: Prices) -> Usual
   if usual < shared.lowest or usual > shared.highest { return :outside(usual) }
   at = Point { rate: usual, yield: average_yield(models, usual) }
   :judged(at, at.cents_given_up(overall.best.point, prices))
+}
+
+// Takes the better of the multiples on either side of the rate to apply, or the lower if they tie.
+// One that's outside the shared range is passed over, since some trial never tested so far.
+fn choose_setting(step: Step, models: [Model], overall: Answer, prices: Prices) -> Setting {
+  (best, shared) = (overall.best.point, overall.response.tested)
+  below = best.rate.units / step.units * step.units
+  above = if below == best.rate.units { below } else { below + step.units }
+  at = match (point_within(shared, below, models), point_within(shared, above, models)) {
+    (some(low), some(high)) => if overall.response.beats(high, low, prices) { high } else { low }
+    (some(only), none) | (none, some(only)) => only
+    (none, none) => return :none_in_range(step)
+  }
+
+  :chosen(at, at.cents_given_up(best, prices))
+}
+
+// The average at a rate that's given in an Amount's units, if it's in the shared range.
+fn point_within(shared: Tested, units: Int, models: [Model]) -> Point? {
+  if units < shared.lowest.units or units > shared.highest.units { return none }
+  rate: Rate = Amount.units(units)
+  Point { rate, yield: average_yield(models, rate) }
 }
 
 fn advise_each(trials: [Named], prices: Prices, margin: Price) -> List<Advice> {

@@ -179,3 +179,97 @@ test "each trial gives up what it does in dollars" (years: AnyYears) {
     expect (F64(member.cents_given_up) / 100.0 - max(loss, 0.0)).abs() <= 0.005 + 1e-7
   }
 }
+
+// The setting's rate and the cents that it gives up, at the usual prices.
+fn setting_on(texts: [Text], step: Step) -> (Rate, i128)? {
+  plan = make(numbered(texts), samples.usual_prices, 1, step: step)
+  some(:chosen(at, cents)) = plan.setting else return none
+  (at.rate, cents)
+}
+
+test "the setting is the rate to apply, or the better multiple beside it" {
+  texts = [hump_best_at(180, five_rates), hump_best_at(100, five_rates)]
+  (step, rate, cents): (Step, Rate, i128) =
+    each((20, 140, 0), (0.0001, 140, 0), (7.5, 142.5, 8), (25, 150, 125), (60, 120, 500))
+  expect setting_on(texts, step) == (rate, cents)
+}
+
+test "the farther multiple is the setting if it earns more" {
+  // The best is 130. Each pound short of that loses $2, and each pound over loses $0.50.
+  expect setting_on([two_blocks(samples.ramp, 0.5)], 40) == (160, 1500)
+}
+
+test "of two multiples that earn the same within the allowance, the lower is the setting" {
+  // 120 and 160 tie if fertilizer is $0.50. At $0.4999, 160 earns $0.004 more. With prices that are
+  // 1,000 times as high, that's within the allowance, which is then $0.0214.
+  trials = numbered([hump_best_at(140, five_rates)])
+  (grain, fertilizer, rate): (Price, Price, Rate) =
+    each((5, 0.5, 120), (5, 0.4999, 160), (5000, 499.9995, 120), (5000, 499.9994, 160))
+  plan = make(trials, Prices { grain, fertilizer }, 1, step: 40)
+  expect plan.setting is some(:chosen(at, _)) and at.rate == rate
+}
+
+test "a multiple outside the shared range is passed over, though its curves earn more" {
+  (early, late): (List<Int>, List<Int>) = ([0, 40, 80, 120, 160], [80, 120, 160, 200, 240])
+  expect setting_on([hump_best_at(180, early)], 25) == (150, 625)
+  expect setting_on([hump_best_at(180, early), hump_best_at(180, late)], 25) == (150, 625)
+  expect setting_on([hump_best_at(50, early), hump_best_at(50, late)], 25) == (100, 2000)
+}
+
+test "a multiple at either end of the shared range can be the setting" {
+  texts = [hump_best_at(150, [80, 100, 120, 140, 160])]
+  expect setting_on(texts, 80) == (160, 125)
+  expect setting_on(texts, 80.0001) == (80.0001, 6125)
+  expect setting_on([hump_best_at(90, [80, 100, 120, 140, 160])], 80) == (80, 125)
+}
+
+test "a step beyond the trial gives 0 if that was tested, and otherwise no setting" {
+  step: Step = each(240.0001, 1_000_000)
+  expect setting_on([hump_best_at(200, five_rates)], step) == (0, 50_000)
+  plan = make(numbered([hump_best_at(200, five_rates[1..])]), samples.usual_prices, 1, step: step)
+  expect plan.setting == :none_in_range(step)
+}
+
+test "the next multiple may be more than any rate can be" {
+  rising = "block,rate,yield\nA,0,0\nA,500000,500000\nA,1000000,1000000\n"
+  expect setting_on([rising], 999_999) == (999_999, 450)
+}
+
+test "a setting that beats the round rates gives up nothing" {
+  // Yield levels off at 130.5, which earns $0.25 more than 131 does.
+  corner = two_blocks([100.0, 125.0, 150.0, 165.25, 165.25, 165.25], 0.0)
+  expect setting_on([corner], 14.5) == (130.5, 0)
+}
+
+// From 0.25 to 256, by quarters.
+fn step_of(quarters: u16) -> Step { Amount.units(2500 * (1 + (99 + Int(quarters)) % 1024)) }
+
+test "the setting is the one that's worked out in dollars, and changes nothing else" (
+  years: AnyYears,
+  quarters: u16,
+) {
+  (plain, step) = (years.plan(), step_of(quarters))
+  plan = make(numbered(years.texts()), plain.prices, plain.margin, step: step)
+  expect Plan { ..plan, setting: none } == plain
+
+  // This counts up from 0, as the applicator does. No trial here reaches 500.
+  var settings = List<Rate>()
+  for units in 0..=5_000_000 by step.units {
+    if is_in_every_trial(plan, Amount.units(units)) { settings.push(Amount.units(units)) }
+  }
+
+  some(:chosen(at, cents)) = plan.setting else {
+    expect settings.is_empty() and plan.setting == :none_in_range(step)
+    return
+  }
+
+  beside = settings.filter(rate => (rate.units - rate_of(plan).units).abs() < step.units)
+  (low, high) = (beside[0], beside[beside.size - 1])
+  top = plan.overall.response.points.map(point => point.yield).max() else panic("there are rates")
+  allowance = F64(plan.prices.grain) * max(F64(top), 1.0) / 50_000_000.0
+  lead = dollars(plan, F64(high)) - dollars(plan, F64(low)) - allowance
+  expect (at.rate == low and lead <= 1e-7) or (at.rate == high and lead >= -1e-7)
+
+  loss = max(dollars(plan, F64(rate_of(plan))) - dollars(plan, F64(at.rate)), 0.0)
+  expect (F64(cents) / 100.0 - loss).abs() <= 0.005 + 1e-7
+}

@@ -137,6 +137,11 @@ spec fn Response.allowance_of(self, prices: Prices) -> Int {
   prices.grain.units * (max(top, 1_000_000_000) / 50_000_000)
 }
 
+// Whether `point` earns more than `other`, by more than the allowance.
+pub fn Response.beats(self, point: Point, other: Point, prices: Prices) -> Bool {
+  exact_profit(point, prices) > exact_profit(other, prices) + @allowance(prices)
+}
+
 fn Response.highest_profit(self, prices: Prices) -> i128 {
   claim every point in @points { profit_of(point, prices) <= result }
   claim any point in @points { profit_of(point, prices) == result }
