@@ -4,7 +4,7 @@ import io
 import system
 import unicode
 import ./chart
-import ./plan
+import ./plan { Step }
 import ./profit { Money, Prices }
 import ./trial { Rate }
 import ./words { Units }
@@ -18,6 +18,7 @@ data Options {
   within: Quote = 1,  // how much profit per unit of area a nearly best rate may give up
   by: Text?,          // a column, such as year or field, that splits the rows into trials
   usual: UsualRate?,  // the rate that you usually apply, to see what it gives up
+  step: StepRate?,    // the step between your applicator's settings, to be given one of them
   out: cli.File?,     // where to save the SVG, in place of standard output
   title: Text = "Fertilizer payoff",
   grain_unit: Text = "bu",
@@ -32,6 +33,7 @@ Options is cli.Cli {
   fertilizer as "--fertilizer PRICE",
   by as "--by COLUMN",
   usual as "--usual RATE",
+  step as "--step RATE",
   out as "-o --out",
   within as "--within MONEY"
 }
@@ -48,6 +50,20 @@ UsualRate is Shown {
 UsualRate is FromText {
   misfit = "must be a number from 0 to 1,000,000"
   fn read(text: Str) -> UsualRate? { UsualRate { rate: try trial.read_rate(unicode.trim(text)) } }
+}
+
+// It's read as a rate too, and mustn't round to 0.
+data StepRate { size: Step }
+
+StepRate is Shown {
+  fn text(self) -> Text { @size.text() }
+}
+
+StepRate is FromText {
+  misfit = "must be a number from 0.0001 to 1,000,000"
+  fn read(text: Str) -> StepRate? {
+    StepRate { size: try Step.of(try trial.read_rate(unicode.trim(text))) }
+  }
 }
 
 fn Options.units(self) -> Units {
@@ -67,11 +83,12 @@ fn holds_trial(out: Path) -> Bool {
 
 fn run(options: Options) {
   // The advice is for the trials that were read, at the grower's own prices and margin.
-  claim before plan.make(trials, prices, margin, usual) {
+  claim before plan.make(trials, prices, margin, usual, step) {
     prices.grain == options.grain
       and prices.fertilizer == options.fertilizer
       and margin == options.within
       and usual == options.usual?.rate
+      and step == options.step?.size
       and last trial.read_all returned parsed
       and identical(parsed, trials)
   }
@@ -97,6 +114,7 @@ fn run(options: Options) {
     prices,
     options.within,
     options.usual?.rate,
+    options.step?.size,
   ) catch e {
     fail Failure.bad_trial("{e}")
   }

@@ -405,3 +405,46 @@ test "trials that can't be used are explained, and no chart is written" with sce
     expect read_file("chart.svg") is none
   })
 }
+
+test "the setting gets the second line, and the rest of the summary stays" with scenarios {
+  ramp = "block,rate,yield\nA,0,100\nA,50,140\nA,100,180\nA,150,204\nA,200,204\n"
+    + "B,0,110\nB,50,150\nB,100,190\nB,150,214\nB,200,214\n"
+  (by_year, metric) = ("--by year {priced}", "--fertilizer-unit kg --area-unit ha --currency £")
+  (text, options, step, setting): (Text, Text, Text, Text) = each(
+    (trial_with_slip("North"), corn_prices, "10", "160 lb/ac, which gives up $0.13/ac"),
+    (ramp, priced, "25", "150 lb/ac, which gives up $10.00/ac"),
+    (two_years, by_year, "20", "140 lb/ac, which gives up $0.00/ac"),
+    (two_years, by_year, "40", "120 lb/ac, which gives up $5.00/ac"),
+    (two_years, "{by_year} --usual 187.5", "7.5", "142.5 lb/ac, which gives up $0.08/ac"),
+    (two_years, "{by_year} {metric}", "25", "150 kg/ha, which gives up £1.25/ha"),
+    (two_years, by_year, "2.500004e1", "150 lb/ac, which gives up $1.25/ac"),
+    (two_years, by_year, "0.00006", "140 lb/ac, which gives up $0.00/ac"),
+    (shifted_years, by_year, "25", "150 lb/ac, which gives up $6.25/ac"),
+  )
+  with_tool(() => {
+    run = run_command("- {options} --step {step} -o chart.svg", input: text)
+    (first, some(rest)) =
+      run_command("- {options}", input: text).stderr.cut('\n') else panic("it has several lines")
+    expect run == CommandResult { stderr: "{first}\nSet the applicator to {setting}.\n{rest}" }
+  })
+}
+
+test "if no setting lies in the shared range, the second line says so" with scenarios {
+  with_tool(() => {
+    run = run_command("- --by year --step 200 {priced}", input: shifted_years)
+    expect run.exit_code == 0
+      and run.stderr.lines()[..2] == [
+        "Apply 160 lb/ac (edge), nearly best 159 to 160 lb/ac",
+        "No setting in steps of 200 lb/ac lies within 80 to 160 lb/ac.",
+      ]
+  })
+}
+
+test "a bad step is a wrong option" with scenarios {
+  bad = each("0", "0.00004", "-0", "", "n/a", "-10", "NaN", "inf", "1000001", "7,5")
+  with_tool(() => {
+    run = run_command("in.csv {priced} --step={bad} -o chart.svg")
+    expect run.exit_code == 2 and run.stdout == "" and read_file("chart.svg") is none
+    expect run.stderr.contains("--step") and run.stderr.contains("from 0.0001 to 1,000,000")
+  })
+}

@@ -60,6 +60,14 @@ pub fn rate_to_apply(plan: Plan, units: Units) -> Text {
   "Apply {best_rate(plan.overall.best, units.rate())}, nearly best {band(plan.overall.band, units)}"
 }
 
+pub fn setting(plan: Plan, units: Units) -> Text? {
+  match try plan.setting {
+    :chosen(at, cents) =>
+      "Set the applicator to {number(at.rate)} {units.rate()}, which {units.given_up(cents)}."
+    :none_in_range(step) => "No setting in steps of {number(step)} {units.rate()} lies within {shared_range(plan, units)}."
+  }
+}
+
 pub fn usual(plan: Plan, units: Units) -> Text? {
   match try plan.usual {
     :judged(at, cents) => "Your usual {number(at.rate)} {units.rate()} {units.given_up(cents)}."
@@ -160,6 +168,7 @@ fn trial_lines(member: Member, units: Units) -> List<Text> {
 
 pub fn summary(plan: Plan, units: Units) -> Text {
   var lines: List<Text> = [rate_to_apply(plan, units)]
+  if setting(plan, units) is some(line) { lines.push(line) }
   if usual(plan, units) is some(line) { lines.push(line) }
   if plan.is_split() {
     lines += plan.trials.flat_map(member => trial_lines(member, units)) + [prices(plan, units)]
