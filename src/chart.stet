@@ -21,6 +21,11 @@ pub fn draw(plan: Plan, units: Units, title: Str) -> Text {
     svg.text("headline", margin, 72.0, words.rate_to_apply(plan, units)),
   ]
   var y = 72.0
+  if words.setting(plan, units) is some(line) {
+    y += 26.0
+    parts += [svg.setting_style, svg.text("subhead setting", margin, y, line)]
+  }
+
   if words.usual(plan, units) is some(line) {
     y += 26.0
     parts.push(svg.text("subhead usual", margin, y, line))

@@ -211,3 +211,26 @@ test "with several trials, the top of the chart says what the rate rests on" {
   expect texts(chart, "")[0].ends_with("over 2 trials, in the shared range of 40 to 160 lb/ac.")
   expect texts(chart, "quiet")[0].starts_with("Grain at $5.00/bu, fertilizer at $0.50/lb.")
 }
+
+test "the setting's line is under the headline, and above the usual rate's" {
+  advice = advice_on(samples.hump_best_at(140, [60, 120, 180, 240]))
+  step: plan.Step = each(25, 250)  // The second has no multiple in range.
+  given = plan_of(advice, 200, step)
+  chart = draw(given, Units {}, "Trial")
+  expect texts(chart, "subhead setting") == [words.summary(given, Units {}).lines()[1]]
+  levels = ["headline", "subhead setting", "subhead usual", "subhead"].map(
+    class => attribute(elements(chart, class)[0], "y")
+  )
+  for i in 1..levels.size { expect levels[i] - levels[i - 1] >= 20.0 }
+}
+
+test "the setting's ring is hollow, and has a color of its own" {
+  chart = draw(plan_of(advice_on(two_blocks(samples.ramp, 5.0)), step: 10), Units {}, "Trial")
+  expect style_of(chart, "ring.setting", "fill") == "none"
+  classes: List<Text> = ["setting", "apply", "usual"] + Shape.all.map(shape => "{shape.name}")
+  expect Set.of(classes.map(class => style_of(chart, class, "color"))).size == 6
+}
+
+test "a chart with no step has no trace of a setting" {
+  expect not chart_of(two_blocks(samples.ramp, 5.0)).lower_ascii().contains("setting")
+}

@@ -16,11 +16,15 @@ const tints = 4  // the classes tint0 and up, in style.html
 // There's room for each trial's name beside the curves, and for the average's.
 fn curves_height(plan: Plan) -> F64 { max(190.0, label_height * F64(plan.trials.size + 2)) }
 
-// Below the curves are lanes: one for the rate to apply, one for each shape's answer, and one for
-// the usual rate.
+// Below the curves are lanes: one for the rate to apply, one for each shape's answer, one for the
+// setting and one for the usual rate.
 pub fn height(plan: Plan) -> F64 {
-  lanes = 1 + plan.shape_answers().size + if plan.usual is some(:judged(_, _)) { 1 } else { 0 }
+  lanes = lanes_above_usual(plan) + if plan.usual is some(:judged(_, _)) { 1 } else { 0 }
   curves_height(plan) + lane_height * F64(lanes) + 8.0
+}
+
+fn lanes_above_usual(plan: Plan) -> Int {
+  1 + plan.shape_answers().size + if plan.setting is some(:chosen(_, _)) { 1 } else { 0 }
 }
 
 pub fn draw(plan: Plan, units: Units, x: RateAxis, top: F64) -> List<Html> {
@@ -29,6 +33,7 @@ pub fn draw(plan: Plan, units: Units, x: RateAxis, top: F64) -> List<Html> {
     + answers.flat_map(((_, answer)) => answer.response.points)
     + plan.trials.flat_map(member => member.alone.response.points)
   if plan.usual is some(:judged(at, _)) { points.push(at) }
+  if plan.setting is some(:chosen(at, _)) { points.push(at) }
   y = scale.around(points.map(point => point.profit(prices)), top + curves_height(plan), top)
   area = Panel { x, y, top, height: height(plan) }
   first_lane = top + curves_height(plan) + lane_height / 2.0
@@ -50,7 +55,13 @@ pub fn draw(plan: Plan, units: Units, x: RateAxis, top: F64) -> List<Html> {
   }
 
   if plan.usual is some(:judged(at, _)) {
-    parts += usual_marks(at, prices, units, area, first_lane + lane_height * F64(answers.size + 1))
+    lane = first_lane + lane_height * F64(lanes_above_usual(plan))
+    parts += usual_marks(at, prices, units, area, lane)
+  }
+
+  if plan.setting is some(:chosen(at, _)) {
+    lane = first_lane + lane_height * F64(answers.size + 1)
+    parts += setting_marks(at, prices, units, area, lane)
   }
 
   parts + marks("apply", "Apply", plan.overall, prices, units, area, first_lane)
@@ -163,6 +174,19 @@ fn marks(
     svg.line("band {class}", from, lane, to, lane),
     svg.dot("peak {class}", peak, 5.0, tooltip(title, answer.best.point, best, prices, units)),
     svg.text("small {class}", panel.side, lane + 4.0, "{title}: {best}"),
+  ]
+}
+
+// A ring on the average curve, and a line from it down to a small one in its lane. The ring is wide
+// enough to go around the dot of the rate to apply or the usual rate.
+fn setting_marks(at: Point, prices: Prices, units: Units, area: Panel, lane: F64) -> List<Html> {
+  (spot, rate) = (spot_of(at, prices, area), "{words.number(at.rate)} {units.rate()}")
+  (wide, small, hint) = (11.5, 5.0, tooltip("Setting", at, rate, prices, units))
+  [
+    svg.line("drop setting", spot.x, spot.y + wide, spot.x, lane - small),
+    svg.dot("ring setting", spot, wide, hint),
+    svg.dot("lane ring setting", Spot { ..spot, y: lane }, small, hint),
+    svg.text("small setting", panel.side, lane + 4.0, "Setting: {rate}"),
   ]
 }
 

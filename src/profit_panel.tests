@@ -1,5 +1,6 @@
 import ./advice { Advice }
 import ./picture { Picture, Plot, attribute, center, corners, is_near, text_of, texts }
+import ./plan { Step }
 import ./profit { Band }
 import ./samples { AnyRun, AnyYears, advice_on, dollars, plan_of, two_blocks }
 import ./trial { Amount, Rate }
@@ -183,4 +184,45 @@ test "20 trials each have room for a name, even if their curves end in one place
   odd_one = samples.hump_best_at(each(0, 100, 250), [0, 100, 200])
   plan = samples.plan_on(List.filled(19, samples.hump_best_at(100, [0, 100, 200])) + [odd_one])
   expect_trials_in_place(plan)
+}
+
+fn expect_setting_in_place(plan: Plan) {
+  some(:chosen(at, _)) = plan.setting else panic("a multiple is in range")
+  (plot, rate) = (Picture.of(plan).profit, F64(at.rate))
+  (ring, mark) = (center(plot.only("ring setting")), center(plot.only("lane ring setting")))
+  plot.expect_at(ring, rate, dollars(plan, rate))
+  expect mark.x == ring.x and plot.holds(mark)
+  expect ["x1", "x2"].all(end => attribute(plot.only("drop setting"), end) == ring.x)
+  expect texts(plot.source, "small setting") == ["Setting: {rate} lb/ac"]
+  expect attribute(plot.only("small setting"), "y") == mark.y + picture.baseline
+  for bar in plot.source.lines().filter(line => line.contains("class=\"band ")) {
+    expect (attribute(bar, "y1") - mark.y).abs() > 14.0 and attribute(bar, "y1") < plot.bottom
+  }
+}
+
+test "the setting has a ring on the average, and a lane of its own" (tenths: u8) {
+  step: Step = Amount.units(11_000 * (1 + Int(tenths)))
+  ramp = two_blocks(samples.ramp, 5.0)
+  expect_setting_in_place(plan_of(advice_on(ramp), step: step))
+  years = samples.numbered([ramp, samples.hump_best_at(100, [0, 60, 120, 180])])
+  expect_setting_in_place(plan.make(years, samples.usual_prices, 1, 150, step))
+}
+
+test "the setting can be told from the rate to apply and the usual rate where they coincide" {
+  plan = plan_of(advice_on(samples.hump_best_at(140, [0, 60, 120, 180, 240])), 140, 20)
+  expect_setting_in_place(plan)
+  plot = Picture.of(plan).profit
+  ring = plot.only("ring setting")
+  for dot in [plot.only("peak apply"), plot.only("peak usual")] {
+    // A dot's outline adds up to 3 pixels.
+    expect center(dot) == center(ring) and attribute(ring, "r") > attribute(dot, "r") + 5.0
+  }
+
+  expect ["apply", "setting", "usual"].flat_map(class => texts(plot.source, "small {class}"))
+    == ["Apply: 140 lb/ac", "Setting: 140 lb/ac", "Your usual: 140 lb/ac"]
+}
+
+test "if there's no setting, nothing is marked" {
+  plan = plan_of(advice_on(samples.hump_best_at(140, [60, 120, 180, 240])), step: 250)
+  expect not Picture.of(plan).profit.source.contains("setting")
 }

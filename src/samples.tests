@@ -1,7 +1,7 @@
 // Trials that the tests of several modules use.
 import random
 import ./advice { Advice }
-import ./plan { Plan }
+import ./plan { Plan, Step }
 import ./profit { Band, Money, Price, Prices }
 import ./trial { Amount, Named, Rate, Strip }
 
@@ -145,8 +145,8 @@ pub fn numbered(texts: [Text]) -> List<Named> {
 pub fn plan_on(texts: [Text]) -> Plan { plan.make(numbered(texts), usual_prices, 1) }
 
 // The plan for a file that holds just this trial.
-pub fn plan_of(given: Advice, usual: Rate? = none) -> Plan {
-  plan.make([Named { name: none, trial: given.trial }], given.prices, given.margin, usual)
+pub fn plan_of(given: Advice, usual: Rate? = none, step: Step? = none) -> Plan {
+  plan.make([Named { name: none, trial: given.trial }], given.prices, given.margin, usual, step)
 }
 
 // The ticket's rule in plain dollars: an average of profits, where the code averages yields.

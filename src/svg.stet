@@ -1,7 +1,11 @@
-// The few SVG elements that the chart is made of. Their classes are defined in style.html.
+// The few SVG elements that the chart is made of. Their classes are defined in style.html,
+// and those for the setting in setting_style.html.
 import markup
 
 const style: Html = embed "style.html"
+
+// Only a chart that was given a step has this, so that the option leaves no trace in the others.
+pub const setting_style: Html = embed "setting_style.html"
 
 pub data Spot { x: F64, y: F64 }
 
