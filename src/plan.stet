@@ -56,6 +56,33 @@ spec fn covers(trials: [Named], rate: Rate) -> Bool {
   }
 }
 
+spec fn is_multiple(rate: Rate, step: Step) -> Bool { rate.units % step.units == 0 }
+
+// The point is on the average, at a multiple in the shared range that's less than a step from the
+// rate to apply. That's the rate itself, if it's a multiple.
+spec fn is_neighbor(point: Point, step: Step, models: [Model], overall: Answer) -> Bool {
+  is_multiple(point.rate, step)
+    and (point.rate.units - overall.best.point.rate.units).abs() < step.units
+    and overall.response.tested.lowest <= point.rate <= overall.response.tested.highest
+    and point.yield.units == average_units(models, point.rate)
+}
+
+// It beats any lower neighbor by more than the allowance, and no higher one beats it so.
+spec fn is_better_neighbor(
+  at: Point,
+  step: Step,
+  models: [Model],
+  overall: Answer,
+  prices: Prices,
+) -> Bool {
+  is_neighbor(at, step, models, overall) and every other: Point {
+    if is_neighbor(other, step, models, overall) {
+      (if other.rate < at.rate { overall.response.beats(at, other, prices) })
+        and (if other.rate > at.rate { not overall.response.beats(other, at, prices) })
+    }
+  }
+}
+
 pub fn make(
   trials: [Named],
   prices: Prices,
@@ -104,6 +131,34 @@ pub fn make(
     }
   }
 
+  // The trials and the usual rate are judged against the rate to apply, and never the setting.
+  claim if succeeds {
+    models = models_of(trials, result.trials.map(member => member.advice))
+    (if usual is some(rate) {
+      judge(rate, models, result.overall, prices) returns judged and result.usual == judged
+    })
+      and every i, member in result.trials {
+        is_judged_at(member, models[i], result.overall.best.point.rate)
+      }
+  }
+
+  // A setting is one that the applicator has and every trial covers. It's withheld only if there's
+  // no such rate.
+  claim if succeeds {
+    match result.setting {
+      some(:chosen(at, cents)) =>
+        step is some(size) and is_multiple(at.rate, size) and covers(trials, at.rate) and cents >= 0
+      some(:none_in_range(size)) => step == size
+        and every rate: Rate { not (is_multiple(rate, size) and covers(trials, rate)) }
+      none => step is none
+    }
+  }
+
+  claim if succeeds and step is some(size) and result.setting is some(:chosen(at, _)) {
+    models = models_of(trials, result.trials.map(member => member.advice))
+    is_better_neighbor(at, size, models, result.overall, prices)
+  }
+
   advices = advise_each(trials, prices, margin)
   models = models_of(trials, advices)
   shared = shared_range(trials)
@@ -116,6 +171,7 @@ pub fn make(
       member.name == trials[j].name
         and identical(member.advice, all[j])
         and member.cents_given_up >= 0
+        and is_judged_at(member, models[j], overall.best.point.rate)
     }
 
     members.push(member_of(given, models[i], overall.best.point.rate))
@@ -128,28 +184,62 @@ pub fn make(
 }
 
 // In two runs on the same trials, the one with dearer fertilizer never applies more. If the prices
-// are the same, then so is the rate, whatever the usual rates are.
+// are the same, then so is the rate, whatever the usual rates and the steps are.
 pub proof fn dearer_fertilizer_never_raises_the_rate_to_apply(
   trials: [Named],
   cheap: Prices,
   dear: Prices,
   margins: (Price, Price),
   usuals: (Rate?, Rate?),
+  steps: (Step?, Step?),
 ) {
   require trials.size >= 1, cheap.grain == dear.grain, cheap.fertilizer <= dear.fertilizer
 
-  claim if make(trials, cheap, margins.0, usuals.0) returns before
-      and make(trials, dear, margins.1, usuals.1) returns after {
+  claim if make(trials, cheap, margins.0, usuals.0, steps.0) returns before
+      and make(trials, dear, margins.1, usuals.1, steps.1) returns after {
     after.overall.best.point.rate <= before.overall.best.point.rate
       and (if cheap == dear and margins.0 == margins.1 { identical(after.overall, before.overall) })
   }
 
-  if make(trials, cheap, margins.0, usuals.0) returns before
-      and make(trials, dear, margins.1, usuals.1) returns after {
+  if make(trials, cheap, margins.0, usuals.0, steps.0) returns before
+      and make(trials, dear, margins.1, usuals.1, steps.1) returns after {
     (was, now) =
       (before.trials.map(member => member.advice), after.trials.map(member => member.advice))
     same_models(trials, was, now)
     profit.dearer_fertilizer_never_raises_the_best_rate(before.overall.response, cheap, dear)
+  }
+}
+
+// Two runs that differ only in their steps differ only in their settings.
+pub proof fn the_step_changes_only_the_setting(
+  trials: [Named],
+  prices: Prices,
+  margin: Price,
+  usual: Rate?,
+  steps: (Step?, Step?),
+) {
+  require trials.size >= 1
+
+  claim if make(trials, prices, margin, usual, steps.0) returns before
+      and make(trials, prices, margin, usual, steps.1) returns after {
+    identical(after, Plan { ..before, setting: after.setting })
+  }
+
+  dearer_fertilizer_never_raises_the_rate_to_apply(
+    trials,
+    prices,
+    prices,
+    (margin, margin),
+    (usual, usual),
+    steps,
+  )
+  if make(trials, prices, margin, usual, steps.0) returns before
+      and make(trials, prices, margin, usual, steps.1) returns after {
+    (was, now) =
+      (before.trials.map(member => member.advice), after.trials.map(member => member.advice))
+    prove identical(was, now)
+    same_models(trials, was, now)
+    prove every i, member in before.trials { identical(member, after.trials[i]) }
   }
 }
 
@@ -187,6 +277,18 @@ fn judge(usual: Rate, models: [Model], overall: Answer, prices: Prices) -> Usual
 // Takes the better of the multiples on either side of the rate to apply, or the lower if they tie.
 // One that's outside the shared range is passed over, since some trial never tested so far.
 fn choose_setting(step: Step, models: [Model], overall: Answer, prices: Prices) -> Setting {
+  spec range = overall.response.tested
+  proved require range.lowest <= overall.best.point.rate <= range.highest
+
+  claim if succeeds {
+    match result {
+      :chosen(at, cents) => is_better_neighbor(at, step, models, overall, prices) and cents >= 0
+      :none_in_range(size) => size == step and every rate: Rate {
+        not (is_multiple(rate, step) and range.lowest <= rate <= range.highest)
+      }
+    }
+  }
+
   (best, shared) = (overall.best.point, overall.response.tested)
   below = best.rate.units / step.units * step.units
   above = if below == best.rate.units { below } else { below + step.units }
@@ -228,6 +330,10 @@ spec fn is_advice_on(given: Advice, trial: Trial, prices: Prices, margin: Price)
   advice.advise(trial, prices, margin) returns alone
     and identical(given, alone)
     and advice.is_fitted_to(given, trial)
+}
+
+spec fn is_judged_at(member: Member, model: Model, applied: Rate) -> Bool {
+  member_of(member.advice, model, applied) returns judged and identical(member, judged)
 }
 
 fn member_of(take given: Advice, model: Model, applied: Rate) -> Member {

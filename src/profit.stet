@@ -139,6 +139,8 @@ spec fn Response.allowance_of(self, prices: Prices) -> Int {
 
 // Whether `point` earns more than `other`, by more than the allowance.
 pub fn Response.beats(self, point: Point, other: Point, prices: Prices) -> Bool {
+  claim result == (profit_of(point, prices) - profit_of(other, prices) > @allowance_of(prices))
+
   exact_profit(point, prices) > exact_profit(other, prices) + @allowance(prices)
 }
 
