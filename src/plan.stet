@@ -225,6 +225,7 @@ pub proof fn the_step_changes_only_the_setting(
     identical(after, Plan { ..before, setting: after.setting })
   }
 
+  // At equal prices, this says that the rate to apply and its band are the same.
   dearer_fertilizer_never_raises_the_rate_to_apply(
     trials,
     prices,
@@ -233,14 +234,6 @@ pub proof fn the_step_changes_only_the_setting(
     (usual, usual),
     steps,
   )
-  if make(trials, prices, margin, usual, steps.0) returns before
-      and make(trials, prices, margin, usual, steps.1) returns after {
-    (was, now) =
-      (before.trials.map(member => member.advice), after.trials.map(member => member.advice))
-    prove identical(was, now)
-    same_models(trials, was, now)
-    prove every i, member in before.trials { identical(member, after.trials[i]) }
-  }
 }
 
 proof fn same_models(trials: [Named], was: [Advice], now: [Advice]) {

@@ -80,6 +80,8 @@ pub fn Response.new<E>(tested: Tested, yield_at: fn(Rate) -> Yield fails E) -> R
   while next < tested.highest.units {
     invariant every point in points { point.yield == yield_at(point.rate) }
     invariant points.size >= 1 and next == (points[points.size - 1].rate.units / step + 1) * step
+
+    // No round rate has been skipped so far.
     invariant every i in 1..points.size {
       points[i].rate.units == (points[i - 1].rate.units / step + 1) * step
     }
