@@ -30,8 +30,10 @@ awk 'BEGIN {
     print year "," block "," rate "," 200 + rate / 10 - (rate - 161 - 2 * year) ^ 2 / 400 + block % 9
   }
 }' > trial.csv
-timeout 60 "$PROGRAM" trial.csv --by year --usual 200 --grain 5 --fertilizer 0.5 -o chart.svg 2> summary
+timeout 60 "$PROGRAM" trial.csv --by year --usual 200 --step 25 --grain 5 --fertilizer 0.5 \
+  -o chart.svg 2> summary
 grep -qx 'Apply 180 lb/ac, nearly best 172 to 188 lb/ac' summary
+grep -qx 'Set the applicator to 175 lb/ac, which gives up $0.31/ac.' summary
 grep -qx 'Your usual 200 lb/ac gives up $5.00/ac.' summary
 grep -qx 'Trial 19: the rate to apply gives up $4.51/ac.' summary
 test "$(grep -c 'class="strip"' chart.svg)" = 200000
