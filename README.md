@@ -62,6 +62,26 @@ file, and their names are compared as blocks' are. The chart gives each a small 
 those are each trial's average profit and the overall one, a close-up of the peak, and the rate to
 apply at other prices.
 
+## A setting for your applicator
+If your applicator only goes in steps, `--step` gives you one of its settings, from one trial or
+from several.
+
+    tmp/main examples/corn.csv --step 25 --grain 4.50 --fertilizer 0.55 -o payoff.svg
+
+That adds a second line to the summary and the chart, and a black ring to the profit panel:
+
+    Apply 156 lb/ac, nearly best 144 to 167 lb/ac
+    Set the applicator to 150 lb/ac, which gives up $0.20/ac.
+
+The settings are the whole multiples of the step, counted from 0. If the rate to apply isn't one,
+you get the one just below or just above it, whichever has the higher average profit, or the lower
+if they tie. That isn't always the nearer. Your usual rate and each trial are still judged against
+the rate to apply.
+
+A multiple outside the rates that you tested, or with `--by` the shared range, is passed over. If
+that leaves none, the line says so, as in "No setting in steps of 200 lb/ac lies within 80 to 160
+lb/ac."
+
 ## Your own trial
 Give a CSV file, or `-` for standard input, with a row for each strip and at least three different
 rates. Other columns are ignored, and a block may lack some rates.
@@ -82,6 +102,7 @@ caution asks you to check its name. A slip that's repeated at two rates goes unn
 | `--within MONEY` | The profit per acre that a nearly best rate may give up. It's 1 by default. |
 | `--by COLUMN` | Splits the rows into trials by that column. Without it, the file is one trial. |
 | `--usual RATE` | Says how much average profit that rate gives up. It never changes the advice. |
+| `--step RATE` | Gives a setting that is a multiple of that rate, such as 10 or 7.5. It must be more than 0. |
 | `-o FILE` | Saves the SVG, in place of printing it. |
 | `--title TEXT` | Names the trial on the chart. |
 | `--grain-unit`, `--fertilizer-unit`, `--area-unit`, `--currency` | Labels only, in place of bu, lb, ac and $. |
@@ -102,8 +123,8 @@ that tie. The rate to apply follows the same rules, with the average yield as it
 ## What's proved and what's tested
 ### Proved
 The proofs start from the strips that were read, and end at the answers that are handed to the chart
-and the summary. They hold whatever curves the fitting comes to, and for the prices and the margin
-in your options.
+and the summary. They hold whatever curves the fitting comes to, and for the prices, the margin and
+the step in your options.
 - At least one shape answers. A shape is left out only if one that answers fits better, and the
   prices never change which shapes answer.
 - Each shape's answer is worked out on its own curve, with yields rounded to nine decimal places.
@@ -137,6 +158,16 @@ And of the rate to apply:
   every trial's rates.
 - Money given up is never below zero. The amounts are only tested.
 
+And of the setting:
+- It's a whole multiple of your step, and lies within every trial's tested rates. You go without one
+  only if no multiple does.
+- It's less than a step from the rate to apply, and so is that rate if that's a multiple.
+- If the multiples on both sides are in range, it's the higher just when that beats the lower's
+  average profit by more than the allowance.
+- The step changes nothing else: not the rate to apply, its band, any trial's own answers, or what
+  a trial or your usual rate gives up.
+- What it gives up is never below zero. The amount is only tested.
+
 Of the drawing, it's only proved that as many dots are made as there are strips. The proofs cover
 runs that finish, and don't rule out a crash or an endless loop.
 
@@ -153,13 +184,13 @@ These are tested on examples, and most of them on generated trials too.
   escape a caution, however the blocks are laid out.
 - **Profit in money.** The proofs count it in exact units, and a test works it out again in dollars.
   That test also finds no rate within the margin beyond the band. The average profit, and what a
-  trial or your usual rate gives up, are worked out again in the same way.
+  trial, your usual rate or the setting gives up, are worked out again in the same way.
 - **Refusing several trials.** Each reason gives its message, and no chart is written.
 - **That the allowance covers the arithmetic.** Trials that are built to tie, with yields and prices
   of many sizes, get the lowest of the tied rates.
 - **The picture.** The tests read the SVG back by the labels on its axes, to a twentieth of a pixel.
-  They check where each strip, curve, peak, shade, bar and price line is, and that each row of the
-  price table is what a new run at that price would say. They don't render it, so apart from the
+  They check where each strip, curve, peak, ring, shade, bar and price line is, and that each row of
+  the price table is what a new run at that price would say. They don't render it, so apart from the
   rates on the axis, they can't see a long label that runs into another.
 - **The words.** The cards, the trials' panels and the summary give every answer, with its edge label.
 

@@ -49,6 +49,17 @@ test "README's example" with scenarios {
   })
 }
 
+test "README's example of a step" with scenarios {
+  with_tool(() => {
+    expect run_command("- --step 25 --grain 4.50 --fertilizer 0.55", input: example).stderr
+        .lines()[..2]
+      == [
+        "Apply 156 lb/ac, nearly best 144 to 167 lb/ac",
+        "Set the applicator to 150 lb/ac, which gives up $0.20/ac.",
+      ]
+  })
+}
+
 test "README's example of several years" with scenarios {
   with_tool(() => {
     options = "--by year --usual 200 --grain 4.50 --fertilizer 0.55"
