@@ -122,54 +122,60 @@ that tie. The rate to apply follows the same rules, with the average yield as it
 
 ## What's proved and what's tested
 ### Proved
-The proofs start from the strips that were read, and end at the answers that are handed to the chart
-and the summary. They hold whatever curves the fitting comes to, and for the prices, the margin and
-the step in your options.
+The proofs are about how rates are chosen from the fitted curves, for your prices, margin and step.
+Reading the file and the options, fitting the curves and showing the answers are only tested.
+
+Best rates and bands are chosen among **candidates**: both ends of the range, and every round rate
+between them. That's every whole pound, if the ends are more than 50 and at most 5,000 apart. A rate
+between two candidates, such as a setting or your usual rate, may earn more than the one that's
+called best. If a unit is dear, as a gallon is, it can do so by more than your margin.
+
+Of each shape's answer:
 - At least one shape answers. A shape is left out only if one that answers fits better, and the
   prices never change which shapes answer.
 - Each shape's answer is worked out on its own curve, with yields rounded to nine decimal places.
-- It's chosen from both ends of the trial and every round rate between them. That's every whole
-  pound, if the ends are more than 50 and at most 5,000 apart.
+- It's chosen from all the candidates in the trial's range.
 - No best or nearly best rate lies outside those tested.
 - A best rate is marked as an edge just when it's the lowest or highest tested.
-- None of those rates beats the best one by more than the allowance. Each lower one earns less, and
-  is beaten by more than the allowance. A rate between two of them may earn a little more.
-- Those in the nearly best band all come within the margin plus the allowance of the highest profit,
-  and the next on either side does not.
+- The best rate is the lowest candidate that comes within the allowance of the highest profit.
+- Every candidate in the nearly best band comes within the margin plus the allowance of the highest
+  profit, and the next on either side does not.
 - The rates called nearly best under all the answers are just those that lie in each of their bands.
-- Of two runs on one trial with the same price of grain, the one with dearer fertilizer never gives
-  a shape a higher best rate.
-- The fitting of a trial with three or more rates is refused only while its blocks are compared, or
-  for a fitted yield that's too large to hold, and never for the prices.
+- At the same price of grain, dearer fertilizer never raises a shape's best rate.
+- A trial with three or more rates is fitted, whatever the prices, unless its blocks can't be
+  compared or a fitted yield is too large to hold. Which blocks can be compared is only tested.
 
-And of the rate to apply:
+Of the rate to apply:
 - It and its band lie within every trial's tested rates. It's marked as an edge just when it's the
   lowest or highest rate of some trial.
-- It's chosen from both ends of the shared range and every round rate between them, on the average
-  yield. That counts each trial equally, and within it each shape that answers. Each of those two
-  averages is rounded to nine decimal places.
-- None of those rates beats its average profit by more than the allowance, and each lower one is
-  beaten by more than that. Its band follows the same rule as a shape's.
-- Of two runs on the same trials with the same price of grain, the one with dearer fertilizer never
-  gives a higher rate to apply.
+- It's chosen from all the candidates in the shared range, on the average yield. That counts each
+  trial equally, and within it each shape that answers. Both averages are rounded to nine decimal
+  places.
+- It's the lowest candidate that comes within the allowance of the highest average profit. Its band
+  follows the same rule as a shape's.
+- At the same price of grain, dearer fertilizer never raises it.
 - Each trial's shapes, answers and cautions are just those that its strips would get alone. Sorting
   the rows into trials is only tested.
 - Your usual rate never changes the rate to apply or its band, and is judged just when it's within
   every trial's rates.
-- Money given up is never below zero. The amounts are only tested.
 
-And of the setting:
-- It's a whole multiple of your step, and lies within every trial's tested rates. You go without one
-  only if no multiple does.
-- It's less than a step from the rate to apply, and so is that rate if that's a multiple.
-- If the multiples on both sides are in range, it's the higher just when that beats the lower's
+Of the setting:
+- It's a whole multiple of your step, once the step is rounded to four decimal places.
+- It lies within every trial's tested rates. You're told that there's no setting only if no multiple
+  does.
+- It's less than a step from the rate to apply. If that rate is a multiple, it's the setting.
+- If the multiples on both sides are in range, you get the lower, unless the higher beats its
   average profit by more than the allowance.
 - The step changes nothing else: not the rate to apply, its band, any trial's own answers, or what
   a trial or your usual rate gives up.
-- What it gives up is never below zero. The amount is only tested.
 
-Of the drawing, it's only proved that as many dots are made as there are strips. The proofs cover
-runs that finish, and don't rule out a crash or an endless loop.
+What a trial, your usual rate or the setting gives up is never below zero. The amounts are only
+tested, and so is the rate that each of several trials would have you apply alone.
+
+Of the drawing, it's only proved that as many dots are made as there are strips.
+
+The proofs don't promise that you get an answer. They don't rule out a crash, an endless loop, or a
+wrong refusal while the rate to apply and the setting are worked out.
 
 ### Only tested
 These are tested on examples, and most of them on generated trials too.
