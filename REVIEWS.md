@@ -52,3 +52,74 @@ those, examples/corn.csv has 27 strips and says "Apply 156 lb/ac". Every run bel
 8. **Many different rates are slow.** 20 trials of 25,000 rows, with rates to four places as a yield
    monitor might give them, take 91 s. Rounded to whole pounds, they take 1 s and give the same rate
    to apply.
+
+## 2027-01-09, second review, of f6e347b
+**Two bugs were found,** in trials whose blocks don't all have the same rates. Prices are
+`--grain 4.50 --fertilizer 0.55`. Each input has the header `block,rate,yield`, a space below
+separates its rows, and each run exits with 0. "Error" is the squared error within blocks, by which
+NOTES.md compares shapes.
+
+### Bugs
+1. **Two nearly equal lowest rates can give a far too low rate to apply, with no caution.**
+
+       A,0,120 A,80,203 A,160,197 A,240,202 B,0.4,124 B,80,197 B,160,203 B,240,198
+
+   - **It says** "Apply 12 lb/ac, nearly best 11 to 13 lb/ac", with best rates of 7 and 12 and no
+     caution. With 0 in place of 0.4 it says "Apply 80", and cautions that a lower rate might do.
+   - **It should** say about 80 again, or at the least caution that the trial can't tell where yield
+     levels off. No strip lies between 0.4 and 80, so all 78 bu are credited to the first 12 lb on
+     a difference of 4 bu between two strips, where others at one rate differ by 6. A line that's
+     level from 80 has an error of 50.6 against 41.3, well inside the cutoff of 82.6. On that line,
+     12 lb gives up $261/ac. NOTES.md has no rule for this very case, but it means to keep a plateau
+     from starting where "a trial can't tell earlier starts apart".
+   - **Rates measured at the applicator do this often,** and are accepted if the blocks share a rate.
+     I made 500 trials of four blocks at 60, 120, 180 and 240, with the first three rates off by up
+     to 2 lb, yield rising 0.7 bu/lb until 115, and noise of 5 bu. Listed by planned rates, none was
+     told less than 120. Listed by measured rates, 101 were told 64 to 89, which gives up more than
+     $65/ac, and none of those had a caution.
+2. **With incomplete blocks, a shape that fits about equally well is called clearly worse,** and its
+   answer is hidden. SPEC.md and rule 5 say that it must appear. Here each block has a check strip
+   and two other rates:
+
+       A,0,114 A,40,151 A,80,181 B,0,110 B,120,198 B,160,199 C,0,124 C,200,187 C,240,187
+       D,0,129 D,40,169 D,80,187 E,0,102 E,120,183 E,160,186 F,0,126 F,200,182 F,240,193
+
+   - **It says** "Smooth hump: fits clearly worse", "Best rate: 91 to 113" and "Apply 99". Yet the
+     hump's card has the smallest typical miss: 6.74, against 8.42 and 8.20.
+   - **It should** give the hump's answer too, which is about 144. The hump is closest to the dots,
+     and it passes within blocks as well: 0.98 × rate − 0.003 × rate² has an error of 636, and the
+     cutoff is 674 (482 × 1.4, with ten strips to spare). The hump that's drawn has 711. With the
+     closest curve of each shape, all three answer and the rate to apply is 117.
+   - **A hidden shape can even beat the one that answers.** This input says "One shape fits clearly
+     better than the others" and "Apply 114":
+
+         A,0,120 A,40,158 A,80,175 A,120,181 B,120,195 B,160,201 B,200,201 B,240,202
+
+     That curve's error is 54. A line that rises 0.95 bu/lb until 61 has 49, and is "clearly worse".
+     With the closest curve of each shape, the line answers 61 and the rate to apply is 84.
+   - A shape was lost like this in 5% to 7% of simulated trials whose blocks shared just one rate, in
+     8 of 3,000 with a few lost strips, and in none with complete blocks.
+
+### For the owner to decide
+1. **A lost strip that's entered as a yield of 0 is believed.** In corn.csv, 0 for 219.2 says "Apply
+   201", and 0 for 221.2 says "Apply 114", where the answer was 156. Neither has a caution. Should a
+   strip that's far from all the others get one?
+2. **A very small trial rules out shapes on almost nothing.** `A,140,190 A,180,200 A,220,205
+   A,260,204` calls two shapes clearly worse for typical misses of 0.35 and 0.41 bu. In one block of
+   four rates, the true shape was ruled out in 72 of 500 trials, against 8 with four blocks of five.
+   That's the cutoff in NOTES.md, and the only caution is that no rate was repeated.
+3. **The margin of 1 and the close-up of 20 don't suit every currency.** With grain at Rp 5,500/kg,
+   each band is one rate and the close-up is a vertical line, unless `--within` is given.
+
+### What else was tried
+- 3,600 simulated trials in eight layouts, and 18,000 in six, against a model that fits the blocks
+  and each curve together. Complete blocks, balanced incomplete ones and one block with over 100 rates
+  agreed to 1 lb in the first set.
+- 12,000 files of extreme rates, yields and prices. None crashed, hung, lost a dot or put one off
+  the chart.
+- Prices and rates spelled in odd ways, repeated options, line numbers after blank rows and cells of
+  two lines, and characters that XML forbids.
+- Closed and full output streams, a write that fails partway (the old chart survives), and eight
+  runs saving one chart at once.
+- Three charts in a browser: rupiah and kilograms, a shared range of 20 lb with all three marks at
+  its edge, and free fertilizer with no margin.
