@@ -459,3 +459,25 @@ test "a bad step is a wrong option" with scenarios {
     expect run.stderr.contains("--step") and run.stderr.contains("from 0.0001 to 1,000,000")
   })
 }
+
+// A trial with the usual header, whose rows are given with spaces between them.
+fn trial_of(rows: Str) -> Text { "block,rate,yield\n" + rows.replace(" ", "\n") + "\n" }
+
+test "a check strip that was measured at 0.4 doesn't make a plateau start near 0" with scenarios {
+  text = trial_of("A,0,120 A,80,203 A,160,197 A,240,202 B,0.4,124 B,80,197 B,160,203 B,240,198")
+  with_tool(() => {
+    expect run_command("- {corn_prices} -o chart.svg", input: text) == CommandResult {
+      stderr: """
+        Apply 80 lb/ac, nearly best 80 to 81 lb/ac
+        Best rate: 75 to 80 lb/ac, depending on the shape
+        Two shapes fit about equally well. No rate is nearly best under both.
+          Smooth hump: fits clearly worse
+          Line that levels off: best 80 lb/ac, nearly best 80 to 81 lb/ac
+          Curve that levels off: best 75 lb/ac, nearly best 71 to 79 lb/ac
+        Grain at $4.50/bu, fertilizer at $0.55/lb. Nearly best means within $1.00/ac of the best profit.
+        Caution: A shape is already level at the second rate, so a lower one might do as well.
+
+        """,
+    }
+  })
+}
