@@ -318,3 +318,53 @@ test "of rates that earn the same, the lowest is best and just those are shaded"
   expect_tie(tie.csv(), tie.prices(), tie.rate(0), tie.join())
   expect_tie(tie.csv(), Prices { ..tie.prices(), fertilizer: 0 }, tie.join(), tie.rate(5))
 }
+
+// Each planned rate is measured a little high in all but the first of up to four blocks, except for
+// the highest, which links them. Yield is level from somewhere below the second planned rate.
+fn measured_trial(lowest: Int, gap: Int, seed: u32) -> Text {
+  var rng = random.new(seed), text = "block,rate,yield\n"
+  for block in 0..2 + rng.below(3) {
+    for i in 0..4 {
+      drift = if block == 0 or i == 3 { 0.0 } else { 0.05 * F64(gap) * rng.float() }
+      yield = (if i == 0 { 120.0 } else { 200.0 }) + 3.0 * rng.normal()
+      text.add("{block},{F64(lowest + i * gap) + drift},{yield}\n")
+    }
+  }
+
+  text
+}
+
+// This goes by the rates that were planned, and not by the rule for the second rate.
+test "measured rates never put a plateau below the second planned one, or hide its caution" (
+  lowest: u8,
+  extra_gap: u8,
+  seed: u32,
+) {
+  gap = 20 + Int(extra_gap)
+  advice = advice_on(measured_trial(lowest, gap, seed))
+  for fit in advice.fits {
+    expect fit.curve.join >= F64(gap)
+    if fit.curve.join < F64(gap) + 0.001
+        and fit.answer is some(answer)
+        and answer.best.edge != :lowest {
+      expect advice.cautions.has(:level_by_second_rate)
+    }
+  }
+}
+
+test "the second rate is the lowest that's more than a twentieth of the range above the first" {
+  lowest = each(0.0, 100.0)
+  (near, second) = each((0.0001, 80.0), (12.0, 80.0), (12.0001, 12.0001))
+  rows = [0.0, near, 80.0, 160.0, 240.0].map(dose => {
+    "A,{lowest + dose},{if dose == 0.0 { 120 } else { 200 }}\n"
+  })
+
+  advice = advice_on("block,rate,yield\n" + rows.join(""))
+  for fit in advice.fits[1..] { expect (fit.curve.join - second).abs() < 1e-3 }
+  expect advice.cautions.has(:level_by_second_rate)
+}
+
+test "the second rate may be the highest" {
+  advice = advice_on("block,rate,yield\nA,0,120\nA,1,190\nA,2,200\nA,100,200\n")
+  for fit in advice.fits[1..] { expect fit.curve.join == 100.0 }
+}
