@@ -45,7 +45,6 @@
   dot's tooltip has its true rate.
 - No shape bends upward, and a plateau is never reached from above. So a shape may come out as a
   straight or flat line. A curve may level off beyond the highest rate.
-- A plateau starts no earlier than the second rate, since a trial can't tell earlier starts apart.
 - Rates are chosen in whole units if the trial's ends are more than 50 and at most 5,000 apart. The
   step is a tenth down to 5 apart, ten up to 50,000 apart, and so on.
 - The best profit is that of the best round rate, so a sharp corner between two of them is missed.

@@ -95,6 +95,12 @@ Names that differ only in capital and small letters (A to Z) are one block, show
 Any other slip, such as "Nroth", makes a new block. If all of a block's strips have one rate, a
 caution asks you to check its name. A slip that's repeated at two rates goes unnoticed.
 
+Rates that were measured at the applicator may differ a little, as 0 and 0.4 do, and a trial can't
+tell where yield levels off from strips that close. So no plateau starts before the **second rate**,
+which is the lowest tested rate that's more than a twentieth of the trial's range above its lowest.
+If yield is level by then, a caution says that a lower rate might do. In a trial from 0 to 240, that
+passes over the rates up to 12, even if you planned them, and takes 13 for a rate of its own.
+
 | Option | Meaning |
 |-|-|
 | `--grain PRICE` | The price of one unit of grain. |

@@ -2,7 +2,7 @@
 import ./blocks { Adjusted }
 import ./profit { Band, Best, Price, Prices, Response, Yield }
 import ./shapes { Curve, Shape }
-import ./trial { Rate, Trial }
+import ./trial { Rate, Trial, second_rate }
 
 pub data Advice {
   trial: Trial,
@@ -264,7 +264,7 @@ pub fn rounded_yield(curve: Curve, rate: Rate) -> Yield {
 // The trial can't say where such a curve levels off, only that it's no later than the second rate.
 // That only matters if the shape recommends more than the first.
 fn Fit.is_level_by_second_rate(self, trial: Trial) -> Bool {
-  first_gap = F64(trial.rates[1] - trial.rates[0])
+  first_gap = F64(second_rate(trial.rates) - trial.rates[0])
   answer = @answer else return false
   answer.best.edge != :lowest and @curve.join <= first_gap * 1.001
 }

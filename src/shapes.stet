@@ -1,5 +1,6 @@
 // Fits the three response shapes to the mean yield at each rate, by least squares.
 import ./blocks { RateMean }
+import ./trial { second_rate }
 
 pub table Shape | title: Str              | nickname: Str | technical_name: Str {
   hump          | "Smooth hump"           | "Hump"        | "Quadratic"
@@ -94,10 +95,11 @@ fn regress(means: [RateMean], x_of: fn(F64) -> F64, y_of: fn(RateMean) -> F64) -
   Line { x, y, slope: covariation / variation }
 }
 
-// Finds the join that fits best. Every join up to the second rate fits alike, so the search starts
-// there, at the first rate that is known to reach the plateau.
+// Finds the join that fits best. A trial can't tell the joins up to its second rate apart, so the
+// search starts there, at the first rate that is known to reach the plateau.
 fn search_joins(means: [RateMean], curve_for: fn(F64) -> Curve) -> Curve {
-  doses = means[1..].map(mean => dose_of(mean, means))
+  second = second_rate(means.map(mean => mean.rate))
+  doses = means.filter(mean => mean.rate >= second).map(mean => dose_of(mean, means))
   var joins = dips(doses, join => curve_for(join).lack_of_fit(means))
 
   // Yield may level off only beyond the trial. A share of 0 puts the join at infinity.
@@ -113,6 +115,7 @@ const max_stretches = 64
 // If there are many, their dips are slight. They're then searched several at a time, and again more
 // finely around the best, which keeps the time from growing as the square of their number.
 fn dips(doses: [F64], error_at: fn(F64) -> F64) -> List<F64> {
+  if doses.size == 1 { return [] }  // The second rate is the highest, so there's no gap.
   var first = 0, last = doses.size - 1
   loop {
     stretches = min(last - first, max_stretches)

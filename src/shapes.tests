@@ -74,12 +74,18 @@ fn model_error(means: [RateMean], shortfall: fn(F64) -> F64) -> F64 {
   syy - sy * sy / n - falling * falling / (sxx - sx * sx / n)
 }
 
+fn is_allowed_join(rate: F64, means: [RateMean]) -> Bool {
+  (low, high) = (F64(means[0].rate), F64(means[means.size - 1].rate))
+  means.any(mean => 20.0 * (F64(mean.rate) - low) > high - low and F64(mean.rate) <= rate)
+}
+
 test "no peak or join in a plain sweep fits better" (shape: Shape, levels: [Level; 6]) {
   means = uneven_means(levels[..each(3, 4, 6)])
   error = fit(shape, means).lack_of_fit(means)
   (low, high) = (F64(means[0].rate), F64(means[means.size - 1].rate))
   for step in 1..=600 {
     top = low + (high - low) * F64(step) / 300.0
+    if shape != :hump and not is_allowed_join(top, means) { continue }
     swept = model_error(means, rate => match shape {
       :hump => (top - rate).powi(2)
       :line_plateau => max(top - rate, 0.0)
@@ -100,7 +106,7 @@ test "each curve is of its own shape, whatever the yields" (shape: Shape, levels
     return
   }
 
-  expect curve.slope >= 0.0 and curve.join >= F64(means[1].rate - means[0].rate)
+  expect curve.slope >= 0.0 and is_allowed_join(curve.origin + curve.join, means)
   if shape == :line_plateau {
     expect curve.bend == 0.0
   } else if curve.join < F64.infinity() {
@@ -146,7 +152,7 @@ test "the best join is found when a dip beside it is almost as deep" {
 
 fn expect_best_join(means: [RateMean]) {
   error = fit(:line_plateau, means).lack_of_fit(means)
-  for top in means[1..] {
+  for top in means.filter(mean => is_allowed_join(F64(mean.rate), means)) {
     // The cutoff for fitting about equally well is four times a strip's variance, which is 64.
     expect error <= model_error(means, rate => max(F64(top.rate) - rate, 0.0)) + 0.01
   }

@@ -100,6 +100,14 @@ pub fn Trial.tested(self) -> Tested {
   Tested { lowest: lowest.rate, highest: highest.rate }
 }
 
+// The lowest rate that's more than a twentieth of the range above the first. Any below it are taken
+// for the first as measured at the applicator. The rates must be in rising order.
+pub fn second_rate(rates: [Rate]) -> Rate {
+  range = rates[rates.size - 1].units - rates[0].units
+  rates.first_where(rate => 20 * (rate.units - rates[0].units) > range)
+    else panic("the highest rate is the whole range above the first")
+}
+
 // The file is one trial, unless there's a column to split it by.
 pub fn read_all(text: Str, column: Text?) -> List<Named> {
   if column is some(name) { read_by(text, name) } else { [Named { name: none, trial: read(text) }] }
