@@ -481,3 +481,31 @@ test "a check strip that was measured at 0.4 doesn't make a plateau start near 0
     }
   })
 }
+
+const corn_with_rest = example + "Rest,80,190\n".repeat(4)
+
+test "when blocks have different rates, each shape gets its closest curve" with scenarios {
+  (text, lines): (Text, Text) = each(
+    (
+      trial_of(
+        "A,0,114 A,40,151 A,80,181 B,0,110 B,120,198 B,160,199 C,0,124 C,200,187 C,240,187 "
+          + "D,0,129 D,40,169 D,80,187 E,0,102 E,120,183 E,160,186 F,0,126 F,200,182 F,240,193"
+      ),
+      "Apply 117 lb/ac, nearly best 108 to 126 lb/ac\n"
+        + "Best rate: 95 to 144 lb/ac, depending on the shape\n"
+        + "All three shapes fit about equally well.",
+    ),
+    (
+      trial_of("A,0,120 A,40,158 A,80,175 A,120,181 B,120,195 B,160,201 B,200,201 B,240,202"),
+      "Apply 84 lb/ac, nearly best 75 to 92 lb/ac\n"
+        + "Best rate: 61 to 95 lb/ac, depending on the shape\n"
+        + "Two shapes fit about equally well.",
+    ),
+    (corn_with_rest, "Line that levels off: best 126 lb/ac, nearly best 125 to 127 lb/ac"),
+  )
+  with_tool(() => {
+    run = run_command("- {corn_prices} -o chart.svg", input: text)
+    expect run.exit_code == 0 and run.stdout == ""
+    expect run.stderr.contains(lines)
+  })
+}
