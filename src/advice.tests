@@ -368,3 +368,107 @@ test "the second rate may be the highest" {
   advice = advice_on("block,rate,yield\nA,0,120\nA,1,190\nA,2,200\nA,100,200\n")
   for fit in advice.fits[1..] { expect fit.curve.join == 100.0 }
 }
+
+// The least error, over the pairs in each block, of top - height * shortfall(rate) with a height of
+// 0 or more. The top cancels out of each pair.
+fn least_by_pairs(strips: [Strip], shortfall: fn(F64) -> F64) -> F64 {
+  var sxx = 0.0, sxy = 0.0, syy = 0.0
+  for _, block in strips.group_by(strip => strip.block) {
+    weight = 1.0 / F64(block.size)
+    for i, a in block {
+      for b in block[..i] {
+        (x, y) = (shortfall(F64(a.rate)) - shortfall(F64(b.rate)), a.yield - b.yield)
+        (sxx, sxy, syy) = (sxx + weight * x * x, sxy + weight * x * y, syy + weight * y * y)
+      }
+    }
+  }
+
+  if sxy < 0.0 { syy - sxy * sxy / sxx } else { syy }
+}
+
+// Tries peaks and joins at each rate that was tested, and in even steps to far beyond them.
+fn least_in_sweep(strips: [Strip], shape: Shape) -> F64 {
+  rates = strips.map(strip => F64(strip.rate)).sorted_by(rate => rate)
+  (low, range) = (rates[0], rates[rates.size - 1] - rates[0])
+  second = rates.first_where(rate => 20.0 * (rate - low) > range + 1e-6) else panic("the highest")
+  var least = least_by_pairs(strips, rate => -rate)
+  for top in rates + List.filled_by(200, i => low + range * F64(i - 50) / 61.0) {
+    if shape != :hump and top < second { continue }
+    least = min(least, least_by_pairs(strips, rate => match shape {
+      :hump => (top - rate).powi(2)
+      :line_plateau => max(top - rate, 0.0)
+      :curve_plateau => max(top - rate, 0.0).powi(2)
+    }))
+  }
+
+  least
+}
+
+type AnyLayout =
+  | lost_strips(seed: u32)
+  | chained([Stretch; 4], seed: u32)
+  | measured(seed: u32)
+  | odd(AnyTrial)
+
+fn AnyLayout.strips(self) -> List<Strip> {
+  match self {
+    :lost_strips(seed) => corn_trial(seed)
+    :chained(stretches, seed) => {
+      var rng = random.new(seed)
+      trials.read(trial_of_noise(stretches, edit rng)).strips.map(strip => {
+        Strip { ..strip, yield: strip.yield + min(F64(strip.rate), 35.0) }
+      })
+    }
+    :measured(seed) => trials.read(measured_trial(0, 60, seed)).strips
+    :odd(sample) => trials.read(sample.csv()).strips
+  }
+}
+
+test "however the blocks are laid out, no curve of a shape's kind is closer than its own" (
+  layout: AnyLayout,
+) {
+  strips = layout.strips()
+  for fit in advice_on(csv_of(strips)).fits {
+    expect error_by_pairs(strips, fit.curve) <= least_in_sweep(strips, fit.shape) + 1e-6
+  }
+}
+
+// This doesn't look at the curves that were fitted for the shapes that are ruled out.
+test "a shape is clearly worse only if no curve of its kind fits about equally well" (
+  layout: AnyLayout,
+) {
+  strips = layout.strips()
+  fits = advice_on(csv_of(strips)).fits
+  freedom = strips.size - Set.of(strips.map(strip => strip.block)).size - 2
+  for hidden in fits.filter(fit => fit.answer is none) {
+    swept = least_in_sweep(strips, hidden.shape)
+    expect fits.any(fit => {
+      fit.answer is not none
+        and swept > error_by_pairs(strips, fit.curve) * (1.0 + 4.0 / F64(freedom)) - 1e-6
+    })
+  }
+}
+
+test "a curve keeps the field's average, and its typical miss is by the error within blocks" (
+  layout: AnyLayout,
+) {
+  strips = layout.strips()
+  for fit in advice_on(csv_of(strips)).fits {
+    expect strips.sum(strip => strip.yield - fit.curve.yield_at(F64(strip.rate))).abs() < 1e-6
+    miss = (error_by_pairs(strips, fit.curve) / F64(strips.size)).sqrt()
+    expect (fit.typical_miss - miss).abs() < 1e-6
+  }
+}
+
+test "a block with one rate changes the shape of no curve" (layout: AnyLayout, at: u8, yield: u8) {
+  strips = layout.strips()
+  rest = Strip { ..strips[at % strips.size], block: "Rest", yield: F64(yield) }
+  (without, with_rest) = (advice_on(csv_of(strips)), advice_on(csv_of(strips + [rest, rest])))
+  for i, fit in without.fits {
+    other = with_rest.fits[i].curve
+    for strip in strips {
+      shift = other.yield_at(F64(strip.rate)) - fit.curve.yield_at(F64(strip.rate))
+      expect (shift - (other.base - fit.curve.base)).abs() < 1e-3
+    }
+  }
+}
