@@ -13,7 +13,8 @@
    advised beats it by more than the allowance in README.md. Its nearly best rates come within my
    margin, and that allowance, of the highest profit.
 4. Dearer fertilizer never raises a shape's best rate.
-5. When shapes fit about equally well, I see all their answers.
+5. When shapes fit about equally well, I see all their answers. A shape is called clearly worse only
+   if no allowed curve of its kind fits about equally well.
 6. Each of my strips is plotted once.
 7. Good or poor ground in one block is never mistaken for the fertilizer's effect.
 8. Changing the case of letters A to Z in a block's name never changes a rate that I'm advised.
@@ -65,8 +66,11 @@
 - A step is rounded to four decimal places, and must then be from 0.0001 to 1,000,000.
 - Shapes fit about equally well when Mallows' Cp is within 4 of the closest fit's: a shape's squared
   error is above the least by no more than four times the variance of one strip.
-- Shapes are compared, with each other and with no response at all, only by differences between
-  strips of one block. A card's typical miss is measured to the dots as they're plotted.
+- Curves are fitted and compared, with each other and with no response at all, by the error within
+  blocks: only differences between strips of one block count. Each shape's curve is the closest of
+  its kind, and of two plateaus that are just as close, the one that starts earlier.
+- A curve's average over the strips is the field's average yield. A card's typical miss is the root
+  of its error per strip. If blocks have different rates, that isn't quite the distance to the dots.
 - A shape that fits clearly worse is drawn faintly, and gives no rate. One block of three strips
   rules out no shape.
 - A caution appears when the response could be chance (an F test at 5%), when no rate is repeated,

@@ -11,7 +11,7 @@ several.
 
 That saves the chart of a made-up trial, and prints a summary on standard error:
 
-    Apply 156 lb/ac, nearly best 144 to 167 lb/ac
+    Apply 155 lb/ac, nearly best 144 to 167 lb/ac
     Best rate: 126 to 179 lb/ac, depending on the shape
     All three shapes fit about equally well. No rate is nearly best under all of them.
       Smooth hump: best 179 lb/ac, nearly best 169 to 189 lb/ac
@@ -70,7 +70,7 @@ from several.
 
 That adds a second line to the summary and the chart, and a black ring to the profit panel:
 
-    Apply 156 lb/ac, nearly best 144 to 167 lb/ac
+    Apply 155 lb/ac, nearly best 144 to 167 lb/ac
     Set the applicator to 150 lb/ac, which gives up $0.20/ac.
 
 The settings are the whole multiples of the step, counted from 0. If the rate to apply isn't one,
@@ -190,8 +190,10 @@ These are tested on examples, and most of them on generated trials too.
   the other trials' rows were blank.
 - **Removing block differences.** Better ground in any block, or reversing the rows, leaves the
   shape of each curve as it was. Blocks that share no rate are refused.
-- **Fitting.** Each curve is of its own kind, and no curve in a plain sweep fits better. The proofs
-  take a curve's yields and its error as they're computed.
+- **Fitting.** Each curve is of its own kind, and no curve in a plain sweep has less error within
+  blocks, however those are laid out. No curve in the sweep would have let a shape answer that's
+  called clearly worse. Measured rates don't put a plateau before the second rate. The proofs take a
+  curve's yields and its error as they're computed.
 - **The cutoff for fitting about equally well,** and the cautions. Yields that are only noise seldom
   escape a caution, however the blocks are laid out.
 - **Profit in money.** The proofs count it in exact units, and a test works it out again in dollars.

@@ -16,7 +16,7 @@ pub data Advice {
 pub data Fit {
   shape: Shape,
   curve: Curve,
-  typical_miss: F64,  // the root mean square distance from a strip to the curve
+  typical_miss: F64,  // the root of the error within blocks, per strip
   answer: Answer?,    // none if another shape fits clearly better
 }
 
@@ -111,8 +111,7 @@ pub fn advise(trial: Trial, prices: Prices, margin: Price) -> Advice {
       none
     }
 
-    misses = adjusted.scatter + curves[i].lack_of_fit(adjusted.means)
-    typical_miss = (misses / F64(trial.strips.size)).sqrt()
+    typical_miss = (errors[i] / F64(trial.strips.size)).sqrt()
     fits.push(Fit { shape, curve: curves[i], typical_miss, answer })
   }
 
@@ -198,8 +197,8 @@ fn compare(trial: Trial) -> Comparison {
   claim if succeeds { identical(result.adjusted, blocks.remove_differences(trial)) }
   claim if succeeds {
     every i, curve in result.curves {
-      identical(curve, shapes.fit(Shape.all[i], result.adjusted.means))
-        and identical(result.errors[i], error_of(curve, trial))
+      identical(curve, shapes.fit(Shape.all[i], trial))
+        and identical(result.errors[i], curve.error_on(trial))
     }
   }
 
@@ -212,14 +211,10 @@ fn compare(trial: Trial) -> Comparison {
   }
 
   adjusted = blocks.remove_differences(trial)
-  curves = Shape.all.map(shape => shapes.fit(shape, adjusted.means))
-  errors = curves.map(curve => error_of(curve, trial))
+  curves = Shape.all.map(shape => shapes.fit(shape, trial))
+  errors = curves.map(curve => curve.error_on(trial))
   yardstick = Yardstick(trial, adjusted, errors)
   Comparison { adjusted, curves, errors, yardstick }
-}
-
-fn error_of(curve: Curve, trial: Trial) -> F64 {
-  blocks.error_within(trial, rate => curve.yield_at(F64(rate)))
 }
 
 fn answer_for(curve: Curve, trial: Trial, prices: Prices, margin: Price) -> Answer {

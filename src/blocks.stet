@@ -9,11 +9,7 @@ import ./trial { Rate, Strip, Trial }
 
 pub data Adjusted {
   block_effects: Map<Text, F64>,  // how far each block yields above the field's average
-  means: List<RateMean>,  // in rising order of rate
-  scatter: F64,  // the sum of the squared distances from each adjusted yield to its rate's mean
 }
-
-pub data RateMean { rate: Rate, strips: Int, yield: F64 }
 
 // No chain of shared rates leads from one of these blocks to the other.
 pub data Unlinked { first: Text, second: Text }
@@ -37,15 +33,8 @@ pub fn remove_differences(trial: Trial) -> Adjusted {
   }
 
   effects = layout.block_effects(trial.strips.map(strip => strip.yield))
-  yields = List.filled_by(trial.strips.size, i => trial.strips[i].yield - effects[layout.blocks[i]])
-  means = layout.rate_means(yields)
-  departures = layout.departures(yields)
   Adjusted {
     block_effects: Map.of_pairs(List.filled_by(effects.size, b => (layout.names[b], effects[b]))),
-    means: List.filled_by(means.size, r => {
-      RateMean { rate: trial.rates[r], strips: layout.repeats[r], yield: means[r] }
-    }),
-    scatter: math.dot(departures, departures),
   }
 }
 

@@ -1,6 +1,16 @@
 import ./trial as trials
 
-fn adjust(rows: Str) -> Adjusted { remove_differences(trials.read("block,rate,yield\n" + rows)) }
+fn trial_of(rows: Str) -> Trial { trials.read("block,rate,yield\n" + rows) }
+fn adjust(rows: Str) -> Adjusted { remove_differences(trial_of(rows)) }
+
+// The mean of the adjusted yields at each rate.
+fn means_of(field: Trial) -> List<F64> {
+  adjusted = remove_differences(field)
+  field.rates.map(rate => {
+    strips = field.strips.filter(strip => strip.rate == rate)
+    strips.sum(strip => adjusted.yield_of(strip)) / F64(strips.size)
+  })
+}
 
 fn are_near(found: [F64], expected: [F64]) -> Bool {
   found.size == expected.size
@@ -8,10 +18,13 @@ fn are_near(found: [F64], expected: [F64]) -> Bool {
 }
 
 test "in complete blocks, an effect is the block's mean less the field's" {
-  adjusted = adjust("A,0,100\nA,1,150\nA,2,170\nB,0,122\nB,1,168\nB,2,190\n")
+  field = trial_of("A,0,100\nA,1,150\nA,2,170\nB,0,122\nB,1,168\nB,2,190\n")
+  adjusted = remove_differences(field)
   expect are_near(adjusted.block_effects.values(), [-10.0, 10.0])
-  expect are_near(adjusted.means.map(mean => mean.yield), [111.0, 159.0, 180.0])
-  expect are_near([adjusted.scatter], [4.0])
+  expect are_near(means_of(field), [111.0, 159.0, 180.0])
+  expect are_near(field.strips.map(strip => adjusted.yield_of(strip)), [
+    110.0, 160.0, 180.0, 112.0, 158.0, 180.0,
+  ])
 }
 
 test "a block that lost its unfertilized strip isn't taken for good ground" {
@@ -29,8 +42,8 @@ test "a long chain of blocks, each sharing one rate with the next, is solved" {
     for rate in [block, block + 1] { rows.add("{block},{rate},{rate + block * block % 17}\n") }
   }
 
-  means = adjust(rows).means
-  expect are_near(means.map(mean => mean.yield - means[0].yield), means.map(mean => F64(mean.rate)))
+  means = means_of(trial_of(rows))
+  expect are_near(means.map(mean => mean - means[0]), List.filled_by(201, rate => F64(rate)))
 }
 
 type Few = Int where 0 <= it <= 4
@@ -47,25 +60,20 @@ test "better ground in any blocks never changes the response" (
   extra: List<(Few, Few, u8)>,
   ground: [u8; 5],
 ) {
-  even = remove_differences(linked_trial(extra, (_, rate, noise) => 30 * rate + noise))
-  uneven = remove_differences(
-    linked_trial(extra, (block, rate, noise) => 30 * rate + noise + ground[block])
-  )
-  expect are_near(
-    uneven.means.map(mean => mean.yield - uneven.means[0].yield),
-    even.means.map(mean => mean.yield - even.means[0].yield),
-  )
+  even = means_of(linked_trial(extra, (_, rate, noise) => 30 * rate + noise))
+  uneven = means_of(linked_trial(extra, (block, rate, noise) => 30 * rate + noise + ground[block]))
+  expect are_near(uneven.map(mean => mean - uneven[0]), even.map(mean => mean - even[0]))
 }
 
 test "afterward no block stands out, and the field's total is the same" (
   extra: List<(Few, Few, u8)>,
 ) {
   field = linked_trial(extra, (block, rate, noise) => 7 * block + 30 * rate + noise)
-  adjusted = remove_differences(field)
+  (adjusted, means) = (remove_differences(field), means_of(field))
   for block, _ in adjusted.block_effects {
-    surplus = field.strips.filter(strip => strip.block == block).sum(strip => {
-      adjusted.yield_of(strip) - adjusted.means[strip.rate.to_int(:down)].yield
-    })
+    surplus = field.strips
+      .filter(strip => strip.block == block)
+      .sum(strip => { adjusted.yield_of(strip) - means[strip.rate.to_int(:down)] })
 
     expect surplus.abs() < 1e-7
   }

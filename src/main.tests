@@ -37,7 +37,7 @@ test "the margin and the units can be chosen" with scenarios {
 test "README's example" with scenarios {
   with_tool(() => {
     expect run_command("- --grain 4.50 --fertilizer 0.55", input: example).stderr == """
-      Apply 156 lb/ac, nearly best 144 to 167 lb/ac
+      Apply 155 lb/ac, nearly best 144 to 167 lb/ac
       Best rate: 126 to 179 lb/ac, depending on the shape
       All three shapes fit about equally well. No rate is nearly best under all of them.
         Smooth hump: best 179 lb/ac, nearly best 169 to 189 lb/ac
@@ -54,7 +54,7 @@ test "README's example of a step" with scenarios {
     expect run_command("- --step 25 --grain 4.50 --fertilizer 0.55", input: example).stderr
         .lines()[..2]
       == [
-        "Apply 156 lb/ac, nearly best 144 to 167 lb/ac",
+        "Apply 155 lb/ac, nearly best 144 to 167 lb/ac",
         "Set the applicator to 150 lb/ac, which gives up $0.20/ac.",
       ]
   })
@@ -223,7 +223,7 @@ test "a slip that can't be guessed is answered as it's written, with a caution" 
     slipped = run_command("- {corn_prices}", input: trial_with_slip("Nroth"))
     caution = "Caution: Block Nroth has only one rate. Check its name."
     expect slipped.exit_code == 0
-      and slipped.stderr.lines()[1].starts_with("Best rate: 189 to 192 lb/ac")
+      and slipped.stderr.lines()[1].starts_with("Best rate: 184 to 189 lb/ac")
     expect slipped.stderr.ends_with("\n{caution}\n")
     expect slipped.stdout.contains(">{caution}</text>")
   })

@@ -1,6 +1,8 @@
-// Fits the three response shapes to the mean yield at each rate, by least squares.
-import ./blocks { RateMean }
-import ./trial { second_rate }
+// Fits the three response shapes to a trial, by least squares within its blocks.
+import math
+import ./blocks
+import ./polynomial { Polynomial }
+import ./trial { Trial, second_rate }
 
 pub table Shape | title: Str              | nickname: Str | technical_name: Str {
   hump          | "Smooth hump"           | "Hump"        | "Quadratic"
@@ -23,53 +25,94 @@ pub fn Curve.yield_at(self, rate: F64) -> F64 {
   @base + (@slope - @bend * dose) * dose
 }
 
-// The squared distances from the curve to the means, counted once for each strip.
-pub fn Curve.lack_of_fit(self, means: [RateMean]) -> F64 {
-  means.sum(mean => F64(mean.strips) * (mean.yield - @yield_at(F64(mean.rate))).powi(2))
+// Curves are fitted, and shapes are compared, by this one measure.
+pub fn Curve.error_on(self, trial: Trial) -> F64 {
+  blocks.error_within(trial, rate => @yield_at(F64(rate)))
 }
 
-// The means must be in rising order of rate.
-pub fn fit(shape: Shape, means: [RateMean]) -> Curve {
-  require means.size >= 3
-
+// The curve of this shape with the least error. That leaves its height free, so it's set to make
+// the curve's average over the strips the same as their average yield.
+pub fn fit(shape: Shape, trial: Trial) -> Curve {
+  field = Field(trial)
   match shape {
-    :hump => fit_hump(means)
-    :line_plateau => search_joins(means, join => fit_line_plateau(means, join))
-    :curve_plateau => search_joins(means, join => fit_curve_plateau(means, join))
+    :hump => fit_hump(field)
+    :line_plateau =>
+      fit_line_plateau(field, best_join(field, dose => Polynomial.quadratic(-dose, 1.0, 0.0)))
+    :curve_plateau => {
+      join = best_join(field, dose => Polynomial.quadratic(dose * dose, -2.0 * dose, 1.0))
+      within = fit_curve_plateau(field, join)
+      beyond = plateau_beyond(field) else return within
+      if beyond.error_on(trial) * clearly_more < within.error_on(trial) { beyond } else { within }
+    }
   }
 }
 
-fn dose_of(mean: RateMean, means: [RateMean]) -> F64 { F64(mean.rate - means[0].rate) }
+// A trial's strips, with the blocks numbered from 0 and the rates counted from the lowest.
+type Field {
+  origin: F64,
+  second_dose: F64,
+  readings: List<Reading>,  // in rising order of dose
+  block_sizes: List<F64>,
+}
 
-fn fit_hump(means: [RateMean]) -> Curve {
+data Reading { block: Int, dose: F64, yield: F64 }
+
+fn Field.new(trial: Trial) -> Field {
+  lowest = trial.rates[0]
+  var numbers = Map<Str, Int>(), block_sizes = List<F64>(), readings = List<Reading>()
+  for strip in trial.strips {
+    block = numbers.get_or_insert(strip.block, numbers.size)
+    block_sizes.grow_to(numbers.size, 0.0)
+    block_sizes[block] += 1.0
+    readings.push(Reading { block, dose: F64(strip.rate - lowest), yield: strip.yield })
+  }
+
+  readings.sort_by(reading => reading.dose)
+  second_dose = F64(second_rate(trial.rates) - lowest)
+  Field { origin: F64(lowest), second_dose, readings, block_sizes }
+}
+
+// How far each strip's value is above the mean in its block.
+fn Field.contrasts(self, values: [F64]) -> List<F64> {
+  var totals = List.filled(@block_sizes.size, 0.0)
+  for i, reading in @readings { totals[reading.block] += values[i] }
+  List.filled_by(values.size, i => {
+    block = @readings[i].block
+    values[i] - totals[block] / @block_sizes[block]
+  })
+}
+
+fn fit_hump(field: Field) -> Curve {
   // The bend is found from the part of dose^2 that no straight line accounts for.
-  square = regress(means, dose => dose, mean => dose_of(mean, means).powi(2))
-  bulge = regress(means, dose => square.at(dose) - dose * dose, mean => mean.yield)
+  square = regress(field, dose => dose, reading => reading.dose.powi(2))
+  bulge = regress(field, dose => square.at(dose) - dose * dose, reading => reading.yield)
   bend = max(bulge.slope, 0.0)
-  line = regress(means, dose => dose, mean => mean.yield + bend * dose_of(mean, means).powi(2))
-  Curve {
-    origin: F64(means[0].rate),
-    base: line.at(0.0),
-    slope: line.slope,
-    bend,
-    join: F64.infinity(),
-  }
+  line = regress(field, dose => dose, reading => reading.yield + bend * reading.dose.powi(2))
+  Curve { origin: field.origin, base: line.at(0.0), slope: line.slope, bend, join: F64.infinity() }
 }
 
-fn fit_line_plateau(means: [RateMean], join: F64) -> Curve {
-  line = regress(means, dose => min(dose, join), mean => mean.yield).rising()
-  Curve { origin: F64(means[0].rate), base: line.at(0.0), slope: line.slope, bend: 0.0, join }
+fn fit_line_plateau(field: Field, join: F64) -> Curve {
+  line = regress(field, dose => min(dose, join), reading => reading.yield).rising()
+  Curve { origin: field.origin, base: line.at(0.0), slope: line.slope, bend: 0.0, join }
 }
 
 // This bend makes the curve flat just as it reaches the join.
-fn fit_curve_plateau(means: [RateMean], join: F64) -> Curve {
+fn fit_curve_plateau(field: Field, join: F64) -> Curve {
   line = regress(
-    means,
+    field,
     dose => min(dose, join) - min(dose, join).powi(2) / (2.0 * join),
-    mean => mean.yield,
+    reading => reading.yield,
   ).rising()
   bend = line.slope / (2.0 * join)
-  Curve { origin: F64(means[0].rate), base: line.at(0.0), slope: line.slope, bend, join }
+  Curve { origin: field.origin, base: line.at(0.0), slope: line.slope, bend, join }
+}
+
+// A curve that levels off beyond the trial is a hump that's still rising at the highest rate. If
+// the closest hump isn't, then no such curve beats the one that levels off at that rate.
+fn plateau_beyond(field: Field) -> Curve? {
+  hump = fit_hump(field)
+  if hump.slope <= 2.0 * hump.bend * field.readings[field.readings.size - 1].dose { return none }
+  if hump.bend == 0.0 { hump } else { Curve { ..hump, join: hump.slope / (2.0 * hump.bend) } }
 }
 
 // A straight line through the point (x, y).
@@ -80,67 +123,67 @@ fn Line.at(self, x: F64) -> F64 { @y + @slope * (x - @x) }
 // The closest line that doesn't fall. A plateau is a ceiling that yield climbs to, never a floor.
 fn Line.rising(self) -> Line { Line { ..self, slope: max(@slope, 0.0) } }
 
-// The least-squares line of y on x, where x is a function of the dose.
-fn regress(means: [RateMean], x_of: fn(F64) -> F64, y_of: fn(RateMean) -> F64) -> Line {
-  strips = F64(means.sum(mean => mean.strips))
-  x = means.sum(mean => F64(mean.strips) * x_of(dose_of(mean, means))) / strips
-  y = means.sum(mean => F64(mean.strips) * y_of(mean)) / strips
-  var variation = 0.0, covariation = 0.0
-  for mean in means {
-    gap = x_of(dose_of(mean, means)) - x
-    variation += F64(mean.strips) * gap * gap
-    covariation += F64(mean.strips) * gap * (y_of(mean) - y)
-  }
-
-  Line { x, y, slope: covariation / variation }
+// The least-squares line of y on x, where x is a function of the dose. Its slope comes only from
+// differences within blocks, and it passes through the whole field's average.
+fn regress(field: Field, x_of: fn(F64) -> F64, y_of: fn(Reading) -> F64) -> Line {
+  xs = field.readings.map(reading => x_of(reading.dose))
+  ys = field.readings.map(reading => y_of(reading))
+  gaps = field.contrasts(xs)
+  slope = math.dot(gaps, field.contrasts(ys)) / math.dot(gaps, gaps)
+  Line { x: xs.sum() / F64(xs.size), y: ys.sum() / F64(ys.size), slope }
 }
 
-// Finds the join that fits best. A trial can't tell the joins up to its second rate apart, so the
-// search starts there, at the first rate that is known to reach the plateau.
-fn search_joins(means: [RateMean], curve_for: fn(F64) -> Curve) -> Curve {
-  second = second_rate(means.map(mean => mean.rate))
-  doses = means.filter(mean => mean.rate >= second).map(mean => dose_of(mean, means))
-  var joins = dips(doses, join => curve_for(join).lack_of_fit(means))
+// A later join has to fit better by more than the arithmetic's rounding.
+const clearly_more = 1.0 + 1e-13
 
-  // Yield may level off only beyond the trial. A share of 0 puts the join at infinity.
-  span = dose_of(means[means.size - 1], means)
-  joins.push(span / minimize(1.0, 0.0, share => curve_for(span / share).lack_of_fit(means)))
+// Finds the join that fits best, up to the highest rate. A trial can't tell the joins up to its
+// second rate apart, so the search starts there.
+//
+// A strip below the join falls short of the plateau by some multiple of `shortfall(dose)`, which is
+// a polynomial in the join. So between two tested rates, the sums that `regress` would take are
+// polynomials too, and the best join there can be solved for. Each strip is added to them just
+// once, which makes it cheap to search every gap, however many there are.
+fn best_join(field: Field, shortfall: fn(F64) -> Polynomial) -> F64 {
+  yields = field.contrasts(field.readings.map(reading => reading.yield))
+  var sums = Sums {}, block_totals = List.filled(field.block_sizes.size, polynomial.zero)
+  var best = field.second_dose, most = 0.0
+  for i, reading in field.readings[..yields.size - 1] {
+    x = shortfall(reading.dose)
+    edit total = block_totals[reading.block]
+    sums.add(x, yields[i], total, field.block_sizes[reading.block])
+    total = total.plus(1.0, x)
 
-  curve_for(joins.min_by(join => curve_for(join).lack_of_fit(means)) else panic("one was pushed"))
-}
-
-const max_stretches = 64
-
-// The error can have a dip between each pair of tested rates, so each of those gaps is searched.
-// If there are many, their dips are slight. They're then searched several at a time, and again more
-// finely around the best, which keeps the time from growing as the square of their number.
-fn dips(doses: [F64], error_at: fn(F64) -> F64) -> List<F64> {
-  if doses.size == 1 { return [] }  // The second rate is the highest, so there's no gap.
-  var first = 0, last = doses.size - 1
-  loop {
-    stretches = min(last - first, max_stretches)
-    ends = List.filled_by(stretches + 1, i => first + (last - first) * i / stretches)
-    found = List.filled_by(stretches, i => {
-      minimize(doses[ends[i]], doses[ends[i + 1]], join => error_at(join))
-    })
-
-    if stretches == last - first { return found }
-    best = found.find_min_by(join => error_at(join)) else panic("there are stretches")
-    (first, last) = (ends[max(best - 3, 0)], ends[min(best + 4, stretches)])
-  }
-}
-
-const samples = 16
-const zooms = 10  // Each narrows the search 8 times, so the last is finer than a billionth.
-
-// Finds where `error_at` is least between two points, by sampling ever closer to the best sample.
-fn minimize(from: F64, to: F64, error_at: fn(F64) -> F64) -> F64 {
-  var start = from, end = to, best = from
-  for _ in 0..zooms {
-    points = List.filled_by(samples + 1, i => start + (end - start) * F64(i) / F64(samples))
-    at = points.find_min_by(point => error_at(point)) else panic("there are samples")
-    (start, best, end) = (points[max(at - 1, 0)], points[at], points[min(at + 1, samples)])
+    (from, to) = (reading.dose, field.readings[i + 1].dose)
+    if from == to or from < field.second_dose { continue }
+    for join in [from] + sums.turning_points(from, to) + [to] {
+      explained = sums.explained(join)
+      if explained > most * clearly_more { (best, most) = (join, explained) }
+    }
   }
 
   best
+}
+
+// How the shortfall varies within blocks, alone and with yield.
+data Sums { variation: Polynomial = polynomial.zero, covariation: Polynomial = polynomial.zero }
+
+// Gives a strip the shortfall x, in place of 0. The variation is the sum of the squares, less each
+// block's total squared over its size.
+fn Sums.add(edit self, x: Polynomial, yield_contrast: F64, block_total: Polynomial, size: F64) {
+  growth = x.times(x.plus(-1.0 / size, x.plus(2.0, block_total)))
+  @variation = @variation.plus(1.0, growth)
+  @covariation = @covariation.plus(yield_contrast, x)
+}
+
+// How much less error this join leaves than a flat line does. It's 0 if yield would have to fall
+// to the plateau.
+fn Sums.explained(self, join: F64) -> F64 {
+  min(@covariation.at(join), 0.0).powi(2) / @variation.at(join)
+}
+
+// Where covariation^2 / variation has a peak or a dip, other than at 0.
+fn Sums.turning_points(self, from: F64, to: F64) -> List<F64> {
+  @covariation.times(@variation.derivative())
+    .plus(-2.0, @covariation.derivative().times(@variation))
+    .crossings(from, to)
 }

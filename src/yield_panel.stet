@@ -50,10 +50,10 @@ fn outline(curve: Curve, tested: Tested) -> List<F64> {
 fn strip_dots(advice: Advice, units: Units, area: Panel) -> List<Html> {
   claim result.size == advice.trial.strips.size
 
-  repeats = Map.of(advice.adjusted.means, mean => (mean.rate, mean.strips))
-  var placed = Map<Rate, Int>(), dots = List<Html>()
+  var repeats = Map<Rate, Int>(), placed = Map<Rate, Int>(), dots = List<Html>()
+  for strip in advice.trial.strips { repeats.increment(strip.rate) }
   for strip in advice.trial.strips {
-    count = repeats.get(strip.rate) else panic("each rate has a mean")
+    count = repeats.get(strip.rate) else panic("each rate was counted")
     shift = sideways(placed.get(strip.rate) else 0, count)
     placed.increment(strip.rate)
     yield = advice.adjusted.yield_of(strip)

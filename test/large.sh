@@ -22,6 +22,9 @@ check 4 1000
 # A yield monitor's export has another rate on nearly every row.
 check 1 15000
 
+# Every gap between these is searched for a join, so the time mustn't grow as their number squared.
+check 1 200000
+
 # The most trials that there can be, with their rows mixed. They're best at 161 to 199, by twos.
 awk 'BEGIN {
   print "year,block,rate,yield"
