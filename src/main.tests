@@ -509,3 +509,26 @@ test "when blocks have different rates, each shape gets its closest curve" with 
     expect run.stderr.contains(lines)
   })
 }
+
+test "the chart doesn't replace harvest records that have semicolons" with scenarios {
+  harvest = trial_with_slip("North").replace(",", ";")
+  with_tool(() => {
+    write_file("trial.csv", trial_with_slip("North"))
+    write_file("harvest.csv", harvest)
+    run = run_command("trial.csv {corn_prices} -o harvest.csv")
+    expect run.exit_code == 2 and run.stdout == "" and run.stderr.contains("--out")
+    expect read_file("harvest.csv") == harvest
+  })
+}
+
+test "nor a trial that's headed rep, or is in UTF-16" with scenarios {
+  kept = each(
+    concat([small_trial.replace("block", "rep")]),
+    concat([[0xFF, 0xFE], small_trial.bytes.flat_map(byte => concat([[byte, 0]]))]),
+  )
+  with_tool(() => {
+    write_file("kept.csv", kept)
+    expect run_command("in.csv {priced} -o kept.csv").exit_code == 2
+    expect read_file_bytes("kept.csv") == kept
+  })
+}
