@@ -1,4 +1,5 @@
 // These tests run the real main on a simulated machine.
+import file_details
 import server/scenarios { CommandResult, read_file, read_file_bytes, run_command, write_file }
 import ./picture
 import ./samples { AnyTrial }
@@ -530,5 +531,47 @@ test "nor a trial that's headed rep, or is in UTF-16" with scenarios {
     write_file("kept.csv", kept)
     expect run_command("in.csv {priced} -o kept.csv").exit_code == 2
     expect read_file_bytes("kept.csv") == kept
+  })
+}
+
+test "--out replaces a file just when it's empty or begins as a chart does" (rest: List<u8>)
+    with scenarios {
+  before = concat([each("", "<svg", "<sv", " <svg", "<?xml?><svg"), rest])
+  with_tool(() => {
+    write_file("out.svg", before)
+    run = run_command("in.csv {priced} -o out.svg")
+    if before.is_empty() or before.starts_with("<svg") {
+      expect run.exit_code == 0
+      expect read_file("out.svg") == run_command("in.csv {priced}").stdout
+    } else {
+      expect run.exit_code == 2 and run.stdout == "" and run.stderr.contains("--out")
+      expect read_file_bytes("out.svg") == before
+    }
+  })
+}
+
+// This is what `tee kept.csv | payoff - -o kept.csv` does.
+test "a file that's filled while the trial is being read isn't replaced" with scenarios {
+  with_tool(() => {
+    if each(false, true) { write_file("kept.csv", "") }
+    tool = scenarios.start_command("- {priced} -o kept.csv")
+    tool.type_text(small_trial)
+    scenarios.wait(1s)
+    write_file("kept.csv", small_trial)
+    tool.close_input()
+    expect tool.wait_for_exit(1s) == 2
+    expect read_file("kept.csv") == small_trial
+  })
+}
+
+test "a file that can't be read isn't replaced, whatever is in it" with scenarios {
+  kept: Text = each("", "<svg/>", small_trial)
+  with_tool(() => {
+    write_file("kept.svg", kept)
+    file_details.chmod("kept.svg", 0o200)
+    run = run_command("in.csv {priced} -o kept.svg")
+    expect run.exit_code == 2 and run.stderr.contains("--out")
+    file_details.chmod("kept.svg", 0o600)
+    expect read_file("kept.svg") == kept
   })
 }
