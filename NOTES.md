@@ -27,6 +27,7 @@
 14. Any setting that I'm given is a whole multiple of my step, and lies within every trial's tested
     rates.
 15. The step never changes the rate to apply, its band or any trial's own answers.
+16. `--out` never destroys a file that isn't an SVG, nor one that it can't read.
 
 ## Other rules
 - Column names may be in any case and order, but block, rate and yield may each come only once.
@@ -89,6 +90,5 @@
 - The price panel runs from free fertilizer to twice its price. If it's free already, the panel runs
   to a fifth of the grain's price.
 - A trial is refused if a shape that would answer predicts a yield of more than about nine billion.
-- `--out` never replaces a file whose header names block, rate and yield, nor one that it can't read.
-  That holds even if the file would be refused as a trial. Any other file is replaced, even one in
-  UTF-16, or one that was being turned into a trial on its way through a pipe.
+- `--out` looks at the file before the trial is read, and again just before it saves. A link is
+  judged by the file that it leads to, and so is /dev/stdout if it's redirected to a file.

@@ -109,12 +109,12 @@ passes over the rates up to 12, even if you planned them, and takes 13 for a rat
 | `--by COLUMN` | Splits the rows into trials by that column. Without it, the file is one trial. |
 | `--usual RATE` | Says how much average profit that rate gives up. It never changes the advice. |
 | `--step RATE` | Gives a setting that is a multiple of that rate, such as 10 or 7.5. It must be more than 0. |
-| `-o FILE` | Saves the SVG, in place of printing it. |
+| `-o FILE` | Saves the SVG, in place of printing it. An existing file is replaced only if it's empty or begins with `<svg`. |
 | `--title TEXT` | Names the trial on the chart. |
 | `--grain-unit`, `--fertilizer-unit`, `--area-unit`, `--currency` | Labels only, in place of bu, lb, ac and $. |
 
 It exits with 1 for a trial that it can't use or trials that share no range of rates, 2 for a wrong
-option or an unreadable file, and 3 if the chart couldn't be written.
+option, an unreadable file or one that `--out` won't replace, and 3 if the chart couldn't be written.
 
 ## Ties
 Arithmetic leaves each profit very slightly off, so profits within a tiny **allowance** count as the
@@ -180,14 +180,20 @@ tested, and so is the rate that each of several trials would have you apply alon
 
 Of the drawing, it's only proved that as many dots are made as there are strips.
 
+No file is changed but by saving the chart, and only after that file has passed the check on `--out`.
+What the check lets through is only tested, and another program could still write the file in the
+moment between the check and the save.
+
 The proofs don't promise that you get an answer. They don't rule out a crash, an endless loop, or a
 wrong refusal while the rate to apply and the setting are worked out.
 
 ### Only tested
 These are tested on examples, and most of them on generated trials too.
-- **Reading the file and the options.** Each row becomes one strip, the case of A to Z in a block's
-  name changes no answer, and `--out` doesn't replace a trial. With `--by`, each trial is read as if
-  the other trials' rows were blank.
+- **Reading the file and the options.** Each row becomes one strip, and the case of A to Z in a
+  block's name changes no answer. With `--by`, each trial is read as if the other trials' rows were
+  blank.
+- **The check on `--out`.** A file of any bytes is replaced just when it's empty or begins with
+  `<svg`, and never if it can't be read.
 - **Removing block differences.** Better ground in any block, or reversing the rows, leaves the
   shape of each curve as it was. Blocks that share no rate are refused.
 - **Fitting.** Each curve is of its own kind, and no curve in a plain sweep has less error within

@@ -71,14 +71,25 @@ fn Options.units(self) -> Units {
 }
 
 // Each text is the message for the user.
-type Failure = bad_trial(Text) | read_failed(Text) | write_failed(Text) | out_holds_trial
+type Failure = bad_trial(Text) | read_failed(Text) | write_failed(Text) | out_is_not_a_chart
 
-// This goes by what's in the file, since a pipe doesn't say which file it came from.
-fn holds_trial(out: Path) -> Bool {
-  // A file that can't be looked at fails later, when it's written, with its own reason.
-  found = io.stat(out) catch _ { return false }
-  stat = found else return false
-  stat.kind == :file and stat.size > 0 and trial.has_header(io.read(out).utf8_lossy())
+// No file is changed but by saving the chart, and only after a look at what that would replace.
+claim never uses files except [files.read, io.save_or_print]
+claim before io.save_or_print(out, _) { last check_replaceable(out) returned _ }
+
+const chart_start = "<svg"
+
+// Fails if there's a regular file at `out` that's neither empty nor a chart, or if it can't tell.
+fn check_replaceable(out: Path?) {
+  path = out else return
+  found = io.stat(path) catch e { fail Failure.write_failed("the chart wasn't written: {e}") }
+  if found?.kind != :file { return }
+  var start = [u8(0); chart_start.size]
+  size = io.open(path).read_at(0, edit start) catch e {
+    fail Failure.read_failed("--out would replace a file that can't be read: {e}")
+  }
+
+  if size > 0 and start[..size] != chart_start.bytes { fail Failure.out_is_not_a_chart }
 }
 
 fn run(options: Options) {
@@ -98,11 +109,8 @@ fn run(options: Options) {
 
   claim before words.summary(told, _) { last plan.make returned given and identical(given, told) }
 
-  if options.out is some(out) {
-    is_taken = holds_trial(out.path()) catch e { fail Failure.read_failed("{e}") }
-    if is_taken { fail Failure.out_holds_trial }
-  }
-
+  out = options.out?.path()
+  check_replaceable(out)
   bytes = io.reader_or_stdin(options.file.path()).read_all() catch e {
     fail Failure.read_failed("{e}")
   }
@@ -120,7 +128,10 @@ fn run(options: Options) {
   }
 
   picture = chart.draw(findings, options.units(), options.title)
-  io.save_or_print(options.out?.path(), add => add(picture)) catch e {
+
+  // The file may have been filled since the first look, as by `tee` further up a pipe.
+  check_replaceable(out)
+  io.save_or_print(out, add => add(picture)) catch e {
     fail Failure.write_failed("the chart wasn't written: {e}")
   }
 
@@ -138,7 +149,8 @@ fn main() -> u8 {
       :bad_trial(message) => report_error(1, message)
       :read_failed(message) => report_error(2, message)
       :write_failed(message) => report_error(3, message)
-      :out_holds_trial => cli.report(cli.invalid("payoff", "--out would replace a trial"))
+      :out_is_not_a_chart =>
+        cli.report(cli.invalid("payoff", "--out would replace a file that isn't an SVG"))
     }
   }
 

@@ -575,3 +575,10 @@ test "a file that can't be read isn't replaced, whatever is in it" with scenario
     expect read_file("kept.svg") == kept
   })
 }
+
+test "a file that can't be looked at isn't taken to be missing"
+    with Fs, Disk, FileInfo, FileControl = system.FakeDisk.new() {
+  Fs.denied = ["kept.csv"]
+  kept: Path = "kept.csv"
+  expect check_replaceable(kept) fails Failure.write_failed(_)
+}

@@ -169,19 +169,6 @@ fn Gathered.add(edit self, strip: Strip) {
   @strips.push(Strip { ..strip, block })
 }
 
-// Whether the text begins as a trial does, whatever else is wrong with it.
-pub fn has_header(text: Str) -> Bool {
-  // A stray quote or a lone CR stops the reader, so the second look is without them.
-  has_strict_header(text) or has_strict_header(text.replace("\"", "").replace("\r", "\n"))
-}
-
-fn has_strict_header(text: Str) -> Bool {
-  var rows = csv.reader(text, ',')
-  _ = read_header(edit rows) catch e { return e is csv.ParseError { kind: :duplicate_column, .. } }
-
-  true
-}
-
 // Moves to the next row that has something in it. Spreadsheets often add rows of empty cells.
 fn next_filled(edit rows: csv.Reader) -> Bool {
   while rows.next() {

@@ -95,21 +95,6 @@ test "two columns of yields are refused, since either could be meant" {
   }
 }
 
-const junk: List<Text> = ["note", "\"", " "]
-
-test "a header is known whatever is in its other cells, and however its line ends" (
-  before: List<Few>,
-  after: List<Few>,
-) {
-  names = each("block,rate,yield", "\"block\",\"rate\",\"yield\"")
-  (first, last) = (before.map(i => "{junk[i]}").join(""), after.map(i => "{junk[i]}").join(""))
-  end = each("\n", "\r\n", "\r")
-  expect has_header("{first},{names},{last}{end}x,A,0,100,x{end}")
-  expect not has_header("{first},{names.replace("rate", "date")},{last}{end}x,A,0,100,x{end}")
-}
-
-expect has_header("\"a note\non two lines\",block,rate,yield\n")
-
 const two_fields = """
   block,rate,yield, Field
   North,0,1,Home

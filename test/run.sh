@@ -30,7 +30,7 @@ test ! -s out
 # The chart doesn't replace a trial that comes by way of standard input.
 cp trial.csv before.csv
 expect_exit 2 "$PROGRAM" - --grain 5 --fertilizer 0.5 -o trial.csv < trial.csv
-expect_text err '--out would replace a trial'
+expect_text err '--out would replace a file'
 cat trial.csv | expect_exit 2 "$PROGRAM" - --grain 5 --fertilizer 0.5 -o trial.csv
 ln -s trial.csv link.svg
 expect_exit 2 "$PROGRAM" trial.csv --grain 5 --fertilizer 0.5 -o link.svg
@@ -38,9 +38,14 @@ cmp trial.csv before.csv
 
 # It does replace an older chart, and reads a pipe as it does a file.
 cat trial.csv | "$PROGRAM" - --grain 5 --fertilizer 0.5 -o piped.svg 2> err
-echo old > chart.svg
+echo '<svg/>' > chart.svg
 expect_exit 0 "$PROGRAM" - --grain 5 --fertilizer 0.5 -o chart.svg < trial.csv
 cmp chart.svg piped.svg
+
+# A stream isn't a file that could be lost.
+"$PROGRAM" trial.csv --grain 5 --fertilizer 0.5 -o /dev/stdout 2> err | cmp - piped.svg
+expect_exit 0 "$PROGRAM" trial.csv --grain 5 --fertilizer 0.5 -o /dev/stdout
+cmp out piped.svg
 
 expect_exit 2 "$PROGRAM" missing --grain 5 --fertilizer 0.5
 expect_text err 'no such file or folder'
