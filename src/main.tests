@@ -582,3 +582,30 @@ test "a file that can't be looked at isn't taken to be missing"
   kept: Path = "kept.csv"
   expect check_replaceable(kept) fails Failure.write_failed(_)
 }
+
+// The usual two blocks, with a note for each of North's four strips.
+fn trial_with_notes(notes: [Text]) -> Text {
+  cells = ["notes"] + notes + ["", "", "", ""]
+  lines = trial_with_slip("North").lines()
+  List.filled_by(lines.size, i => "{lines[i]},{cells[i]}\n").join("")
+}
+
+test "ditto marks that would swallow a strip are refused, with their line" with scenarios {
+  with_tool(() => {
+    text = trial_with_notes(["", "wet", "\"", "\""])
+    expect run_command("- {corn_prices} -o chart.svg", input: text)
+      == refusal(1, "line 4: a lone quote, such as a ditto mark, may have swallowed a row")
+    expect read_file("chart.svg") is none
+  })
+}
+
+test "other notes of several lines are read, and the old chart is replaced" with scenarios {
+  text = trial_with_notes(["\"wet, cold\nlate, thin\"", "\"hail, wind, deer, geese\"", "", ""])
+  with_tool(() => {
+    write_file("chart.svg", "<svg xmlns=\"http://www.w3.org/2000/svg\"></svg>\n")
+    run = run_command("- {corn_prices} -o chart.svg", input: text)
+    expect run.exit_code == 0 and run.stdout == ""
+    expect run.stderr.starts_with("Apply 156 lb/ac, nearly best 144 to 167 lb/ac\n")
+    expect picture.elements(read_file("chart.svg") else "", "strip").size == 8
+  })
+}
