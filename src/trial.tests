@@ -169,3 +169,41 @@ test "each trial is read as if the other trials' rows were blank" (
     expect named.trial == read(header + own.join(""))
   }
 }
+
+// Five strips, with `before` columns of notes ahead of their own and `after` columns behind. Row 0
+// is the header.
+fn with_notes(before: Int, after: Int, note_at: fn(Int, Int) -> Text) -> Text {
+  var text = ""
+  for row, line in (three_strips + "B,0,125\nB,100,175\n").lines() {
+    notes = List.filled_by(before + after, column => note_at(row, column))
+    text.add((notes[..before] + ["{line}"] + notes[before..]).join(",") + "\n")
+  }
+
+  text
+}
+
+fn expect_no_strip_lost(text: Str) {
+  trial = read(text) catch _ { return }
+  expect trial.strips.map(strip => strip.yield) == [180.5, 120.0, 160.0, 125.0, 175.0]
+}
+
+test "wherever ditto marks are put, every strip is read or the file is refused" {
+  (count, first_row) = (each(1..=4), each(0, 1, 3))
+  before = each(0..=count)
+  for marks in 0..1 << (3 * count) {
+    expect_no_strip_lost(with_notes(before, count - before, (row, column) => {
+      is_near = first_row <= row < first_row + 3
+      if is_near and (marks >> ((row - first_row) * count + column)) & 1 == 1 { "\"" } else { "" }
+    }))
+  }
+}
+
+const any_notes: List<Text> = ["", "wet", "\"", "\" ", " \"", "2\"", "\"a, b\"", "\"a\nb\""]
+
+test "nor do they lose a strip among other notes" (before: Few, after: Few, picks: [u8; 8]) {
+  text = with_notes(before, after, (row, column) => {
+    if row is 2 | 3 { any_notes[picks[4 * (row - 2) + column] % any_notes.size] } else { "" }
+  })
+
+  expect_no_strip_lost(text.replace("\n", each("\n", "\r\n")))
+}
