@@ -28,6 +28,7 @@
     rates.
 15. The step never changes the rate to apply, its band or any trial's own answers.
 16. `--out` never destroys a file that isn't an SVG, nor one that it can't read.
+17. Ditto marks never lose a strip silently.
 
 ## Other rules
 - Column names may be in any case and order, but block, rate and yield may each come only once.
@@ -36,7 +37,8 @@
 - Names of blocks and trials are compared exactly, apart from spaces around them and the case of A
   to Z. So "Été" and "été" are two blocks. A block is shown as first spelled in its own trial.
 - With `--by`, a bad row is refused with its trial's name and its line in the whole file. A row with
-  too many or too few cells gets only the line, since its name may be in the wrong cell.
+  too many or too few cells, or that may have swallowed another, gets only the line, since its name
+  may be in the wrong cell.
 - A file that isn't UTF-8, or has a stray quote as in `2" rain`, is refused with the reason, even if
   the fault is in a column that's ignored.
 - Rates and yields run from 0 to 1,000,000, and prices from 0 to 1,000,000,000. Rates are rounded to

@@ -95,6 +95,13 @@ Names that differ only in capital and small letters (A to Z) are one block, show
 Any other slip, such as "Nroth", makes a new block. If all of a block's strips have one rate, a
 caution asks you to check its name. A slip that's repeated at two rates goes unnoticed.
 
+Don't use ditto marks: to CSV, two lone quotes enclose one cell, and the strip between them would be
+lost. So a cell in any column is refused if it has a line break and at least as many commas as
+separate the header's columns, even if it's a real note. Marks in several columns can split a strip
+among cells that each start with a comma or a line break, so those of one row are counted together.
+Other notes of several lines are read. That could hide a strip if the rows with the marks also lack
+some of their commas.
+
 Rates that were measured at the applicator may differ a little, as 0 and 0.4 do, and a trial can't
 tell where yield levels off from strips that close. So no plateau starts before the **second rate**,
 which is the lowest tested rate that's more than a twentieth of the trial's range above its lowest.
@@ -191,7 +198,8 @@ wrong refusal while the rate to apply and the setting are worked out.
 These are tested on examples, and most of them on generated trials too.
 - **Reading the file and the options.** Each row becomes one strip, and the case of A to Z in a
   block's name changes no answer. With `--by`, each trial is read as if the other trials' rows were
-  blank.
+  blank. Wherever ditto marks are put in rows that have all their commas, every strip is read or the
+  file is refused.
 - **The check on `--out`.** A file of any bytes is replaced just when it's empty or begins with
   `<svg`, and never if it can't be read.
 - **Removing block differences.** Better ground in any block, or reversing the rows, leaves the

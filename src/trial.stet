@@ -51,6 +51,7 @@ pub type TrialError =
   | missing_column(Text)
   | no_block(line: Int)
   | bad_number(line: Int, column: Text)
+  | swallowed_row(line: Int)
   | too_few_rates(found: Int)
   | missing_name_column(Text)
   | no_name(line: Int, column: Text)
@@ -63,6 +64,8 @@ TrialError is Shown {
       :no_block(line) => "line {line}: the block is blank"
       :bad_number(line, column) =>
         "line {line}: the {column} must be a number from 0 to {max_amount.with_commas()}"
+      :swallowed_row(line) =>
+        "line {line}: a lone quote, such as a ditto mark, may have swallowed a row"
       :too_few_rates(found) =>
         "a curve needs at least {min_rates} different rates, and this trial has {found}"
       :missing_name_column(name) => "no {name} column: --by must name a column of the first line"
@@ -183,6 +186,7 @@ data Columns { count: Int, block: Int, rate: Int, yield: Int }
 
 fn read_header(edit rows: csv.Reader) -> Columns {
   if not next_filled(edit rows) { fail TrialError.missing_column("block") }
+  check_for_swallowed_row(rows, rows.row.size)
   Columns {
     count: rows.row.size,
     block: find_column(rows, "block"),
@@ -203,12 +207,33 @@ fn find_column(header: csv.Reader, name: Str) -> Int {
 }
 
 fn read_cells(rows: csv.Reader, columns: Columns) -> List<Str> {
+  check_for_swallowed_row(rows, columns.count)
   if rows.row.size != columns.count {
     fail csv.ParseError { line: rows.line, kind: :wrong_cell_count }
   }
 
   rows.row.map(cell => unicode.trim(cell))
 }
+
+// To CSV, two ditto marks enclose one cell, with the end of one row in it and the start of the
+// next.
+fn check_for_swallowed_row(rows: csv.Reader, column_count: Int) {
+  if not rows.row.any(cell => has_line_break(cell)) { return }
+
+  // Marks in several columns split that among several cells, each of which starts at a separator.
+  after_marks = rows.row.filter(cell => cell.trim_chars(spaces).get(0) is some(',' | '\n' | '\r'))
+  if (rows.row + [after_marks.join("")]).any(cell => could_hold_row(cell, column_count)) {
+    fail TrialError.swallowed_row(rows.line)
+  }
+}
+
+fn could_hold_row(text: Str, column_count: Int) -> Bool {
+  has_line_break(text) and text.count(",") >= column_count - 1
+}
+
+fn has_line_break(text: Str) -> Bool { text.has('\n') or text.has('\r') }
+
+const spaces = ascii_set(" \t")
 
 fn read_strip(cells: [Str], line: Int, columns: Columns) -> Strip {
   block = cells[columns.block]

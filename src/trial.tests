@@ -207,3 +207,30 @@ test "nor do they lose a strip among other notes" (before: Few, after: Few, pick
 
   expect_no_strip_lost(text.replace("\n", each("\n", "\r\n")))
 }
+
+test "a cell of several lines is refused just when it has as many commas as the header" {
+  (after, commas, line_break) = (each(1..=3), each(0..=6), each("\n", "\r\n", "\r", " "))
+  at = each(0, 2)
+  note = "\"a{line_break}b{",".repeat(commas)}\""
+  text = with_notes(0, after, (row, column) => if row == at and column == 0 { note } else { "" })
+  if line_break != " " and commas >= 2 + after {
+    expect read(text) fails TrialError.swallowed_row(at + 1)
+  } else {
+    expect read(text).strips.size == 5
+  }
+}
+
+test "the commas in a row's real notes aren't added up" {
+  text = with_notes(1, 1, (row, _) => if row == 2 { "\"wet, cold\nlate, thin, pale\"" } else { "" })
+  expect read(text).strips.size == 5
+}
+
+test "ditto marks in three columns are refused, though no one cell has a row's commas" {
+  text = with_notes(0, 3, (row, _) => if row is 2 | 3 { "\"" } else { "" })
+  expect read(text) fails TrialError.swallowed_row(3)
+}
+
+test "ditto marks for a block's or a trial's name are refused too" {
+  rows = each("\",0,1,Home\n\",5,2,Home\n", "North,0,1,\"\nNorth,5,2,\"\n")
+  expect read_by(two_fields + rows, "field") fails TrialError.swallowed_row(8)
+}
