@@ -609,3 +609,31 @@ test "other notes of several lines are read, and the old chart is replaced" with
     expect picture.elements(read_file("chart.svg") else "", "strip").size == 8
   })
 }
+
+test "a lost strip that's entered as 0 gets a caution, and still counts" with scenarios {
+  caution = "Caution: At 160 kg/ha, line 7 yields less than half of line 10. Check both."
+  with_tool(() => {
+    run = run_command(
+      "- {corn_prices} --fertilizer-unit kg --area-unit ha",
+      input: example.replace("219.2", "0"),
+    )
+    expect run.exit_code == 0 and run.stderr.ends_with("\n{caution}\n")
+    expect picture.texts(run.stdout, "caution bold").last() == caution
+    expect picture.elements(run.stdout, "strip").size == 27
+  })
+}
+
+test "with several trials, that caution comes last under its own, by the file's lines"
+    with scenarios {
+  first = trial_with_slip("North").lines()[1..].map(row => "2025,{row}\n").join("")
+  second = "A,0,120 A,80,180 A,160,205 A,240,200 B,0,60 B,80,168 B,160,0 B,240,19 "
+    + "C,0,115 C,80,175 C,160,205 C,240,203"
+  text = "year,block,rate,yield\n" + first + second.words().map(row => "2026,{row}\n").join("")
+  caution = "Caution: At 160 lb/ac, line 16 yields less than half of line 12. Check both."
+  with_tool(() => {
+    run = run_command("- --by year {corn_prices}", input: text)
+    expect run.exit_code == 0 and run.stderr.contains("\n  {caution}\nGrain at ")
+    expect run.stderr.count("less than half") == 1
+    expect picture.texts(run.stdout, "caution small bold").last() == caution
+  })
+}
