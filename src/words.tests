@@ -139,3 +139,40 @@ test "a line break in a trial's name doesn't add a line to the summary" {
   expect summary(plans.make([named], samples.usual_prices, 1), Units {}).lines()[1]
     == "Trial Home\u{FFFD}farm: the rate to apply gives up $0.00/ac."
 }
+
+// Tries every pair, and takes the lowest rate, the lowest yield and the highest, and then the
+// earliest lines.
+fn caution_for_halves(strips: [trial.Strip]) -> Text? {
+  var pairs = List<(trial.Strip, trial.Strip)>()
+  for a in strips {
+    for b in strips {
+      if a.rate == b.rate and a.yield < b.yield / 2.0 { pairs.push((a, b)) }
+    }
+  }
+
+  (low, high) = try pairs.min_by(((a, b)) => (a.rate.units, a.yield, -b.yield, a.line, b.line))
+  "Caution: At {F64(low.rate)} lb/ac, line {low.line} yields less than half of line {high.line}. "
+    + "Check both."
+}
+
+// With so few yields, many strips tie or are exactly half of another.
+fn with_few_yields(sample: AnyTrial) -> AnyTrial {
+  extra = sample.extra.map(((block, rate, yield)) => (block, rate, yield % 5))
+  AnyTrial { ..sample, yields: [2, 2, 2, 4, 4, 1], extra }
+}
+
+test "the last caution is about a yield under half of another, just when there's one" (
+  sample: AnyTrial,
+) {
+  advice = advice_on(each(sample, with_few_yields(sample)).csv())
+  text = summary_of(advice)
+  expected = caution_for_halves(advice.trial.strips)
+  expect text.count("less than half") == if expected is none { 0 } else { 1 }
+  if expected is some(line) { expect text.ends_with("\n{line}") }
+}
+
+test "exactly half gets no caution, and a little less does" {
+  (yield, count) = each(("109.6", 0), ("109.59", 1))
+  text = "block,rate,yield\nA,0,120\nA,80,190\nA,160,219.2\nB,0,120\nB,160,{yield}\n"
+  expect summary_of(advice_on(text)).count("less than half") == count
+}
