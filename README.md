@@ -95,6 +95,10 @@ Names that differ only in capital and small letters (A to Z) are one block, show
 Any other slip, such as "Nroth", makes a new block. If all of a block's strips have one rate, a
 caution asks you to check its name. A slip that's repeated at two rates goes unnoticed.
 
+If you lost a strip, leave its row out. When a strip yields less than half of another at the same
+rate in the same trial, a caution gives both their lines, but the strip still counts and no answer
+changes. Smaller slips go unnoticed, and so does one at a rate that no other strip has.
+
 Don't use ditto marks: to CSV, two lone quotes enclose one cell, and the strip between them would be
 lost. So a cell in any column is refused if it has a line break and at least as many commas as
 separate the header's columns, even if it's a real note. Marks in several columns can split a strip

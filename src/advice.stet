@@ -29,6 +29,7 @@ pub type Caution =
   | three_rates
   | level_by_second_rate
   | one_rate_blocks(first: Text, others: Int)
+  | under_half(rate: Rate, low_line: Int, high_line: Int)
 
 // A curve can swing far between rates when others are almost the same.
 pub data WildFit {}
@@ -130,7 +131,22 @@ fn cautions_about(trial: Trial, fits: [Fit], yardstick: Yardstick) -> List<Cauti
   if fits.any(fit => fit.is_level_by_second_rate(trial)) { cautions.push(:level_by_second_rate) }
   names = blocks.with_one_rate(trial)
   if names.first() is some(first) { cautions.push(:one_rate_blocks(first, names.size - 1)) }
+  if yield_under_half(trial) is some(caution) { cautions.push(caution) }
   cautions
+}
+
+// A lost strip may have been entered as 0. This names the lowest and highest strips, at the lowest
+// rate where one has less than half the other's yield. Of strips that tie, it takes the first.
+fn yield_under_half(trial: Trial) -> Caution? {
+  by_rate = trial.strips.group_by(strip => strip.rate)
+  for rate in trial.rates {
+    strips = by_rate.get(rate) else panic("each rate has a strip")
+    low = strips.min_by(strip => strip.yield) else panic("each rate has a strip")
+    high = strips.max_by(strip => strip.yield) else panic("each rate has a strip")
+    if 2.0 * low.yield < high.yield { return :under_half(rate, low.line, high.line) }
+  }
+
+  none
 }
 
 // In two runs on one trial, the same shapes answer, and none advises more at the dearer price.

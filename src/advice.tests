@@ -164,9 +164,16 @@ fn dollars(curve: Curve, rate: Rate, prices: Prices) -> F64 {
   F64(prices.grain) * curve.yield_at(F64(rate)) - F64(prices.fertilizer) * F64(rate)
 }
 
-// Which block a caution names goes by the order of the rows.
-fn unnamed(caution: Caution) -> Caution {
-  if caution is :one_rate_blocks(_, others) { :one_rate_blocks("", others) } else { caution }
+// Which block a caution names goes by the order of the rows, and the caution about half a yield
+// goes by measured yields, which have the ground in them.
+fn about_response(cautions: [Caution]) -> List<Caution> {
+  cautions.filter(caution => caution is not :under_half(_, _, _)).map(caution => {
+    if caution is :one_rate_blocks(_, others) {
+      Caution.one_rate_blocks("", others)
+    } else {
+      caution
+    }
+  })
 }
 
 test "neither the ground nor the order of the rows changes what fertilizer is seen to do" (
@@ -182,8 +189,7 @@ test "neither the ground nor the order of the rows changes what fertilizer is se
   (even, uneven) = (advice_on(csv_of(strips)), advice_on(csv_of(moved)))
   lift = (moved.sum(strip => strip.yield) - strips.sum(strip => strip.yield)) / F64(strips.size)
   tested = even.trial.tested()
-  expect uneven.cautions.map(caution => unnamed(caution))
-    == even.cautions.map(caution => unnamed(caution))
+  expect about_response(uneven.cautions) == about_response(even.cautions)
   for i, fit in even.fits {
     other = uneven.fits[i]
     expect (other.answer is none) == (fit.answer is none)

@@ -65,7 +65,7 @@ fn only_trial(plan: Plan, units: Units, x: RateAxis, edit y: F64) -> List<Html> 
   y += 74.0
   for caution in advice.cautions {
     y += 19.0
-    parts.push(svg.text("caution bold", margin, y, words.chart_caution(caution)))
+    parts.push(svg.text("caution bold", margin, y, words.chart_caution(caution, units)))
   }
 
   y += 18.0

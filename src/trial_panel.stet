@@ -41,7 +41,7 @@ pub fn draw(plan: Plan, position: Int, units: Units, x: RateAxis, top: F64) -> L
   parts.push(svg.text("small", panel.left, y, words.verdict(advice, units)))
   for caution in advice.cautions {
     y += line_height
-    parts.push(svg.text("caution small bold", panel.left, y, words.chart_caution(caution)))
+    parts.push(svg.text("caution small bold", panel.left, y, words.chart_caution(caution, units)))
   }
 
   parts

@@ -119,7 +119,7 @@ fn shown_name(name: Str, columns: Int? = none) -> Text {
   unicode.truncate(line, columns else return line)
 }
 
-fn caution(which: Caution, name_columns: Int? = none) -> Text {
+fn caution(which: Caution, units: Units, name_columns: Int? = none) -> Text {
   match which {
     :no_clear_response => "Yield shows no clear response to the rate: these curves could be chance."
     :unrepeated => "No rate was repeated, so the curves may be following the ground."
@@ -131,13 +131,18 @@ fn caution(which: Caution, name_columns: Int? = none) -> Text {
       if others == 0 { return "Block {name} has only one rate. Check its name." }
       "Block {name} and {others} more have only one rate. Check their names."
     }
+    :under_half(rate, low_line, high_line) =>
+      "At {number(rate)} {units.rate()}, line {low_line} yields less than half of line "
+        + "{high_line}. Check both."
   }
 }
 
 // The chart has room for a name of this many letters, even if they're the widest.
 const chart_columns = 32
 
-pub fn chart_caution(which: Caution) -> Text { "Caution: {caution(which, chart_columns)}" }
+pub fn chart_caution(which: Caution, units: Units) -> Text {
+  "Caution: {caution(which, units, chart_columns)}"
+}
 
 // A trial's name on the chart. Names that are cut short may look alike, so they get a number too.
 pub fn trial_label(plan: Plan, position: Int) -> Text {
@@ -156,14 +161,16 @@ fn answer_lines(advice: Advice, units: Units) -> List<Text> {
     + advice.fits.map(fit => "  {fit.shape.title}: {answer_line(fit, units)}")
 }
 
-fn caution_lines(advice: Advice) -> List<Text> {
-  advice.cautions.map(each => "Caution: {caution(each)}")
+fn caution_lines(advice: Advice, units: Units) -> List<Text> {
+  advice.cautions.map(each => "Caution: {caution(each, units)}")
 }
 
 fn trial_lines(member: Member, units: Units) -> List<Text> {
   name = shown_name(member.name else panic("the file was split"))
   ["Trial {name}: the rate to apply {units.given_up(member.cents_given_up)}."]
-    + (answer_lines(member.advice, units) + caution_lines(member.advice)).map(line => "  {line}")
+    + (answer_lines(member.advice, units) + caution_lines(member.advice, units)).map(
+      line => "  {line}"
+    )
 }
 
 pub fn summary(plan: Plan, units: Units) -> Text {
@@ -174,7 +181,7 @@ pub fn summary(plan: Plan, units: Units) -> Text {
     lines += plan.trials.flat_map(member => trial_lines(member, units)) + [prices(plan, units)]
   } else {
     advice = plan.trials[0].advice
-    lines += answer_lines(advice, units) + [prices(plan, units)] + caution_lines(advice)
+    lines += answer_lines(advice, units) + [prices(plan, units)] + caution_lines(advice, units)
   }
 
   lines.join("\n")

@@ -69,7 +69,7 @@ test "the summary spans all the answers, and gives each one" (run: AnyRun) {
       }
   }
 
-  expect lines[6..] == advice.cautions.map(which => "Caution: {caution(which)}")
+  expect lines[6..] == advice.cautions.map(which => "Caution: {caution(which, Units {})}")
 }
 
 test "two shapes that agree give the rates that suit both" {
@@ -98,16 +98,20 @@ fn blocks_with_one_rate(strips: [trial.Strip]) -> List<Text> {
   names
 }
 
-test "the last caution is about blocks with one rate, just when there are any" (sample: AnyTrial) {
+test "the next to last caution is about blocks with one rate, just when there are any" (
+  sample: AnyTrial,
+) {
   advice = advice_on(sample.csv())
   text = summary_of(advice)
+  last = caution_for_halves(advice.trial.strips).map(line => "\n{line}") else ""
   names = blocks_with_one_rate(advice.trial.strips)
   expect text.count("only one rate") == min(names.size, 1)
   if names.size == 1 {
-    expect text.ends_with("\nCaution: Block {names[0]} has only one rate. Check its name.")
+    expect text.ends_with("\nCaution: Block {names[0]} has only one rate. Check its name.{last}")
   } else if names.size > 1 {
     expect text.ends_with(
       "\nCaution: Block {names[0]} and {names.size - 1} more have only one rate. Check their names."
+        + last
     )
   }
 }
