@@ -1,10 +1,9 @@
 # Notes
 
 ## Open questions about the spec
-- `--step` is to choose between the multiples on either side of the rate to apply, but one or both
-  may lie outside the rates that were tested. Rule 1 wins: a multiple outside the shared range is
-  passed over, even if the curves say that it earns more. If both are, a line says that there's no
-  setting, and the run still succeeds. Is that what you want?
+- Only the second rate allows for rates that were measured at the applicator. Elsewhere 160 and 160.4
+  are two rates: they count twice toward the three that a trial needs and in the cautions, and a 0 at
+  one isn't compared with the strip at the other. Should rates that close be taken as one there too?
 
 ## Rules that must always hold
 1. I'm never advised to use a rate outside those that I tested.
@@ -25,7 +24,8 @@
 12. My usual rate never changes the advice, and is never judged outside the shared range.
 13. Money given up is never below zero.
 14. Any setting that I'm given is a whole multiple of my step, and lies within every trial's tested
-    rates.
+    rates. A multiple outside the shared range is passed over. If none is left, the line says so and
+    the run succeeds.
 15. The step never changes the rate to apply, its band or any trial's own answers.
 16. `--out` never destroys a file that isn't an SVG, nor one that it can't read.
 17. Ditto marks never lose a strip silently.
