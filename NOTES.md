@@ -78,14 +78,14 @@
   rules out no shape.
 - A caution appears when the response could be chance (an F test at 5%), when no rate is repeated,
   when there are only three rates, and when an answer rests on a plateau at the second rate.
-- A caution after those names the first block in the file whose strips all have one rate, and counts any
-  others. The chart cuts a name to 32 letters, or 16 of double width, and the summary has it whole.
-  A control character in it, such as a line break, is shown as U+FFFD.
+- A caution after those names the first block in the file whose strips all have one rate, and counts
+  any others. The chart cuts a name to 32 letters, or 16 of double width, and the summary has it
+  whole. A control character in it, such as a line break, is shown as U+FFFD.
+- The chart cuts a trial's name in the same way, and then puts the trial's place in the file before
+  it, as in "#3", so that names that start alike can be told apart.
 - The caution about a yield under half of another comes last. It goes by measured yields, and gives
   only the lowest such rate, with its lowest and highest strips, and the earlier line where strips
   tie. Lines are counted in the whole file.
-- The chart cuts a trial's name in the same way, and then puts the trial's place in the file before
-  it, as in "#3", so that names that start alike can be told apart.
 - With `--by`, all panels share one axis, from the lowest rate of any trial to the highest. No curve
   is drawn beyond the rates that it was fitted to.
 - With `--by`, each trial's curve in the profit panel has a dot at the rate that it alone would have

@@ -103,8 +103,8 @@ Don't use ditto marks: to CSV, two lone quotes enclose one cell, and the strip b
 lost. So a cell in any column is refused if it has a line break and at least as many commas as
 separate the header's columns, even if it's a real note. Marks in several columns can split a strip
 among cells that each start with a comma or a line break, so those of one row are counted together.
-Other notes of several lines are read. That could hide a strip if the rows with the marks also lack
-some of their commas.
+Other notes of several lines are read, so marks in rows that also lack some of their commas could
+still go unnoticed.
 
 Rates that were measured at the applicator may differ a little, as 0 and 0.4 do, and a trial can't
 tell where yield levels off from strips that close. So no plateau starts before the **second rate**,
@@ -192,8 +192,8 @@ tested, and so is the rate that each of several trials would have you apply alon
 Of the drawing, it's only proved that as many dots are made as there are strips.
 
 No file is changed but by saving the chart, and only after that file has passed the check on `--out`.
-What the check lets through is only tested, and another program could still write the file in the
-moment between the check and the save.
+What the check lets through is only tested, and so is that it's made again just before the save.
+Another program could still write the file between the two.
 
 The proofs don't promise that you get an answer. They don't rule out a crash, an endless loop, or a
 wrong refusal while the rate to apply and the setting are worked out.
