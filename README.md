@@ -1,10 +1,15 @@
 # Fertilizer payoff curves
 
-Reads a strip trial, removes the differences between blocks, and fits a smooth hump, a line that
-levels off and a curve that levels off. It draws an SVG with yield above profit, shades the nearly
-best rates, and shows how the best rate moves with prices. Every shape that fits about as well as
-the closest gives its own answer, and their average gives one rate to apply, from one trial or from
-several.
+This command tells a grower where more fertilizer stops paying. You give it the yields from a strip
+trial and your prices, and it gives you a rate to apply and a chart that shows why.
+
+It removes the differences between blocks of the field, and fits three shapes: a smooth hump, a line
+that levels off and a curve that levels off. Every shape that fits about as well as the closest
+gives its own answer, and their average gives the rate to apply. The chart is an SVG with yield
+above profit. It shades the nearly best rates, and shows how the best rate moves with prices.
+
+## A first run
+Run these two commands in the project's folder.
 
     stet build
     tmp/main examples/corn.csv --grain 4.50 --fertilizer 0.55 -o payoff.svg
@@ -19,7 +24,41 @@ That saves the chart of a made-up trial, and prints a summary on standard error:
       Curve that levels off: best 162 lb/ac, nearly best 153 to 171 lb/ac
     Grain at $4.50/bu, fertilizer at $0.55/lb. Nearly best means within $1.00/ac of the best profit.
 
-In a browser, rest the pointer on a strip's dot to see its block and its measured yield.
+Open payoff.svg in a browser, and rest the pointer on a strip's dot to see its block and its
+measured yield.
+
+## Your own trial
+Give a CSV file, or `-` for standard input, with a row for each strip and at least three different
+rates. The first line names the columns block, rate and yield, and other columns are ignored.
+
+    block,rate,yield
+    North,0,131.2
+    North,80,190.4
+    North,160,214.0
+
+If you lost a strip, leave its row out. A block may lack some rates, but shared rates must link it
+to the other blocks, directly or through one another, or the trial is refused. If your file was
+typed by hand or has measured rates, see [Limits on odd input](#limits-on-odd-input).
+
+## Options
+You must give both prices, and the other options are up to you. Profit is the grain's value less the
+fertilizer's cost.
+
+| Option | Meaning |
+|-|-|
+| `--grain PRICE` | Gives the price of one unit of grain. |
+| `--fertilizer PRICE` | Gives the price of one unit of the rate: a pound of nitrogen, and not a ton of product. |
+| `--within MONEY` | Sets your margin, which is the profit per acre that a nearly best rate may give up. It's 1 by default. |
+| `--by COLUMN` | Splits the rows into trials by that column. Without it, the file is one trial. |
+| `--usual RATE` | Says how much average profit that rate gives up. It never changes the advice. |
+| `--step RATE` | Gives a setting that is a multiple of that rate, such as 10 or 7.5. It must be more than 0. |
+| `-o FILE` | Saves the SVG, in place of printing it. An existing file is replaced only if it's empty or begins with `<svg`. |
+| `--title TEXT` | Names the trial on the chart. |
+| `--grain-unit`, `--fertilizer-unit`, `--area-unit`, `--currency` | Change the labels bu, lb, ac and $. Nothing is converted. |
+
+The command exits with 1 for a trial that it can't use, or for trials that share no range of rates.
+It exits with 2 for a wrong option, an unreadable file or one that `--out` won't replace, and with 3
+if the chart couldn't be written.
 
 ## Several years
 Put all your trials in one file, with a column such as year or field that tells them apart. `--by`
@@ -82,23 +121,18 @@ A multiple outside the rates that you tested, or with `--by` the shared range, i
 that leaves none, the line says so, as in "No setting in steps of 200 lb/ac lies within 80 to 160
 lb/ac."
 
-## Your own trial
-Give a CSV file, or `-` for standard input, with a row for each strip and at least three different
-rates. Other columns are ignored, and a block may lack some rates.
-
-    block,rate,yield
-    North,0,131.2
-    North,80,190.4
-    North,160,214.0
-
+## Limits on odd input
+### Slips in a name
 Names that differ only in capital and small letters (A to Z) are one block, shown as first spelled.
 Any other slip, such as "Nroth", makes a new block. If all of a block's strips have one rate, a
 caution asks you to check its name. A slip that's repeated at two rates goes unnoticed.
 
-If you lost a strip, leave its row out. When a strip yields less than half of another at the same
-rate in the same trial, a caution gives both their lines, but the strip still counts and no answer
+### Slips in a yield
+When a strip yields less than half of another at the same rate in the same trial, as a lost strip
+that's entered as 0 does, a caution gives both their lines. The strip still counts, and no answer
 changes. Smaller slips go unnoticed, and so does one at a rate that no other strip has.
 
+### Ditto marks
 Don't use ditto marks: to CSV, two lone quotes enclose one cell, and the strip between them would be
 lost. So a cell in any column is refused if it has a line break and at least as many commas as
 separate the header's columns, even if it's a real note. Marks in several columns can split a strip
@@ -106,26 +140,16 @@ among cells that each start with a comma or a line break, so those of one row ar
 Other notes of several lines are read, so marks in rows that also lack some of their commas could
 still go unnoticed.
 
+### Measured rates
 Rates that were measured at the applicator may differ a little, as 0 and 0.4 do, and a trial can't
 tell where yield levels off from strips that close. So no plateau starts before the **second rate**,
 which is the lowest tested rate that's more than a twentieth of the trial's range above its lowest.
 If yield is level by then, a caution says that a lower rate might do. In a trial from 0 to 240, that
 passes over the rates up to 12, even if you planned them, and takes 13 for a rate of its own.
 
-| Option | Meaning |
-|-|-|
-| `--grain PRICE` | The price of one unit of grain. |
-| `--fertilizer PRICE` | The price of one unit of the rate: a pound of nitrogen, and not a ton of product. |
-| `--within MONEY` | The profit per acre that a nearly best rate may give up. It's 1 by default. |
-| `--by COLUMN` | Splits the rows into trials by that column. Without it, the file is one trial. |
-| `--usual RATE` | Says how much average profit that rate gives up. It never changes the advice. |
-| `--step RATE` | Gives a setting that is a multiple of that rate, such as 10 or 7.5. It must be more than 0. |
-| `-o FILE` | Saves the SVG, in place of printing it. An existing file is replaced only if it's empty or begins with `<svg`. |
-| `--title TEXT` | Names the trial on the chart. |
-| `--grain-unit`, `--fertilizer-unit`, `--area-unit`, `--currency` | Labels only, in place of bu, lb, ac and $. |
-
-It exits with 1 for a trial that it can't use or trials that share no range of rates, 2 for a wrong
-option, an unreadable file or one that `--out` won't replace, and 3 if the chart couldn't be written.
+Everywhere else, close rates stay different rates. So 160 and 160.4 count as two of the three rates
+that a trial needs, and aren't a repeat of one rate. They don't link two blocks, and a yield of 0 at
+one isn't compared with the strip at the other.
 
 ## Ties
 Arithmetic leaves each profit very slightly off, so profits within a tiny **allowance** count as the
