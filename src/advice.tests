@@ -1,5 +1,8 @@
 import random
-import ./samples { AnyRun, AnyTie, AnyTrial, advice_at, advice_on, corn_trial, csv_of, two_blocks }
+import ./samples {
+  AnyRun, AnyTie, AnyTrial, advice_at, advice_on, allowance_in_dollars, corn_trial, csv_of,
+  curve_dollars, two_blocks,
+}
 import ./trial as trials { Rate, Strip }
 
 // In the order hump, line, curve.
@@ -134,15 +137,15 @@ test "no rate beats the best beyond a tie, and the band has all that come close"
   advice = run.advice()
   for fit in advice.fits {
     answer = fit.answer else continue
-    best = dollars(fit.curve, answer.best.point.rate, advice.prices)
+    best = curve_dollars(fit.curve, advice.prices, F64(answer.best.point.rate))
     allowance = allowance_in_dollars(answer, advice.prices)
     highest = answer.response.points
-        .map(point => dollars(fit.curve, point.rate, advice.prices))
+        .map(point => curve_dollars(fit.curve, advice.prices, F64(point.rate)))
         .max_by(amount => amount)
       else panic("there are rates")
     for point in answer.response.points {
       // Yields are rounded to nine places, and grain here costs less than $1,000.
-      loss = highest - dollars(fit.curve, point.rate, advice.prices)
+      loss = highest - curve_dollars(fit.curve, advice.prices, F64(point.rate))
       if point.rate < answer.best.point.rate { expect loss >= allowance - 1e-6 }
       if answer.band.low <= point.rate <= answer.band.high {
         expect loss <= F64(advice.margin) + allowance + 1e-6
@@ -153,15 +156,6 @@ test "no rate beats the best beyond a tie, and the band has all that come close"
 
     expect highest - best <= allowance + 1e-6
   }
-}
-
-fn allowance_in_dollars(answer: Answer, prices: Prices) -> F64 {
-  top = answer.response.points.map(point => point.yield).max() else panic("there are rates")
-  F64(prices.grain) * max(F64(top), 1.0) / 50_000_000.0
-}
-
-fn dollars(curve: Curve, rate: Rate, prices: Prices) -> F64 {
-  F64(prices.grain) * curve.yield_at(F64(rate)) - F64(prices.fertilizer) * F64(rate)
 }
 
 // Which block a caution names goes by the order of the rows, and the caution about half a yield
@@ -302,11 +296,11 @@ test "no whole pound beats the best rate, or is wrongly left unshaded" (run: Any
   if tested.highest - tested.lowest > 5000 { return }
   for fit in advice.fits {
     answer = fit.answer else continue
-    best = dollars(fit.curve, answer.best.point.rate, advice.prices)
+    best = curve_dollars(fit.curve, advice.prices, F64(answer.best.point.rate))
     allowance = allowance_in_dollars(answer, advice.prices)
     for pounds in tested.lowest.to_int(:up)..=tested.highest.to_int(:down) {
       rate: Rate = trials.Amount(pounds)
-      loss = best - dollars(fit.curve, rate, advice.prices)
+      loss = best - curve_dollars(fit.curve, advice.prices, F64(rate))
       expect loss >= -allowance - 1e-6
       if loss < F64(advice.margin) - 1e-6 { expect answer.band.low <= rate <= answer.band.high }
     }
@@ -327,7 +321,7 @@ test "of rates that earn the same, the lowest is best and just those are shaded"
 
 // Each planned rate is measured a little high in all but the first of up to four blocks, except for
 // the highest, which links them. Yield is level from somewhere below the second planned rate.
-fn measured_trial(lowest: Int, gap: Int, seed: u32) -> Text {
+fn csv_with_drift(lowest: Int, gap: Int, seed: u32) -> Text {
   var rng = random.new(seed), text = "block,rate,yield\n"
   for block in 0..2 + rng.below(3) {
     for i in 0..4 {
@@ -347,7 +341,7 @@ test "measured rates never put a plateau below the second planned one, or hide i
   seed: u32,
 ) {
   gap = 20 + Int(extra_gap)
-  advice = advice_on(measured_trial(lowest, gap, seed))
+  advice = advice_on(csv_with_drift(lowest, gap, seed))
   for fit in advice.fits {
     expect fit.curve.join >= F64(gap)
     if fit.curve.join < F64(gap) + 0.001
@@ -425,7 +419,7 @@ fn AnyLayout.strips(self) -> List<Strip> {
         Strip { ..strip, yield: strip.yield + min(F64(strip.rate), 35.0) }
       })
     }
-    :measured(seed) => trials.read(measured_trial(0, 60, seed)).strips
+    :measured(seed) => trials.read(csv_with_drift(0, 60, seed)).strips
     :odd(sample) => trials.read(sample.csv()).strips
   }
 }

@@ -1,7 +1,7 @@
+import ./samples { csv_of_rows }
 import ./trial as trials
 
-fn trial_of(rows: Str) -> Trial { trials.read("block,rate,yield\n" + rows) }
-fn adjust(rows: Str) -> Adjusted { remove_differences(trial_of(rows)) }
+fn adjust(rows: Str) -> Adjusted { remove_differences(trials.read(csv_of_rows(rows))) }
 
 // The mean of the adjusted yields at each rate.
 fn means_of(field: Trial) -> List<F64> {
@@ -18,7 +18,7 @@ fn are_near(found: [F64], expected: [F64]) -> Bool {
 }
 
 test "in complete blocks, an effect is the block's mean less the field's" {
-  field = trial_of("A,0,100\nA,1,150\nA,2,170\nB,0,122\nB,1,168\nB,2,190\n")
+  field = trials.read(csv_of_rows("A,0,100 A,1,150 A,2,170 B,0,122 B,1,168 B,2,190"))
   adjusted = remove_differences(field)
   expect are_near(adjusted.block_effects.values(), [-10.0, 10.0])
   expect are_near(means_of(field), [111.0, 159.0, 180.0])
@@ -28,21 +28,21 @@ test "in complete blocks, an effect is the block's mean less the field's" {
 }
 
 test "a block that lost its unfertilized strip isn't taken for good ground" {
-  adjusted = adjust("A,0,100\nA,1,150\nA,2,170\nB,1,150\nB,2,170\n")
+  adjusted = adjust("A,0,100 A,1,150 A,2,170 B,1,150 B,2,170")
   expect are_near(adjusted.block_effects.values(), [0.0, 0.0])
 }
 
 test "blocks that share no rate are refused" {
-  expect adjust("A,0,100\nA,1,150\nB,2,170\nB,3,180\n") fails Unlinked { first: "A", second: "B" }
+  expect adjust("A,0,100 A,1,150 B,2,170 B,3,180") fails Unlinked { first: "A", second: "B" }
 }
 
 test "a long chain of blocks, each sharing one rate with the next, is solved" {
-  var rows = ""
+  var rows = "block,rate,yield\n"
   for block in 0..200 {
     for rate in [block, block + 1] { rows.add("{block},{rate},{rate + block * block % 17}\n") }
   }
 
-  means = means_of(trial_of(rows))
+  means = means_of(trials.read(rows))
   expect are_near(means.map(mean => mean - means[0]), List.filled_by(201, rate => F64(rate)))
 }
 

@@ -2,7 +2,7 @@
 import file_details
 import server/scenarios { CommandResult, read_file, read_file_bytes, run_command, write_file }
 import ./picture
-import ./samples { AnyTrial }
+import ./samples { AnyTrial, csv_of_rows }
 
 const small_trial = "block,rate,yield\nA,0,100\nA,100,175\nA,200,200\n"
 const example: Str = embed "../examples/corn.csv"
@@ -193,17 +193,19 @@ test "an older chart is replaced" with scenarios {
   })
 }
 
-// Two blocks, with North's name spelled as given on its last row.
-fn trial_with_slip(spelling: Str) -> Text {
-  "block,rate,yield\nNorth,0,120\nNorth,80,180\nNorth,160,205\n{spelling},240,200\n"
-    + "South,0,110\nSouth,80,168\nSouth,160,196\nSouth,240,206\n"
-}
+const ordinary_trial = csv_of_rows(
+  "North,0,120 North,80,180 North,160,205 North,240,200 "
+    + "South,0,110 South,80,168 South,160,196 South,240,206"
+)
+
+// The ordinary trial, with North's name spelled as given on its last row.
+fn trial_with_slip(spelling: Str) -> Text { ordinary_trial.replace("North,240", "{spelling},240") }
 
 const corn_prices = "--grain 4.5 --fertilizer 0.55"
 
 test "the rate to apply comes first, in the summary and on the chart" with scenarios {
   with_tool(() => {
-    run = run_command("- {corn_prices}", input: trial_with_slip("North"))
+    run = run_command("- {corn_prices}", input: ordinary_trial)
     apply = "Apply 156 lb/ac, nearly best 144 to 167 lb/ac"
     expect run.stderr.starts_with("{apply}\nBest rate: 118 to 175 lb/ac, depending on the shape\n")
     expect picture.texts(run.stdout, "headline") == [apply]
@@ -215,7 +217,7 @@ test "north and North are one block, shown as first spelled" with scenarios {
     slipped = run_command("- {corn_prices}", input: trial_with_slip("north"))
     expect slipped.stderr.lines()[1].starts_with("Best rate: 118 to 175 lb/ac")
     expect slipped.stdout.contains("Line 5: block North, 240 lb/ac")
-    expect slipped == run_command("- {corn_prices}", input: trial_with_slip("North"))
+    expect slipped == run_command("- {corn_prices}", input: ordinary_trial)
   })
 }
 
@@ -368,7 +370,7 @@ test "two years give one rate, and then each year's own answers" with scenarios 
 }
 
 test "North in two fields is two blocks, and creek is Creek" with scenarios {
-  home = trial_with_slip("North").lines()[1..].map(row => "Home,{row}\n").join("")
+  home = ordinary_trial.lines()[1..].map(row => "Home,{row}\n").join("")
   creek = "Creek,North,0,140\nCreek,North,60,167\ncreek,North,120,176\n"
     + "Creek,North,180,167\nCreek,North,240,140\n"
   with_tool(() => {
@@ -423,7 +425,7 @@ test "the setting gets the second line, and the rest of the summary stays" with 
     + "B,0,110\nB,50,150\nB,100,190\nB,150,214\nB,200,214\n"
   (by_year, metric) = ("--by year {priced}", "--fertilizer-unit kg --area-unit ha --currency £")
   (text, options, step, setting): (Text, Text, Text, Text) = each(
-    (trial_with_slip("North"), corn_prices, "10", "160 lb/ac, which gives up $0.13/ac"),
+    (ordinary_trial, corn_prices, "10", "160 lb/ac, which gives up $0.13/ac"),
     (ramp, priced, "25", "150 lb/ac, which gives up $10.00/ac"),
     (two_years, by_year, "20", "140 lb/ac, which gives up $0.00/ac"),
     (two_years, by_year, "40", "120 lb/ac, which gives up $5.00/ac"),
@@ -461,11 +463,8 @@ test "a bad step is a wrong option" with scenarios {
   })
 }
 
-// A trial with the usual header, whose rows are given with spaces between them.
-fn trial_of(rows: Str) -> Text { "block,rate,yield\n" + rows.replace(" ", "\n") + "\n" }
-
 test "a check strip that was measured at 0.4 doesn't make a plateau start near 0" with scenarios {
-  text = trial_of("A,0,120 A,80,203 A,160,197 A,240,202 B,0.4,124 B,80,197 B,160,203 B,240,198")
+  text = csv_of_rows("A,0,120 A,80,203 A,160,197 A,240,202 B,0.4,124 B,80,197 B,160,203 B,240,198")
   with_tool(() => {
     expect run_command("- {corn_prices} -o chart.svg", input: text) == CommandResult {
       stderr: """
@@ -488,7 +487,7 @@ const corn_with_rest = example + "Rest,80,190\n".repeat(4)
 test "when blocks have different rates, each shape gets its closest curve" with scenarios {
   (text, lines): (Text, Text) = each(
     (
-      trial_of(
+      csv_of_rows(
         "A,0,114 A,40,151 A,80,181 B,0,110 B,120,198 B,160,199 C,0,124 C,200,187 C,240,187 "
           + "D,0,129 D,40,169 D,80,187 E,0,102 E,120,183 E,160,186 F,0,126 F,200,182 F,240,193"
       ),
@@ -497,7 +496,7 @@ test "when blocks have different rates, each shape gets its closest curve" with 
         + "All three shapes fit about equally well.",
     ),
     (
-      trial_of("A,0,120 A,40,158 A,80,175 A,120,181 B,120,195 B,160,201 B,200,201 B,240,202"),
+      csv_of_rows("A,0,120 A,40,158 A,80,175 A,120,181 B,120,195 B,160,201 B,200,201 B,240,202"),
       "Apply 84 lb/ac, nearly best 75 to 92 lb/ac\n"
         + "Best rate: 61 to 95 lb/ac, depending on the shape\n"
         + "Two shapes fit about equally well.",
@@ -512,9 +511,9 @@ test "when blocks have different rates, each shape gets its closest curve" with 
 }
 
 test "the chart doesn't replace harvest records that have semicolons" with scenarios {
-  harvest = trial_with_slip("North").replace(",", ";")
+  harvest = ordinary_trial.replace(",", ";")
   with_tool(() => {
-    write_file("trial.csv", trial_with_slip("North"))
+    write_file("trial.csv", ordinary_trial)
     write_file("harvest.csv", harvest)
     run = run_command("trial.csv {corn_prices} -o harvest.csv")
     expect run.exit_code == 2 and run.stdout == "" and run.stderr.contains("--out")
@@ -583,10 +582,10 @@ test "a file that can't be looked at isn't taken to be missing"
   expect check_replaceable(kept) fails Failure.write_failed(_)
 }
 
-// The usual two blocks, with a note for each of North's four strips.
+// The ordinary trial, with a note for each of North's four strips.
 fn trial_with_notes(notes: [Text]) -> Text {
   cells = ["notes"] + notes + ["", "", "", ""]
-  lines = trial_with_slip("North").lines()
+  lines = ordinary_trial.lines()
   List.filled_by(lines.size, i => "{lines[i]},{cells[i]}\n").join("")
 }
 
@@ -625,7 +624,7 @@ test "a lost strip that's entered as 0 gets a caution, and still counts" with sc
 
 test "with several trials, that caution comes last under its own, by the file's lines"
     with scenarios {
-  first = trial_with_slip("North").lines()[1..].map(row => "2025,{row}\n").join("")
+  first = ordinary_trial.lines()[1..].map(row => "2025,{row}\n").join("")
   second = "A,0,120 A,80,180 A,160,205 A,240,200 B,0,60 B,80,168 B,160,0 B,240,19 "
     + "C,0,115 C,80,175 C,160,205 C,240,203"
   text = "year,block,rate,yield\n" + first + second.words().map(row => "2026,{row}\n").join("")

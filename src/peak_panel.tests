@@ -1,5 +1,5 @@
 import ./picture { Picture, attribute, center, corners, is_near }
-import ./samples { AnyRun, advice_at, advice_on, dollars, hump_best_at, plan_of }
+import ./samples { AnyRun, advice_at, advice_on, average_dollars, hump_best_at, plan_of }
 import ./trial { Rate }
 
 const hump = hump_best_at(140, [0, 60, 120, 180, 240])
@@ -32,9 +32,10 @@ test "each rate that's in view is drawn at what it gives up, and that covers the
   plot = Picture.of(plan).peak
   line = corners(plot.only("curve near apply"))
   expect line.all(spot => plot.holds(spot))
-  (best, band) = (dollars(plan, F64(plan.overall.best.point.rate)), plan.overall.band)
+  (best, band) = (average_dollars(plan, F64(plan.overall.best.point.rate)), plan.overall.band)
   for point in plan.overall.response.points {
-    (x, loss) = (plot.x.at(F64(point.rate)), max(best - dollars(plan, F64(point.rate)), 0.0))
+    (x, loss) =
+      (plot.x.at(F64(point.rate)), max(best - average_dollars(plan, F64(point.rate)), 0.0))
     if loss < 19.99 or band.low <= point.rate <= band.high {
       expect line.any(spot => is_near(spot.x, x) and is_near(spot.y, plot.y.at(loss)))
     }

@@ -1,5 +1,7 @@
 import ./profit { Band, Money }
-import ./samples { AnyRun, AnyYears, dollars, hump_best_at, numbered, plan_of, plan_on, two_blocks }
+import ./samples {
+  AnyRun, AnyYears, average_dollars, hump_best_at, numbered, plan_of, plan_on, two_blocks,
+}
 import ./trial { Amount }
 
 const five_rates: List<Int> = [0, 60, 120, 180, 240]
@@ -68,16 +70,15 @@ fn is_in_every_trial(plan: Plan, rate: Rate) -> Bool {
 
 test "no whole pound that every trial covers earns more, or is wrongly shaded" (years: AnyYears) {
   plan = years.plan()
-  (band, best) = (plan.overall.band, dollars(plan, F64(rate_of(plan))))
+  (band, best) = (plan.overall.band, average_dollars(plan, F64(rate_of(plan))))
   expect [band.low, rate_of(plan), band.high].all(rate => is_in_every_trial(plan, rate))
 
-  // The allowance is at most this, and a little more covers the rounding of yields.
-  top = plan.overall.response.points.map(point => point.yield).max() else panic("there are rates")
-  slack = F64(plan.prices.grain) * max(F64(top), 1.0) / 50_000_000.0 + 1e-7
+  // A little more than the allowance covers the rounding of yields.
+  slack = samples.allowance_in_dollars(plan.overall, plan.prices) + 1e-7
   for pounds in 0..=500 {
     rate: Rate = Amount(pounds)
     if not is_in_every_trial(plan, rate) { continue }
-    loss = best - dollars(plan, F64(rate))
+    loss = best - average_dollars(plan, F64(rate))
     expect loss >= -slack
     if band.low <= rate <= band.high {
       expect loss <= F64(plan.margin) + slack
@@ -152,7 +153,7 @@ test "the usual rate gives up what it does in dollars, and changes nothing else"
   }
 
   some(:judged(at, cents)) = plan.usual else panic("every trial covers it")
-  loss = max(dollars(plan, F64(rate_of(plan))) - dollars(plan, F64(usual)), 0.0)
+  loss = max(average_dollars(plan, F64(rate_of(plan))) - average_dollars(plan, F64(usual)), 0.0)
   expect at.rate == usual and (F64(cents) / 100.0 - loss).abs() <= 0.005 + 1e-7
 }
 
@@ -175,7 +176,7 @@ test "each trial gives up what it does in dollars" (years: AnyYears) {
   plan = years.plan()
   for member in plan.trials {
     (own, applied) = (F64(rate_of(plan_of(member.advice))), F64(rate_of(plan)))
-    loss = samples.own_dollars(member.advice, own) - samples.own_dollars(member.advice, applied)
+    loss = samples.trial_dollars(member.advice, own) - samples.trial_dollars(member.advice, applied)
     expect (F64(member.cents_given_up) / 100.0 - max(loss, 0.0)).abs() <= 0.005 + 1e-7
   }
 }
@@ -265,11 +266,10 @@ test "the setting is the one that's worked out in dollars, and changes nothing e
 
   beside = settings.filter(rate => (rate.units - rate_of(plan).units).abs() < step.units)
   (low, high) = (beside[0], beside[beside.size - 1])
-  top = plan.overall.response.points.map(point => point.yield).max() else panic("there are rates")
-  allowance = F64(plan.prices.grain) * max(F64(top), 1.0) / 50_000_000.0
-  lead = dollars(plan, F64(high)) - dollars(plan, F64(low)) - allowance
+  allowance = samples.allowance_in_dollars(plan.overall, plan.prices)
+  lead = average_dollars(plan, F64(high)) - average_dollars(plan, F64(low)) - allowance
   expect (at.rate == low and lead <= 1e-7) or (at.rate == high and lead >= -1e-7)
 
-  loss = max(dollars(plan, F64(rate_of(plan))) - dollars(plan, F64(at.rate)), 0.0)
+  loss = max(average_dollars(plan, F64(rate_of(plan))) - average_dollars(plan, F64(at.rate)), 0.0)
   expect (F64(cents) / 100.0 - loss).abs() <= 0.005 + 1e-7
 }

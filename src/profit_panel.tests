@@ -2,13 +2,12 @@ import ./advice { Advice }
 import ./picture { Picture, Plot, attribute, center, corners, is_near, text_of, texts }
 import ./plan { Step }
 import ./profit { Band }
-import ./samples { AnyRun, AnyYears, advice_on, dollars, plan_of, two_blocks }
+import ./samples { AnyRun, AnyYears, advice_on, average_dollars, plan_of, two_blocks }
 import ./trial { Amount, Rate }
 
 // Each shape's profit is worked out here from its curve, and not taken from its answer.
 fn expect_profits_in_place(advice: Advice) {
   plot = Picture(advice).profit
-  (grain, fertilizer) = (F64(advice.prices.grain), F64(advice.prices.fertilizer))
   for fit in advice.fits {
     name = fit.shape.name
     answer = fit.answer else {
@@ -20,7 +19,7 @@ fn expect_profits_in_place(advice: Advice) {
     expect line.size == answer.response.points.size
     for i, point in answer.response.points {
       rate = F64(point.rate)
-      plot.expect_at(line[i], rate, grain * fit.curve.yield_at(rate) - fertilizer * rate)
+      plot.expect_at(line[i], rate, samples.curve_dollars(fit.curve, advice.prices, rate))
     }
 
     // The dot is at the best rate, on the curve, and no part of the curve is above it.
@@ -109,7 +108,7 @@ fn expect_average_in_place(plan: Plan) {
   line = corners(plot.only("curve apply"))
   expect line.size == answer.response.points.size
   for i, point in answer.response.points {
-    plot.expect_at(line[i], F64(point.rate), dollars(plan, F64(point.rate)))
+    plot.expect_at(line[i], F64(point.rate), average_dollars(plan, F64(point.rate)))
   }
 
   peak = center(plot.only("peak apply"))
@@ -140,7 +139,7 @@ test "the usual rate is marked on the average, just when it can be judged" (tent
     return
   }
 
-  plot.expect_at(center(plot.only("peak usual")), F64(usual), dollars(plan, F64(usual)))
+  plot.expect_at(center(plot.only("peak usual")), F64(usual), average_dollars(plan, F64(usual)))
   expect texts(plot.source, "small usual") == ["Your usual: {F64(usual)} lb/ac"]
   lane = attribute(plot.only("band usual"), "y1")
   expect attribute(plot.only("band curve_plateau"), "y1") + 14.0 < lane < plot.bottom
@@ -159,7 +158,11 @@ fn expect_trials_in_place(plan: Plan) {
     expect is_near(leader[leader.size - 1].y + picture.baseline, attribute(lines[at], "y"))
     expect line.size == member.alone.response.points.size
     for j, point in member.alone.response.points {
-      plot.expect_at(line[j], F64(point.rate), samples.own_dollars(member.advice, F64(point.rate)))
+      plot.expect_at(
+        line[j],
+        F64(point.rate),
+        samples.trial_dollars(member.advice, F64(point.rate)),
+      )
     }
 
     expect line.has(peak) and line.all(spot => spot.y >= peak.y)
@@ -190,7 +193,7 @@ fn expect_setting_in_place(plan: Plan) {
   some(:chosen(at, _)) = plan.setting else panic("a multiple is in range")
   (plot, rate) = (Picture.of(plan).profit, F64(at.rate))
   (ring, mark) = (center(plot.only("ring setting")), center(plot.only("lane ring setting")))
-  plot.expect_at(ring, rate, dollars(plan, rate))
+  plot.expect_at(ring, rate, average_dollars(plan, rate))
   expect mark.x == ring.x and plot.holds(mark)
   expect ["x1", "x2"].all(end => attribute(plot.only("drop setting"), end) == ring.x)
   expect texts(plot.source, "small setting") == ["Setting: {rate} lb/ac"]

@@ -1,11 +1,15 @@
 // Trials that the tests of several modules use.
 import random
-import ./advice { Advice }
+import ./advice { Advice, Answer }
 import ./plan { Plan, Step }
 import ./profit { Band, Money, Price, Prices }
+import ./shapes { Curve }
 import ./trial { Amount, Named, Rate, Strip }
 
 pub const usual_prices = Prices { grain: 5, fertilizer: 0.5 }
+
+// A file with the usual header, whose rows are given with spaces between them.
+pub fn csv_of_rows(rows: Str) -> Text { "block,rate,yield\n" + rows.replace(" ", "\n") + "\n" }
 
 // Two blocks at the rates 0, 50, 100 and so on. Block B is 20 better than A, and the strips at each
 // rate are `noise` above and below the given yield by turns.
@@ -149,17 +153,25 @@ pub fn plan_of(given: Advice, usual: Rate? = none, step: Step? = none) -> Plan {
   plan.make([Named { name: none, trial: given.trial }], given.prices, given.margin, usual, step)
 }
 
-// The ticket's rule in plain dollars: an average of profits, where the code averages yields.
-pub fn own_dollars(given: Advice, rate: F64) -> F64 {
-  profits = given.fits.filter(fit => fit.answer is not none).map(fit => {
-    F64(given.prices.grain) * fit.curve.yield_at(rate) - F64(given.prices.fertilizer) * rate
-  })
-
-  profits.sum() / F64(profits.size)
+// Profit in plain dollars, where the code counts exact units.
+pub fn curve_dollars(curve: Curve, prices: Prices, rate: F64) -> F64 {
+  F64(prices.grain) * curve.yield_at(rate) - F64(prices.fertilizer) * rate
 }
 
-pub fn dollars(all: Plan, rate: F64) -> F64 {
-  all.trials.sum(member => own_dollars(member.advice, rate)) / F64(all.trials.size)
+// This and the next are averages of profits, where the code averages yields.
+pub fn trial_dollars(given: Advice, rate: F64) -> F64 {
+  fits = given.fits.filter(fit => fit.answer is not none)
+  fits.sum(fit => curve_dollars(fit.curve, given.prices, rate)) / F64(fits.size)
+}
+
+pub fn average_dollars(all: Plan, rate: F64) -> F64 {
+  all.trials.sum(member => trial_dollars(member.advice, rate)) / F64(all.trials.size)
+}
+
+// README's allowance for ties, on the curve that this answer was chosen from.
+pub fn allowance_in_dollars(answer: Answer, prices: Prices) -> F64 {
+  top = answer.response.points.map(point => point.yield).max() else panic("there are rates")
+  F64(prices.grain) * max(F64(top), 1.0) / 50_000_000.0
 }
 
 // One block whose yields lie on a hump that's best at `best` at the usual prices. A rate that's d
