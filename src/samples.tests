@@ -11,6 +11,58 @@ pub const usual_prices = Prices { grain: 5, fertilizer: 0.5 }
 // A file with the usual header, whose rows are given with spaces between them.
 pub fn csv_of_rows(rows: Str) -> Text { "block,rate,yield\n" + rows.replace(" ", "\n") + "\n" }
 
+pub const small_trial = "block,rate,yield\nA,0,100\nA,100,175\nA,200,200\n"
+
+pub const ordinary_trial = csv_of_rows(
+  "North,0,120 North,80,180 North,160,205 North,240,200 "
+    + "South,0,110 South,80,168 South,160,196 South,240,206"
+)
+
+pub const corn_example: Str = embed "../examples/corn.csv"
+pub const years_example: Str = embed "../examples/years.csv"
+
+// 2025 is best at 180 and 2026 at 100. A rate that's d from either gives up d^2 / 80 in that year.
+pub const two_years = """
+  Year,block,rate,yield
+  2025,A,0,100
+  2025,A,120,184
+  2025,A,240,196
+  2025,B,60,161
+  2025,B,180,209
+  2025,C,0,95
+  2025,C,120,179
+  2025,C,240,191
+  2026,A,60,167
+  2026,A,180,167
+  2026,A,240,140
+  2026,A,120,176
+  2026,A,0,140
+  2025,C,180,194
+  2025,C,60,146
+  2025,B,240,206
+  2025,B,120,194
+  2025,B,0,110
+  2025,A,180,199
+  2025,A,60,151
+
+  """
+
+// These share the rates from 80 to 160.
+pub const shifted_years = """
+  year,block,rate,yield
+  2025,A,0,100
+  2025,A,40,136
+  2025,A,80,164
+  2025,A,120,184
+  2025,A,160,196
+  2026,A,80,174
+  2026,A,120,194
+  2026,A,160,206
+  2026,A,200,210
+  2026,A,240,206
+
+  """
+
 // Two blocks at the rates 0, 50, 100 and so on. Block B is 20 better than A, and the strips at each
 // rate are `noise` above and below the given yield by turns.
 pub fn two_blocks(yields: [F64], noise: F64) -> Text {
