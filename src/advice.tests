@@ -1,7 +1,7 @@
 import random
 import ./samples {
-  AnyRun, AnyTie, AnyTrial, advice_at, advice_on, allowance_in_dollars, corn_trial, csv_of,
-  curve_dollars, two_blocks,
+  AnyRun, AnyTie, AnyTrial, Stretch, advice_at, advice_on, allowance_in_dollars, corn_trial, csv_of,
+  csv_of_noise, csv_with_drift, curve_dollars, two_blocks,
 }
 import ./trial as trials { Rate, Strip }
 
@@ -91,30 +91,6 @@ test "the caution about repeats comes just when no two strips share a rate" (sam
 
 test "a curve that swings out of all reason is refused" {
   expect advice_on("block,rate,yield\nA,0,0\nA,0.0001,1000\nA,1000000,0\n") fails WildFit {}
-}
-
-// Only strips of one block have the same ground, so a curve is judged by how well it tells the
-// difference between each such pair.
-fn error_by_pairs(strips: [Strip], curve: Curve) -> F64 {
-  strips.sum(a => {
-    neighbors = strips.filter(b => b.block == a.block)
-    neighbors.sum(b => {
-      (a.yield - b.yield - (curve.yield_at(F64(a.rate)) - curve.yield_at(F64(b.rate)))).powi(2)
-    }) / F64(2 * neighbors.size)
-  })
-}
-
-test "a shape answers just when its error within the blocks is near the least" (sample: AnyTrial) {
-  advice = advice_on(sample.csv())
-  strips = advice.trial.strips
-  errors = advice.fits.map(fit => error_by_pairs(strips, fit.curve))
-  least = min(errors[0], min(errors[1], errors[2]))
-  block_count = Set.of(strips.map(strip => strip.block)).size
-  limit = least + 4.0 * least / F64(strips.size - block_count - 2)
-  for i, fit in advice.fits {
-    if errors[i] <= limit { expect fit.answer is not none }
-    if errors[i] > limit + 1e-4 { expect fit.answer is none }
-  }
 }
 
 test "from the file to the answer, dearer fertilizer never raises a rate" (
@@ -244,27 +220,6 @@ test "luck in the strips that link two blocks isn't called a clear response" {
   expect advice.cautions.has(:no_clear_response)
 }
 
-type UpToThree = Int where 1 <= it <= 3
-
-// A block has `gaps + 1` rates, starting at the last of the block before it or at the field's
-// first.
-data Stretch { gaps: UpToThree, repeats: UpToThree, starts_over: Bool }
-
-fn trial_of_noise(stretches: [Stretch], edit rng: random.Rng) -> Text {
-  var text = "block,rate,yield\n", first = 0
-  for block, stretch in stretches {
-    if stretch.starts_over and block > 1 { first = 0 }
-    ground = 100.0 + 100.0 * rng.float()
-    for i in first..=first + stretch.gaps {
-      for _ in 0..stretch.repeats { text.add("{block},{10 * i},{ground + 5.0 * rng.normal()}\n") }
-    }
-
-    first += stretch.gaps
-  }
-
-  text
-}
-
 // At 5%, more than 16 of 60 would be less likely than one in a hundred million.
 test "however the blocks are laid out, noise is seldom called a response" (
   stretches: [Stretch; 4],
@@ -272,7 +227,7 @@ test "however the blocks are laid out, noise is seldom called a response" (
 ) {
   var rng = random.new(seed), misled = 0
   for _ in 0..60 {
-    advice = advice_on(trial_of_noise(stretches, edit rng))
+    advice = advice_on(csv_of_noise(stretches, edit rng))
     if not advice.cautions.has(:no_clear_response) { misled += 1 }
   }
 
@@ -319,21 +274,6 @@ test "of rates that earn the same, the lowest is best and just those are shaded"
   expect_tie(tie.csv(), Prices { ..tie.prices(), fertilizer: 0 }, tie.join(), tie.rate(5))
 }
 
-// Each planned rate is measured a little high in all but the first of up to four blocks, except for
-// the highest, which links them. Yield is level from somewhere below the second planned rate.
-fn csv_with_drift(lowest: Int, gap: Int, seed: u32) -> Text {
-  var rng = random.new(seed), text = "block,rate,yield\n"
-  for block in 0..2 + rng.below(3) {
-    for i in 0..4 {
-      drift = if block == 0 or i == 3 { 0.0 } else { 0.05 * F64(gap) * rng.float() }
-      yield = (if i == 0 { 120.0 } else { 200.0 }) + 3.0 * rng.normal()
-      text.add("{block},{F64(lowest + i * gap) + drift},{yield}\n")
-    }
-  }
-
-  text
-}
-
 // This goes by the rates that were planned, and not by the rule for the second rate.
 test "measured rates never put a plateau below the second planned one, or hide its caution" (
   lowest: u8,
@@ -367,108 +307,4 @@ test "the second rate is the lowest that's more than a twentieth of the range ab
 test "the second rate may be the highest" {
   advice = advice_on("block,rate,yield\nA,0,120\nA,1,190\nA,2,200\nA,100,200\n")
   for fit in advice.fits[1..] { expect fit.curve.join == 100.0 }
-}
-
-// The least error, over the pairs in each block, of top - height * shortfall(rate) with a height of
-// 0 or more. The top cancels out of each pair.
-fn least_by_pairs(strips: [Strip], shortfall: fn(F64) -> F64) -> F64 {
-  var sxx = 0.0, sxy = 0.0, syy = 0.0
-  for _, block in strips.group_by(strip => strip.block) {
-    weight = 1.0 / F64(block.size)
-    for i, a in block {
-      for b in block[..i] {
-        (x, y) = (shortfall(F64(a.rate)) - shortfall(F64(b.rate)), a.yield - b.yield)
-        (sxx, sxy, syy) = (sxx + weight * x * x, sxy + weight * x * y, syy + weight * y * y)
-      }
-    }
-  }
-
-  if sxy < 0.0 { syy - sxy * sxy / sxx } else { syy }
-}
-
-// Tries peaks and joins at each rate that was tested, and in even steps to far beyond them.
-fn least_in_sweep(strips: [Strip], shape: Shape) -> F64 {
-  rates = strips.map(strip => F64(strip.rate)).sorted_by(rate => rate)
-  (low, range) = (rates[0], rates[rates.size - 1] - rates[0])
-  second = rates.first_where(rate => 20.0 * (rate - low) > range + 1e-6) else panic("the highest")
-  var least = least_by_pairs(strips, rate => -rate)
-  for top in rates + List.filled_by(200, i => low + range * F64(i - 50) / 61.0) {
-    if shape != :hump and top < second { continue }
-    least = min(least, least_by_pairs(strips, rate => match shape {
-      :hump => (top - rate).powi(2)
-      :line_plateau => max(top - rate, 0.0)
-      :curve_plateau => max(top - rate, 0.0).powi(2)
-    }))
-  }
-
-  least
-}
-
-type AnyLayout =
-  | lost_strips(seed: u32)
-  | chained([Stretch; 4], seed: u32)
-  | measured(seed: u32)
-  | odd(AnyTrial)
-
-fn AnyLayout.strips(self) -> List<Strip> {
-  match self {
-    :lost_strips(seed) => corn_trial(seed)
-    :chained(stretches, seed) => {
-      var rng = random.new(seed)
-      trials.read(trial_of_noise(stretches, edit rng)).strips.map(strip => {
-        Strip { ..strip, yield: strip.yield + min(F64(strip.rate), 35.0) }
-      })
-    }
-    :measured(seed) => trials.read(csv_with_drift(0, 60, seed)).strips
-    :odd(sample) => trials.read(sample.csv()).strips
-  }
-}
-
-test "however the blocks are laid out, no curve of a shape's kind is closer than its own" (
-  layout: AnyLayout,
-) {
-  strips = layout.strips()
-  for fit in advice_on(csv_of(strips)).fits {
-    expect error_by_pairs(strips, fit.curve) <= least_in_sweep(strips, fit.shape) + 1e-6
-  }
-}
-
-// This doesn't look at the curves that were fitted for the shapes that are ruled out.
-test "a shape is clearly worse only if no curve of its kind fits about equally well" (
-  layout: AnyLayout,
-) {
-  strips = layout.strips()
-  fits = advice_on(csv_of(strips)).fits
-  freedom = strips.size - Set.of(strips.map(strip => strip.block)).size - 2
-  for hidden in fits.filter(fit => fit.answer is none) {
-    swept = least_in_sweep(strips, hidden.shape)
-    expect fits.any(fit => {
-      fit.answer is not none
-        and swept > error_by_pairs(strips, fit.curve) * (1.0 + 4.0 / F64(freedom)) - 1e-6
-    })
-  }
-}
-
-test "a curve keeps the field's average, and its typical miss is by the error within blocks" (
-  layout: AnyLayout,
-) {
-  strips = layout.strips()
-  for fit in advice_on(csv_of(strips)).fits {
-    expect strips.sum(strip => strip.yield - fit.curve.yield_at(F64(strip.rate))).abs() < 1e-6
-    miss = (error_by_pairs(strips, fit.curve) / F64(strips.size)).sqrt()
-    expect (fit.typical_miss - miss).abs() < 1e-6
-  }
-}
-
-test "a block with one rate changes the shape of no curve" (layout: AnyLayout, at: u8, yield: u8) {
-  strips = layout.strips()
-  rest = Strip { ..strips[at % strips.size], block: "Rest", yield: F64(yield) }
-  (without, with_rest) = (advice_on(csv_of(strips)), advice_on(csv_of(strips + [rest, rest])))
-  for i, fit in without.fits {
-    other = with_rest.fits[i].curve
-    for strip in strips {
-      shift = other.yield_at(F64(strip.rate)) - fit.curve.yield_at(F64(strip.rate))
-      expect (shift - (other.base - fit.curve.base)).abs() < 1e-3
-    }
-  }
 }

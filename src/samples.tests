@@ -142,6 +142,42 @@ pub fn csv_of(strips: [Strip]) -> Text {
   "block,rate,yield\n" + strips.map(strip => "{strip.block},{strip.rate},{strip.yield}\n").join("")
 }
 
+type UpToThree = Int where 1 <= it <= 3
+
+// A block has `gaps + 1` rates, starting at the last of the block before it or at the field's
+// first.
+pub data Stretch { gaps: UpToThree, repeats: UpToThree, starts_over: Bool }
+
+pub fn csv_of_noise(stretches: [Stretch], edit rng: random.Rng) -> Text {
+  var text = "block,rate,yield\n", first = 0
+  for block, stretch in stretches {
+    if stretch.starts_over and block > 1 { first = 0 }
+    ground = 100.0 + 100.0 * rng.float()
+    for i in first..=first + stretch.gaps {
+      for _ in 0..stretch.repeats { text.add("{block},{10 * i},{ground + 5.0 * rng.normal()}\n") }
+    }
+
+    first += stretch.gaps
+  }
+
+  text
+}
+
+// Each planned rate is measured a little high in all but the first of up to four blocks, except for
+// the highest, which links them. Yield is level from somewhere below the second planned rate.
+pub fn csv_with_drift(lowest: Int, gap: Int, seed: u32) -> Text {
+  var rng = random.new(seed), text = "block,rate,yield\n"
+  for block in 0..2 + rng.below(3) {
+    for i in 0..4 {
+      drift = if block == 0 or i == 3 { 0.0 } else { 0.05 * F64(gap) * rng.float() }
+      yield = (if i == 0 { 120.0 } else { 200.0 }) + 3.0 * rng.normal()
+      text.add("{block},{F64(lowest + i * gap) + drift},{yield}\n")
+    }
+  }
+
+  text
+}
+
 // Yield rises in a line whose slope just pays for the fertilizer, and is level from `join()` on.
 // The prices may be in a currency of any size, and the yields run from tiny to huge with them.
 pub data AnyTie {
