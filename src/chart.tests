@@ -1,5 +1,5 @@
 import ./advice { Advice, advise }
-import ./picture { attribute, elements, texts }
+import ./picture { Picture, attribute, center, corners, elements, texts }
 import ./profit { Price, Prices }
 import ./samples { AnyRun, AnyTrial, advice_on, plan_of, two_blocks }
 import ./shapes { Shape }
@@ -10,14 +10,13 @@ fn chart_of(text: Str) -> Text { chart_for(advice_on(text)) }
 
 test "every strip is plotted once, inside the panel" (sample: AnyTrial) {
   text = sample.csv()
-  chart = chart_of(text)
+  advice = advice_on(text)
+  (chart, plot) = (chart_for(advice), Picture(advice).yields[0])
   dots = elements(chart, "strip")
-  frame = elements(chart, "panel")[0]
   expect dots.size == text.lines().size - 1
   for i, dot in dots {
     expect dot.contains(">Line {i + 2}: ")
-    expect 0.0 < attribute(dot, "cx") - attribute(frame, "x") < attribute(frame, "width")
-    expect 0.0 < attribute(dot, "cy") - attribute(frame, "y") < attribute(frame, "height")
+    expect plot.holds(center(dot))
   }
 
   expect not chart.contains("NaN")
@@ -45,34 +44,28 @@ test "names can't become markup" {
   expect not chart.contains("<b>") and not chart.contains("\u{1}")
 }
 
-// Reads a position on the page back as a rate, by the labels of the axis.
-fn rate_at(chart: Str, x: F64) -> F64 {
-  labels = elements(chart, "middle")
-  expect labels[0].contains(">0<") and labels[1].contains(">50<")
-  (zero, fifty) = (attribute(labels[0], "x"), attribute(labels[1], "x"))
-  ((x - zero) / (fifty - zero) * 50.0).round_to(1)
-}
-
 test "the nearly best rates are shaded in both panels, around the peak" {
   // A rate that's d from 112.5 gives up d^2 / 50.
-  chart = chart_of(two_blocks(samples.hump, 1.0))
+  advice = advice_on(two_blocks(samples.hump, 1.0))
+  (chart, rates) = (chart_for(advice), Picture(advice).profit.x)
+  expect rates.labels[..2].map(label => label.value) == [0.0, 50.0]
   shades = elements(chart, "shade")
   expect shades.size == 2
   for shade in shades {
-    expect rate_at(chart, attribute(shade, "x")) == 106.0
-    expect rate_at(chart, attribute(shade, "x") + attribute(shade, "width")) == 119.0
+    expect rates.value_at(attribute(shade, "x")).round_to(1) == 106.0
+    expect rates.value_at(attribute(shade, "x") + attribute(shade, "width")).round_to(1) == 119.0
   }
 
   [peak] = elements(chart, "peak hump") else panic("there's one peak")
-  expect rate_at(chart, attribute(peak, "cx")) == 112.0
+  expect rates.value_at(center(peak).x).round_to(1) == 112.0
   expect peak.contains("$753.12/ac at 112 lb/ac")
 }
 
 test "yield is above profit, on the same axis" {
-  panels = elements(chart_of(two_blocks(samples.hump, 1.0)), "panel")
-  expect attribute(panels[0], "y") + attribute(panels[0], "height") < attribute(panels[1], "y")
-  expect attribute(panels[0], "x") == attribute(panels[1], "x")
-  expect attribute(panels[0], "width") == attribute(panels[1], "width")
+  chart = Picture(advice_on(two_blocks(samples.hump, 1.0)))
+  (upper, lower) = (chart.yields[0], chart.profit)
+  expect upper.bottom < lower.top
+  expect upper.left == lower.left and upper.right == lower.right
 }
 
 test "every answer is marked, and no other shape" (sample: AnyTrial) {
@@ -102,12 +95,12 @@ test "the table labels rates at the edge" {
 
 test "each answer's line never moves right as the price rises" (sample: AnyTrial) {
   advice = advice_on(sample.csv())
-  chart = chart_for(advice)
+  plot = Picture(advice).price
   for (shape, _) in advice.answers() {
-    [line] = elements(chart, "curve sweep {shape.name}") else panic("each answer has one line")
-    points = line.split('"').get(3) else panic("its second attribute has the points")
-    numbers = points.replace(",", " ").words().map(word => word.to_float() else panic("a number"))
-    for i in 2..numbers.size { expect numbers[i] <= numbers[i - 2] }
+    line = corners(plot.only("curve sweep {shape.name}"))
+    for i in 1..line.size {
+      expect line[i].x <= line[i - 1].x and line[i].y <= line[i - 1].y
+    }
   }
 }
 
