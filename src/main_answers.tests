@@ -142,13 +142,15 @@ test "the setting gets the second line, and the rest of the summary stays" with 
   })
 }
 
-test "if no setting lies in the shared range, the second line says so" with scenarios {
+test "a setting lies in the shared range, and if none does, the second line says so"
+    with scenarios {
+  (step, line) = each(
+    (25, "Set the applicator to 150 lb/ac, which gives up $6.25/ac."),
+    (200, "No setting in steps of 200 lb/ac lies within 80 to 160 lb/ac."),
+  )
   with_tool(() => {
-    run = run_command("- --by year --step 200 {priced}", input: shifted_years)
+    run = run_command("- --by year --step {step} {priced}", input: shifted_years)
     expect run.exit_code == 0
-      and run.stderr.lines()[..2] == [
-        "Apply 160 lb/ac (edge), nearly best 159 to 160 lb/ac",
-        "No setting in steps of 200 lb/ac lies within 80 to 160 lb/ac.",
-      ]
+    expect run.stderr.lines()[..2] == ["Apply 160 lb/ac (edge), nearly best 159 to 160 lb/ac", line]
   })
 }

@@ -82,6 +82,10 @@ test "trials that can't be used are explained, and no chart is written" with sce
       "trial 2062: a curve needs at least 3 different rates, and this trial has 1",
     ),
     (two_years + "2026,B,50,150\n", "trial 2026: no shared rate links block A to block B"),
+    (
+      shifted_years.replace("2026,A,160,206", "2026,A,160,n/a"),
+      "trial 2026: line 9: the yield must be a number from 0 to 1,000,000",
+    ),
     (two_years + ",A,0,100\n", "line 22: the year is blank"),
     (small_trial, "no year column: --by must name a column of the first line"),
     ("year,block,rate,yield,YEAR\n", "two columns have the same name, on line 1"),

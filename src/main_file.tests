@@ -2,7 +2,7 @@
 import server/scenarios { read_file, run_command, write_file }
 import ./main { corn_prices, priced, refusal, with_tool }
 import ./picture
-import ./samples { corn_example, ordinary_trial, small_trial }
+import ./samples { corn_example, csv_of_rows, ordinary_trial, small_trial }
 
 test "a trial is read from a file or from standard input" with scenarios {
   with_tool(() => {
@@ -10,6 +10,16 @@ test "a trial is read from a file or from standard input" with scenarios {
     expect from_file.exit_code == 0
     expect from_file.stderr.contains("Smooth hump: best 180 lb/ac, nearly best 172 to 188 lb/ac")
     expect run_command("- {priced}", input: small_trial) == from_file
+  })
+}
+
+test "a spreadsheet's export is read, with its columns in any order" with scenarios {
+  text = "\u{FEFF}Yield,Note,RATE,Block\r\n100,wet,0,A\r\n175,,100,A\r\n,,,\r\n"
+    + "200,\"thin, pale\",200,A\r\n"
+  with_tool(() => {
+    run = run_command("- --within 5 {priced} -o chart.svg", input: text)
+    expect run.exit_code == 0 and run.stdout == ""
+    expect run.stderr.contains("Smooth hump: best 180 lb/ac, nearly best 160 to 200 lb/ac")
   })
 }
 
@@ -22,6 +32,32 @@ test "a trial that can't be used is explained" with scenarios {
       == refusal(1, "a curve needs at least 3 different rates, and this trial has 2")
     unlinked = run_command("- {priced}", input: small_trial + "B,50,140\n")
     expect unlinked.exit_code == 1 and unlinked.stderr.contains("links block A to block B")
+  })
+}
+
+test "a trial needs three rates, and blocks that share one" with scenarios {
+  (rows, message) = each(
+    ("A,0,100 A,80,160 B,160,190 B,240,195", "no shared rate links block A to block B"),
+    (
+      "A,0,100 A,160,190 B,0,105 B,160.0,195",
+      "a curve needs at least 3 different rates, and this trial has 2",
+    ),
+  )
+  with_tool(() => {
+    run = run_command("- {priced} -o chart.svg", input: csv_of_rows(rows))
+    expect run.exit_code == 1 and run.stdout == "" and run.stderr.starts_with("payoff: {message}")
+  })
+}
+
+test "160 and 160.4 are two rates, and not a repeat of one" with scenarios {
+  with_tool(() => {
+    text = csv_of_rows("A,0,120 A,160,200 A,160.4,200")
+    run = run_command("- {priced} -o chart.svg", input: text)
+    expect run.exit_code == 0 and run.stdout == ""
+    expect run.stderr.contains(
+      "Caution: No rate was repeated, so the curves may be following the ground.\n"
+        + "Caution: Three rates say little about the shape. Five or more would say more.\n"
+    )
   })
 }
 
@@ -61,6 +97,21 @@ test "ditto marks that would swallow a strip are refused, with their line" with 
     expect run_command("- {corn_prices} -o chart.svg", input: text)
       == refusal(1, "line 4: a lone quote, such as a ditto mark, may have swallowed a row")
     expect read_file("chart.svg") is none
+  })
+}
+
+test "ditto marks in three columns are refused too" with scenarios {
+  text = """
+    block,rate,yield,soil,sown,stand
+    A,0,120,wet,late,thin
+    A,80,180,",","
+    A,160,205,",","
+    A,240,200,,,
+
+    """
+  with_tool(() => {
+    expect run_command("- {priced} -o chart.svg", input: text)
+      == refusal(1, "line 3: a lone quote, such as a ditto mark, may have swallowed a row")
   })
 }
 
