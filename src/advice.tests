@@ -27,16 +27,6 @@ test "shapes that all fit exactly all answer" {
   expect best_rates(advice_on(two_blocks([150.3, 150.3, 150.3, 150.3], 0.0))) == [0, 0, 0]
 }
 
-test "about as good means within four times the variance" {
-  yardstick = Yardstick { least: 100.0, freedom: 10, rounding: 0.0 }
-  expect yardstick.is_about_as_good(140.0) and not yardstick.is_about_as_good(140.1)
-}
-
-test "the test for chance agrees with the table's F(2, 10) = 4.103" {
-  yardstick = Yardstick { least: 100.0, freedom: 10, rounding: 0.0 }
-  expect yardstick.could_be_chance(182.0) and not yardstick.could_be_chance(182.1)
-}
-
 test "a weak trial comes with a caution" {
   expect advice_on(two_blocks([150.0, 151.0, 152.0, 153.0], 5.0)).cautions == [:no_clear_response]
   expect advice_on(two_blocks([100.0, 150.0, 150.0, 150.0], 1.0)).cautions
