@@ -1,9 +1,10 @@
-// Takes a trial through to the answers: which shapes deserve a hearing, and what each recommends.
+// Takes a trial through to the answers: what each shape that fits well enough recommends.
 import ./blocks { Adjusted }
-import ./comparison { Comparison, Yardstick, compare }
+import ./cautions { Caution }
+import ./comparison { Comparison, compare }
 import ./profit { Band, Best, Price, Prices, Response, Yield }
 import ./shapes { Curve, Shape }
-import ./trial { Rate, Trial, second_rate }
+import ./trial { Rate, Trial }
 
 pub data Advice {
   trial: Trial,
@@ -22,15 +23,6 @@ pub data Fit {
 }
 
 pub data Answer { response: Response, best: Best, band: Band }
-
-// Reasons to trust the answers less than their precision suggests.
-pub type Caution =
-  | no_clear_response
-  | unrepeated
-  | three_rates
-  | level_by_second_rate
-  | one_rate_blocks(first: Text, others: Int)
-  | under_half(rate: Rate, low_line: Int, high_line: Int)
 
 // A curve can swing far between rates when others are almost the same.
 pub data WildFit {}
@@ -117,37 +109,7 @@ pub fn advise(trial: Trial, prices: Prices, margin: Price) -> Advice {
     fits.push(Fit { shape, curve: curves[i], typical_miss, answer })
   }
 
-  cautions = cautions_about(trial, fits, yardstick)
-  Advice { trial, adjusted, prices, margin, fits, cautions }
-}
-
-fn cautions_about(trial: Trial, fits: [Fit], yardstick: Yardstick) -> List<Caution> {
-  var cautions = List<Caution>()
-  if yardstick.could_be_chance(blocks.error_within(trial, _ => 0.0)) {
-    cautions.push(:no_clear_response)
-  }
-
-  if trial.strips.size == trial.rates.size { cautions.push(:unrepeated) }
-  if trial.rates.size == 3 { cautions.push(:three_rates) }
-  if fits.any(fit => fit.is_level_by_second_rate(trial)) { cautions.push(:level_by_second_rate) }
-  names = blocks.with_one_rate(trial)
-  if names.first() is some(first) { cautions.push(:one_rate_blocks(first, names.size - 1)) }
-  if yield_under_half(trial) is some(caution) { cautions.push(caution) }
-  cautions
-}
-
-// A lost strip may have been entered as 0. This names the lowest and highest strips, at the lowest
-// rate where one has less than half the other's yield. Of strips that tie, it takes the first.
-fn yield_under_half(trial: Trial) -> Caution? {
-  by_rate = trial.strips.group_by(strip => strip.rate)
-  for rate in trial.rates {
-    strips = by_rate.get(rate) else panic("each rate has a strip")
-    low = strips.min_by(strip => strip.yield) else panic("each rate has a strip")
-    high = strips.max_by(strip => strip.yield) else panic("each rate has a strip")
-    if 2.0 * low.yield < high.yield { return :under_half(rate, low.line, high.line) }
-  }
-
-  none
+  Advice { trial, adjusted, prices, margin, fits, cautions: cautions.about(trial, fits, yardstick) }
 }
 
 // In two runs on one trial, the same shapes answer, and none advises more at the dearer price.
@@ -238,14 +200,6 @@ fn response_of(curve: Curve, trial: Trial) -> Response {
 
 pub fn rounded_yield(curve: Curve, rate: Rate) -> Yield {
   Yield.from_float(curve.yield_at(F64(rate)), :half_even) else fail WildFit {}
-}
-
-// The trial can't say where such a curve levels off, only that it's no later than the second rate.
-// That only matters if the shape recommends more than the first.
-fn Fit.is_level_by_second_rate(self, trial: Trial) -> Bool {
-  first_gap = F64(second_rate(trial.rates) - trial.rates[0])
-  answer = @answer else return false
-  answer.best.edge != :lowest and @curve.join <= first_gap * 1.001
 }
 
 // The shapes that fit about as well as the closest, which always includes that one.

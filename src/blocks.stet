@@ -53,15 +53,6 @@ pub fn error_within(trial: Trial, yield_at: fn(Rate) -> F64) -> F64 {
   })
 }
 
-// The blocks whose strips all have one rate, in the file's order. Such a block says nothing about
-// the fertilizer, and is often a slip in another's name.
-pub fn with_one_rate(trial: Trial) -> List<Text> {
-  var rates = Map<Text, List<Rate>>()
-  for strip in trial.strips { rates.get_or_insert(strip.block, []).push(strip.rate) }
-  rates.retain((_, tried) => tried.all(rate => rate == tried[0]))
-  rates.keys()
-}
-
 // Where the strips are, with blocks and rates numbered from 0.
 type Layout {
   names: List<Text>,   // for each block

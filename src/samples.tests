@@ -81,6 +81,11 @@ pub fn advice_at(text: Str, prices: Prices, margin: Price) -> Advice {
 
 pub fn advice_on(text: Str) -> Advice { advice_at(text, usual_prices, 1) }
 
+// In the order hump, line, curve.
+pub fn best_rates(given: Advice) -> List<Rate?> {
+  given.fits.map(fit => fit.answer?.best.point.rate)
+}
+
 // How a best rate should be written. This looks at the strips, and not at the answer's own mark.
 pub fn labeled(rate: Rate, unit: Str, given: Advice) -> Text {
   strips = given.trial.strips

@@ -2,7 +2,7 @@
 import math
 import ./blocks
 import ./polynomial { Polynomial }
-import ./trial { Trial, second_rate }
+import ./trial { Trial }
 
 pub table Shape | title: Str              | nickname: Str | technical_name: Str {
   hump          | "Smooth hump"           | "Hump"        | "Quadratic"
@@ -68,8 +68,7 @@ fn Field.new(trial: Trial) -> Field {
   }
 
   readings.sort_by(reading => reading.dose)
-  second_dose = F64(second_rate(trial.rates) - lowest)
-  Field { origin: F64(lowest), second_dose, readings, block_sizes }
+  Field { origin: F64(lowest), second_dose: trial.second_dose(), readings, block_sizes }
 }
 
 // How far each strip's value is above the mean in its block.

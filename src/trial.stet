@@ -103,12 +103,13 @@ pub fn Trial.tested(self) -> Tested {
   Tested { lowest: lowest.rate, highest: highest.rate }
 }
 
-// The lowest rate that's more than a twentieth of the range above the first. Any below it are taken
-// for the first as measured at the applicator. The rates must be in rising order.
-pub fn second_rate(rates: [Rate]) -> Rate {
-  range = rates[rates.size - 1].units - rates[0].units
-  rates.first_where(rate => 20 * (rate.units - rates[0].units) > range)
+// How far the second rate is above the first. That's the lowest rate that's more than a twentieth
+// of the range above it. Any below that are taken for the first as measured at the applicator.
+pub fn Trial.second_dose(self) -> F64 {
+  range = @rates[@rates.size - 1].units - @rates[0].units
+  second = @rates.first_where(rate => 20 * (rate.units - @rates[0].units) > range)
     else panic("the highest rate is the whole range above the first")
+  F64(second - @rates[0])
 }
 
 // The file is one trial, unless there's a column to split it by.

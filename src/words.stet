@@ -1,7 +1,8 @@
 // Puts advice into words, for both the chart and the terminal.
 import printf
 import unicode
-import ./advice { Advice, Caution, Fit }
+import ./advice { Advice, Fit }
+import ./cautions { Caution }
 import ./plan { Member, Plan }
 import ./profit { Band, Best, Edge, Price }
 import ./trial { Rate }
