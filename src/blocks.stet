@@ -5,6 +5,7 @@
 // good ground.
 import graph
 import math
+import ./groups { Groups }
 import ./trial { Rate, Strip, Trial }
 
 pub data Adjusted {
@@ -29,12 +30,14 @@ pub fn Adjusted.yield_of(self, strip: Strip) -> F64 {
 pub fn remove_differences(trial: Trial) -> Adjusted {
   layout = Layout(trial)
   if layout.unlinked_block() is some(block) {
-    fail Unlinked { first: layout.names[0], second: layout.names[block] }
+    fail Unlinked { first: trial.block_names[0], second: trial.block_names[block] }
   }
 
   effects = layout.block_effects(trial.strips.map(strip => strip.yield))
   Adjusted {
-    block_effects: Map.of_pairs(List.filled_by(effects.size, b => (layout.names[b], effects[b]))),
+    block_effects: Map.of_pairs(
+      List.filled_by(effects.size, b => (trial.block_names[b], effects[b]))
+    ),
   }
 }
 
@@ -42,67 +45,34 @@ pub fn remove_differences(trial: Trial) -> Adjusted {
 // best. Adjusted yields won't do for judging one: luck in a strip that links two blocks moves every
 // strip of a block, and would count as evidence many times over.
 pub fn error_within(trial: Trial, yield_at: fn(Rate) -> F64) -> F64 {
-  var by_block = Map<Str, List<F64>>()
-  for strip in trial.strips {
-    by_block.get_or_insert(strip.block, []).push(strip.yield - yield_at(strip.rate))
-  }
-
-  by_block.values().sum(misses => {
-    ground = misses.sum() / F64(misses.size)
-    misses.sum(miss => (miss - ground).powi(2))
-  })
+  misses = trial.blocks.departures(trial.strips.map(strip => strip.yield - yield_at(strip.rate)))
+  trial.blocks.totals(misses.map(miss => miss.powi(2))).sum()
 }
 
-// Where the strips are, with blocks and rates numbered from 0.
-type Layout {
-  names: List<Text>,   // for each block
-  repeats: List<Int>,  // for each rate, how many strips have it
-  blocks: List<Int>,   // for each strip
-  rates: List<Int>,    // for each strip
-}
+// A trial's strips, grouped both ways.
+type Layout { blocks: read Groups, rates: Groups }
 
 fn Layout.new(trial: Trial) -> Layout {
-  var numbers = Map<Text, Int>(), repeats = List.filled(trial.rates.size, 0)
-  var blocks = List<Int>(), rates = List<Int>()
-  for strip in trial.strips {
-    blocks.push(numbers.get_or_insert(strip.block, numbers.size))
-    rate = trial.rates.partition_point(each => each < strip.rate)
-    rates.push(rate)
-    repeats[rate] += 1
-  }
-
-  Layout { names: numbers.keys(), repeats, blocks, rates }
+  rates = trial.strips.map(strip => trial.rates.partition_point(each => each < strip.rate))
+  Layout { blocks: trial.blocks, rates: Groups(rates) }
 }
 
 // Finds a block that can't be compared with the first one, even by way of other blocks.
 fn Layout.unlinked_block(self) -> Int? {
   var links = graph.UnionFind.new()
-  for i, block in @blocks { _ = links.union(block, @names.size + @rates[i]) }
-  for block in 1..@names.size {
+  for i, block in @blocks.numbers { _ = links.union(block, @blocks.count() + @rates.numbers[i]) }
+  for block in 1..@blocks.count() {
     if links.find(block) != links.find(0) { return block }
   }
 
   none
 }
 
-// Averages a value of each strip at each rate.
-fn Layout.rate_means(self, values: [F64]) -> List<F64> {
-  var totals = List.filled(@repeats.size, 0.0)
-  for i, value in values { totals[@rates[i]] += value }
-  List.filled_by(totals.size, rate => totals[rate] / F64(@repeats[rate]))
-}
-
-// How far each strip's value is above the mean at its rate.
-fn Layout.departures(self, values: [F64]) -> List<F64> {
-  means = @rate_means(values)
-  List.filled_by(values.size, i => values[i] - means[@rates[i]])
-}
-
-// Totals the departures in each block. The first block is the reference for the others, so its
-// total is left at 0, which gives the equations below exactly one solution.
+// Totals, in each block, how far its strips' values are above the means at their rates. The first
+// block is the reference for the others, so its total is left at 0, which gives the equations below
+// exactly one solution.
 fn Layout.block_surpluses(self, values: [F64]) -> List<F64> {
-  var totals = List.filled(@names.size, 0.0)
-  for i, departure in @departures(values) { totals[@blocks[i]] += departure }
+  var totals = @blocks.totals(@rates.departures(values))
   totals[0] = 0.0
   totals
 }
@@ -110,13 +80,13 @@ fn Layout.block_surpluses(self, values: [F64]) -> List<F64> {
 // Finds the effects that leave no block with a surplus, which are the least-squares ones. They
 // average 0 over the strips. Conjugate gradients need no matrix, so thousands of blocks are cheap.
 fn Layout.block_effects(self, yields: [F64]) -> List<F64> {
-  var effects = List.filled(@names.size, 0.0)
+  var effects = List.filled(@blocks.count(), 0.0)
   var residual = @block_surpluses(yields)
   var direction = copy residual
   var error = math.dot(residual, residual)
   small_enough = max(error * 1e-28, 1e-200)
   while error > small_enough {
-    response = @block_surpluses(@blocks.map(block => direction[block]))
+    response = @block_surpluses(@blocks.numbers.map(block => direction[block]))
     step = error / math.dot(direction, response)
     for block in 0..effects.size {
       effects[block] += step * direction[block]
@@ -129,6 +99,6 @@ fn Layout.block_effects(self, yields: [F64]) -> List<F64> {
     }
   }
 
-  average = @blocks.sum(block => effects[block]) / F64(@blocks.size)
+  average = @blocks.numbers.sum(block => effects[block]) / F64(@blocks.numbers.size)
   effects.map(effect => effect - average)
 }

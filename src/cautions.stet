@@ -42,10 +42,8 @@ fn is_level_by_second_rate(fit: Fit, trial: Trial) -> Bool {
 // The blocks whose strips all have one rate, in the file's order. Such a block says nothing about
 // the fertilizer, and is often a slip in another's name.
 fn blocks_with_one_rate(trial: Trial) -> List<Text> {
-  var rates = Map<Text, List<Rate>>()
-  for strip in trial.strips { rates.get_or_insert(strip.block, []).push(strip.rate) }
-  rates.retain((_, tried) => tried.all(rate => rate == tried[0]))
-  rates.keys()
+  rates = trial.strips.map(strip => strip.rate)
+  trial.blocks.uniform_in(rates).map(block => "{trial.block_names[block]}")
 }
 
 // A lost strip may have been entered as 0. This names the lowest and highest strips, at the lowest

@@ -1,6 +1,7 @@
 // Fits the three response shapes to a trial, by least squares within its blocks.
 import math
 import ./blocks
+import ./groups { Groups }
 import ./polynomial { Polynomial }
 import ./trial { Trial }
 
@@ -47,38 +48,24 @@ pub fn fit(shape: Shape, trial: Trial) -> Curve {
   }
 }
 
-// A trial's strips, with the blocks numbered from 0 and the rates counted from the lowest.
-type Field {
-  origin: F64,
-  second_dose: F64,
-  readings: List<Reading>,  // in rising order of dose
-  block_sizes: List<F64>,
-}
+// A trial's strips in rising order of dose, which is the rate counted from the lowest.
+type Field { origin: F64, second_dose: F64, readings: List<Reading>, blocks: Groups }
 
-data Reading { block: Int, dose: F64, yield: F64 }
+data Reading { dose: F64, yield: F64 }
 
 fn Field.new(trial: Trial) -> Field {
-  lowest = trial.rates[0]
-  var numbers = Map<Str, Int>(), block_sizes = List<F64>(), readings = List<Reading>()
-  for strip in trial.strips {
-    block = numbers.get_or_insert(strip.block, numbers.size)
-    block_sizes.grow_to(numbers.size, 0.0)
-    block_sizes[block] += 1.0
-    readings.push(Reading { block, dose: F64(strip.rate - lowest), yield: strip.yield })
+  (strips, lowest) = (trial.strips, trial.rates[0])
+  var order = List.filled_by(strips.size, i => i)
+  order.sort_by_int(i => strips[i].rate.units)
+  Field {
+    origin: F64(lowest),
+    second_dose: trial.second_dose(),
+    readings: order.map(i => Reading {
+      dose: F64(strips[i].rate - lowest),
+      yield: strips[i].yield,
+    }),
+    blocks: trial.blocks.reordered(order),
   }
-
-  readings.sort_by(reading => reading.dose)
-  Field { origin: F64(lowest), second_dose: trial.second_dose(), readings, block_sizes }
-}
-
-// How far each strip's value is above the mean in its block.
-fn Field.contrasts(self, values: [F64]) -> List<F64> {
-  var totals = List.filled(@block_sizes.size, 0.0)
-  for i, reading in @readings { totals[reading.block] += values[i] }
-  List.filled_by(values.size, i => {
-    block = @readings[i].block
-    values[i] - totals[block] / @block_sizes[block]
-  })
 }
 
 fn fit_hump(field: Field) -> Curve {
@@ -127,8 +114,8 @@ fn Line.rising(self) -> Line { Line { ..self, slope: max(@slope, 0.0) } }
 fn regress(field: Field, x_of: fn(F64) -> F64, y_of: fn(Reading) -> F64) -> Line {
   xs = field.readings.map(reading => x_of(reading.dose))
   ys = field.readings.map(reading => y_of(reading))
-  gaps = field.contrasts(xs)
-  slope = math.dot(gaps, field.contrasts(ys)) / math.dot(gaps, gaps)
+  gaps = field.blocks.departures(xs)
+  slope = math.dot(gaps, field.blocks.departures(ys)) / math.dot(gaps, gaps)
   Line { x: xs.sum() / F64(xs.size), y: ys.sum() / F64(ys.size), slope }
 }
 
@@ -143,13 +130,14 @@ const clearly_more = 1.0 + 1e-13
 // polynomials too, and the best join there can be solved for. Each strip is added to them just
 // once, which makes it cheap to search every gap, however many there are.
 fn best_join(field: Field, shortfall: fn(F64) -> Polynomial) -> F64 {
-  yields = field.contrasts(field.readings.map(reading => reading.yield))
-  var sums = Sums {}, block_totals = List.filled(field.block_sizes.size, polynomial.zero)
+  yields = field.blocks.departures(field.readings.map(reading => reading.yield))
+  var sums = Sums {}, block_totals = List.filled(field.blocks.count(), polynomial.zero)
   var best = field.second_dose, most = 0.0
   for i, reading in field.readings[..yields.size - 1] {
     x = shortfall(reading.dose)
-    edit total = block_totals[reading.block]
-    sums.add(x, yields[i], total, field.block_sizes[reading.block])
+    block = field.blocks.numbers[i]
+    edit total = block_totals[block]
+    sums.add(x, yields[i], total, F64(field.blocks.sizes[block]))
     total = total.plus(1.0, x)
 
     (from, to) = (reading.dose, field.readings[i + 1].dose)
@@ -168,10 +156,10 @@ data Sums { variation: Polynomial = polynomial.zero, covariation: Polynomial = p
 
 // Gives a strip the shortfall x, in place of 0. The variation is the sum of the squares, less each
 // block's total squared over its size.
-fn Sums.add(edit self, x: Polynomial, yield_contrast: F64, block_total: Polynomial, size: F64) {
+fn Sums.add(edit self, x: Polynomial, yield_departure: F64, block_total: Polynomial, size: F64) {
   growth = x.times(x.plus(-1.0 / size, x.plus(2.0, block_total)))
   @variation = @variation.plus(1.0, growth)
-  @covariation = @covariation.plus(yield_contrast, x)
+  @covariation = @covariation.plus(yield_departure, x)
 }
 
 // How much less error this join leaves than a flat line does. It's 0 if yield would have to fall

@@ -2,6 +2,7 @@
 import csv
 import printf
 import unicode
+import ./groups { Groups }
 
 // Generous enough for any unit that fertilizer or grain is measured in.
 const max_amount = 1_000_000
@@ -25,6 +26,8 @@ pub data Strip {
 pub type Trial {
   pub readonly strips: List<Strip>,
   pub readonly rates: List<Rate>,  // each rate that was tested, in rising order
+  pub readonly blocks: Groups,     // numbered in the order of their first strips
+  pub readonly block_names: List<Text>,
 }
   claim @rates.size >= min_rates
   claim every i in 1..@rates.size { @rates[i - 1] < @rates[i] }
@@ -89,7 +92,14 @@ pub fn Trial.new(take strips: List<Strip>) -> Trial {
   var rates = strips.map(strip => strip.rate).sorted()
   rates.dedup()
   if rates.size < min_rates { fail TrialError.too_few_rates(rates.size) }
-  Trial { strips, rates }
+  (blocks, block_names) = number_blocks(strips)
+  Trial { strips, rates, blocks, block_names }
+}
+
+fn number_blocks(strips: [Strip]) -> (Groups, List<Text>) {
+  var numbers = Map<Text, Int>()
+  blocks = Groups(strips.map(strip => numbers.get_or_insert(strip.block, numbers.size)))
+  (blocks, numbers.keys())
 }
 
 pub fn Trial.tested(self) -> Tested {
