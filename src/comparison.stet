@@ -1,6 +1,6 @@
 // Fits each shape to a trial, and judges which of them fit about as well as the closest.
 import ./blocks { Adjusted }
-import ./shapes { Curve, Shape }
+import ./shapes { Curve, Field, Shape }
 import ./trial { Trial }
 
 // How closely each shape fits a trial. The lists are in the order of `Shape.all`.
@@ -21,7 +21,7 @@ pub fn compare(trial: Trial) -> Comparison {
   claim if succeeds { identical(result.adjusted, blocks.remove_differences(trial)) }
   claim if succeeds {
     every i, curve in result.curves {
-      identical(curve, shapes.fit(Shape.all[i], trial))
+      identical(curve, shapes.fit(Shape.all[i], Field(trial)))
         and identical(result.errors[i], curve.error_on(trial))
     }
   }
@@ -35,7 +35,8 @@ pub fn compare(trial: Trial) -> Comparison {
   }
 
   adjusted = blocks.remove_differences(trial)
-  curves = Shape.all.map(shape => shapes.fit(shape, trial))
+  field = Field(trial)
+  curves = Shape.all.map(shape => shapes.fit(shape, field))
   errors = curves.map(curve => curve.error_on(trial))
   yardstick = Yardstick(trial, adjusted, errors)
   Comparison { adjusted, curves, errors, yardstick }

@@ -31,40 +31,39 @@ pub fn Curve.error_on(self, trial: Trial) -> F64 {
   blocks.error_within(trial, rate => @yield_at(F64(rate)))
 }
 
-// The curve of this shape with the least error. That leaves its height free, so it's set to make
-// the curve's average over the strips the same as their average yield.
-pub fn fit(shape: Shape, trial: Trial) -> Curve {
-  field = Field(trial)
-  match shape {
-    :hump => fit_hump(field)
-    :line_plateau =>
-      fit_line_plateau(field, best_join(field, dose => Polynomial.quadratic(-dose, 1.0, 0.0)))
-    :curve_plateau => {
-      join = best_join(field, dose => Polynomial.quadratic(dose * dose, -2.0 * dose, 1.0))
-      within = fit_curve_plateau(field, join)
-      beyond = plateau_beyond(field) else return within
-      if beyond.error_on(trial) * clearly_more < within.error_on(trial) { beyond } else { within }
-    }
-  }
-}
+// A trial that's laid out for fitting, with its strips in rising order of dose.
+pub type Field { trial: read Trial, origin: F64, readings: List<Reading>, blocks: Groups }
 
-// A trial's strips in rising order of dose, which is the rate counted from the lowest.
-type Field { origin: F64, second_dose: F64, readings: List<Reading>, blocks: Groups }
-
+// A strip's dose is its rate less the lowest.
 data Reading { dose: F64, yield: F64 }
 
-fn Field.new(trial: Trial) -> Field {
+pub fn Field.new(trial: Trial) -> Field {
   (strips, lowest) = (trial.strips, trial.rates[0])
   var order = List.filled_by(strips.size, i => i)
   order.sort_by_int(i => strips[i].rate.units)
   Field {
+    trial,
     origin: F64(lowest),
-    second_dose: trial.second_dose(),
     readings: order.map(i => Reading {
       dose: F64(strips[i].rate - lowest),
       yield: strips[i].yield,
     }),
     blocks: trial.blocks.reordered(order),
+  }
+}
+
+// The curve of this shape with the least error. That leaves its height free, so it's set to make
+// the curve's average over the strips the same as their average yield.
+pub fn fit(shape: Shape, field: Field) -> Curve {
+  match shape {
+    :hump => fit_hump(field)
+    :line_plateau => fit_line_plateau(field, best_join(field, line_shortfall))
+    :curve_plateau => {
+      within = fit_curve_plateau(field, best_join(field, curve_shortfall))
+      beyond = plateau_beyond(field) else return within
+      is_closer = beyond.error_on(field.trial) * clearly_more < within.error_on(field.trial)
+      if is_closer { beyond } else { within }
+    }
   }
 }
 
@@ -122,6 +121,15 @@ fn regress(field: Field, x_of: fn(F64) -> F64, y_of: fn(Reading) -> F64) -> Line
 // A later join has to fit better by more than the arithmetic's rounding.
 const clearly_more = 1.0 + 1e-13
 
+// Below its join, a line falls short of its plateau in proportion to join - dose. This gives that
+// as a polynomial in the join.
+fn line_shortfall(dose: F64) -> Polynomial {
+  Polynomial.quadratic(constant: -dose, linear: 1.0, square: 0.0)
+}
+
+// A curve falls short in proportion to (join - dose)^2, since it's flat as it reaches the join.
+fn curve_shortfall(dose: F64) -> Polynomial { line_shortfall(dose).times(line_shortfall(dose)) }
+
 // Finds the join that fits best, up to the highest rate. A trial can't tell the joins up to its
 // second rate apart, so the search starts there.
 //
@@ -132,7 +140,8 @@ const clearly_more = 1.0 + 1e-13
 fn best_join(field: Field, shortfall: fn(F64) -> Polynomial) -> F64 {
   yields = field.blocks.departures(field.readings.map(reading => reading.yield))
   var sums = Sums {}, block_totals = List.filled(field.blocks.count(), polynomial.zero)
-  var best = field.second_dose, most = 0.0
+  second_dose = field.trial.second_dose()
+  var best = second_dose, most = 0.0
   for i, reading in field.readings[..yields.size - 1] {
     x = shortfall(reading.dose)
     block = field.blocks.numbers[i]
@@ -141,7 +150,7 @@ fn best_join(field: Field, shortfall: fn(F64) -> Polynomial) -> F64 {
     total = total.plus(1.0, x)
 
     (from, to) = (reading.dose, field.readings[i + 1].dose)
-    if from == to or from < field.second_dose { continue }
+    if from == to or from < second_dose { continue }
     for join in [from] + sums.turning_points(from, to) + [to] {
       explained = sums.explained(join)
       if explained > most * clearly_more { (best, most) = (join, explained) }

@@ -2,7 +2,7 @@
 // fit trials of one block, and the rest go from a file with any layout of blocks to its advice.
 import random
 import ./samples { AnyTrial, Stretch, advice_on, corn_trial, csv_of, csv_of_noise, csv_with_drift }
-import ./shapes { Curve, Shape }
+import ./shapes { Curve, Field, Shape }
 import ./trial as trials { Amount, Rate, Strip, Trial }
 
 fn strip_at(rate: Rate, yield: F64) -> Strip { Strip { line: 0, block: "A", rate, yield } }
@@ -20,9 +20,9 @@ fn uneven_trial(levels: [Level]) -> Trial {
 
 // In one block, the least error of top - height * shortfall(rate) with a height of 0 or more, from
 // raw sums.
-fn least_by_sums(field: Trial, shortfall: fn(F64) -> F64) -> F64 {
+fn least_by_sums(trial: Trial, shortfall: fn(F64) -> F64) -> F64 {
   var n = 0.0, sx = 0.0, sy = 0.0, sxx = 0.0, sxy = 0.0, syy = 0.0
-  for strip in field.strips {
+  for strip in trial.strips {
     (x, y) = (shortfall(F64(strip.rate)), strip.yield)
     (n, sx, sy) = (n + 1.0, sx + x, sy + y)
     (sxx, sxy, syy) = (sxx + x * x, sxy + x * y, syy + y * y)
@@ -32,19 +32,19 @@ fn least_by_sums(field: Trial, shortfall: fn(F64) -> F64) -> F64 {
   syy - sy * sy / n - falling * falling / (sxx - sx * sx / n)
 }
 
-fn is_allowed_join(rate: F64, field: Trial) -> Bool {
-  (low, high) = (F64(field.tested().lowest), F64(field.tested().highest))
-  field.rates.any(tested => 20.0 * (F64(tested) - low) > high - low and F64(tested) <= rate)
+fn is_allowed_join(rate: F64, trial: Trial) -> Bool {
+  (low, high) = (F64(trial.tested().lowest), F64(trial.tested().highest))
+  trial.rates.any(tested => 20.0 * (F64(tested) - low) > high - low and F64(tested) <= rate)
 }
 
 test "no peak or join in a plain sweep fits better" (shape: Shape, levels: [Level; 6]) {
-  field = uneven_trial(levels[..each(3, 4, 6)])
-  error = shapes.fit(shape, field).error_on(field)
-  (low, high) = (F64(field.tested().lowest), F64(field.tested().highest))
+  trial = uneven_trial(levels[..each(3, 4, 6)])
+  error = shapes.fit(shape, Field(trial)).error_on(trial)
+  (low, high) = (F64(trial.tested().lowest), F64(trial.tested().highest))
   for step in 1..=600 {
     top = low + (high - low) * F64(step) / 300.0
-    if shape != :hump and not is_allowed_join(top, field) { continue }
-    swept = least_by_sums(field, rate => match shape {
+    if shape != :hump and not is_allowed_join(top, trial) { continue }
+    swept = least_by_sums(trial, rate => match shape {
       :hump => (top - rate).powi(2)
       :line_plateau => max(top - rate, 0.0)
       :curve_plateau => max(top - rate, 0.0).powi(2)
@@ -56,15 +56,15 @@ test "no peak or join in a plain sweep fits better" (shape: Shape, levels: [Leve
 
 // The sweep can't see a curve that fits well by being of the wrong kind.
 test "each curve is of its own shape, whatever the yields" (shape: Shape, levels: [Level; 6]) {
-  field = uneven_trial(levels[..each(3, 4, 6)])
-  curve = shapes.fit(shape, field)
-  expect curve.origin == F64(field.rates[0]) and curve.bend >= 0.0
+  trial = uneven_trial(levels[..each(3, 4, 6)])
+  curve = shapes.fit(shape, Field(trial))
+  expect curve.origin == F64(trial.rates[0]) and curve.bend >= 0.0
   if shape == :hump {
     expect curve.join == F64.infinity()
     return
   }
 
-  expect curve.slope >= 0.0 and is_allowed_join(curve.origin + curve.join, field)
+  expect curve.slope >= 0.0 and is_allowed_join(curve.origin + curve.join, trial)
   if shape == :line_plateau {
     expect curve.bend == 0.0
   } else if curve.join < F64.infinity() {
@@ -86,10 +86,10 @@ fn bunched_trial(count: Int, seed: u32) -> Trial {
   }))
 }
 
-fn expect_best_join(field: Trial) {
-  error = shapes.fit(:line_plateau, field).error_on(field)
-  for top in field.rates.filter(rate => is_allowed_join(F64(rate), field)) {
-    expect error <= least_by_sums(field, rate => max(F64(top) - rate, 0.0)) + 1e-5
+fn expect_best_join(trial: Trial) {
+  error = shapes.fit(:line_plateau, Field(trial)).error_on(trial)
+  for top in trial.rates.filter(rate => is_allowed_join(F64(rate), trial)) {
+    expect error <= least_by_sums(trial, rate => max(F64(top) - rate, 0.0)) + 1e-5
   }
 }
 
