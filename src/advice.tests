@@ -4,6 +4,7 @@ import ./samples {
   csv_of, curve_dollars, two_blocks,
 }
 import ./trial as trials { Rate, Strip }
+import ./trial_csv
 
 test "a shape that fits clearly best answers alone" {
   expect best_rates(advice_on(two_blocks(samples.hump, 1.0))) == [112, none, none]
@@ -33,7 +34,7 @@ test "from the file to the answer, dearer fertilizer never raises a rate" (
   price: u16,
   rise: u16,
 ) {
-  field = trials.read(sample.csv())
+  field = trial_csv.read(sample.csv())
   cheap = advise(field, Prices { grain: 5, fertilizer: profit.Money.units(price) }, 1)
   dear = advise(field, Prices { grain: 5, fertilizer: profit.Money.units(Int(price) + rise) }, 1)
   for i, rate in best_rates(cheap) {

@@ -1,7 +1,7 @@
 import ./samples { csv_of_rows }
-import ./trial as trials
+import ./trial_csv
 
-fn adjust(rows: Str) -> Adjusted { remove_differences(trials.read(csv_of_rows(rows))) }
+fn adjust(rows: Str) -> Adjusted { remove_differences(trial_csv.read(csv_of_rows(rows))) }
 
 // The mean of the adjusted yields at each rate.
 fn means_of(field: Trial) -> List<F64> {
@@ -18,7 +18,7 @@ fn are_near(found: [F64], expected: [F64]) -> Bool {
 }
 
 test "in complete blocks, an effect is the block's mean less the field's" {
-  field = trials.read(csv_of_rows("A,0,100 A,1,150 A,2,170 B,0,122 B,1,168 B,2,190"))
+  field = trial_csv.read(csv_of_rows("A,0,100 A,1,150 A,2,170 B,0,122 B,1,168 B,2,190"))
   adjusted = remove_differences(field)
   expect are_near(adjusted.block_effects.values(), [-10.0, 10.0])
   expect are_near(means_of(field), [111.0, 159.0, 180.0])
@@ -42,7 +42,7 @@ test "a long chain of blocks, each sharing one rate with the next, is solved" {
     for rate in [block, block + 1] { rows.add("{block},{rate},{rate + block * block % 17}\n") }
   }
 
-  means = means_of(trials.read(rows))
+  means = means_of(trial_csv.read(rows))
   expect are_near(means.map(mean => mean - means[0]), List.filled_by(201, rate => F64(rate)))
 }
 
@@ -53,7 +53,7 @@ fn linked_trial(extra: [(Few, Few, u8)], yield_of: fn(Few, Few, u8) -> Int) -> T
   var rows = "block,rate,yield\n"
   for rate in 0..=4 { rows.add("0,{rate},{yield_of(0, rate, 0)}\n") }
   for (block, rate, noise) in extra { rows.add("{block},{rate},{yield_of(block, rate, noise)}\n") }
-  trials.read(rows)
+  trial_csv.read(rows)
 }
 
 test "better ground in any blocks never changes the response" (

@@ -4,6 +4,7 @@ import ./profit { Price, Prices }
 import ./samples { AnyRun, AnyTrial, advice_on, plan_of, two_blocks }
 import ./shapes { Shape }
 import ./trial
+import ./trial_csv
 
 fn chart_for(advice: Advice) -> Text { draw(plan_of(advice), Units {}, "Trial") }
 fn chart_of(text: Str) -> Text { chart_for(advice_on(text)) }
@@ -87,7 +88,7 @@ test "the table gives the best rate from free fertilizer to twice its price" {
 
 test "the table labels rates at the edge" {
   // Each pound makes half a bushel, so it pays up to $2.50.
-  field = trial.read(two_blocks(samples.still_rising, 1.0))
+  field = trial_csv.read(two_blocks(samples.still_rising, 1.0))
   chart = chart_for(advise(field, Prices { grain: 5, fertilizer: 2 }, 1))
   expect texts(chart, "small end line_plateau").join(" ")
     == "150 (edge) 150 (edge) 150 (edge) 0 (edge) 0 (edge)"
@@ -107,7 +108,7 @@ test "each answer's line never moves right as the price rises" (sample: AnyTrial
 test "the least and greatest prices can be drawn" {
   grain: Price = each(0, 0.0001, 1_000_000_000)
   fertilizer: Price = each(0, 0.0001, 1_000_000_000)
-  advice = advise(trial.read(two_blocks(samples.ramp, 5.0)), Prices { grain, fertilizer }, 1)
+  advice = advise(trial_csv.read(two_blocks(samples.ramp, 5.0)), Prices { grain, fertilizer }, 1)
   expect not chart_for(advice).contains("NaN")
 }
 

@@ -7,6 +7,7 @@ import ./chart
 import ./plan { Step }
 import ./profit { Money, Prices }
 import ./trial { Rate }
+import ./trial_csv
 import ./words { Units }
 
 // Charts where more fertilizer stops paying, from strip trials.
@@ -49,7 +50,9 @@ UsualRate is Shown {
 
 UsualRate is FromText {
   misfit = "must be a number from 0 to 1,000,000"
-  fn read(text: Str) -> UsualRate? { UsualRate { rate: try trial.read_rate(unicode.trim(text)) } }
+  fn read(text: Str) -> UsualRate? {
+    UsualRate { rate: try trial_csv.read_rate(unicode.trim(text)) }
+  }
 }
 
 // It's read as a rate too, and mustn't round to 0.
@@ -62,7 +65,7 @@ StepRate is Shown {
 StepRate is FromText {
   misfit = "must be a number from 0.0001 to 1,000,000"
   fn read(text: Str) -> StepRate? {
-    StepRate { size: try Step.of(try trial.read_rate(unicode.trim(text))) }
+    StepRate { size: try Step.of(try trial_csv.read_rate(unicode.trim(text))) }
   }
 }
 
@@ -100,7 +103,7 @@ fn run(options: Options) {
       and margin == options.within
       and usual == options.usual?.rate
       and step == options.step?.size
-      and last trial.read_all returned parsed
+      and last trial_csv.read_all returned parsed
       and identical(parsed, trials)
   }
 
@@ -118,7 +121,7 @@ fn run(options: Options) {
   text = bytes.utf8() else fail Failure.bad_trial("the trial isn't UTF-8 text")
   prices = Prices { grain: options.grain, fertilizer: options.fertilizer }
   findings = plan.make(
-    trial.read_all(text, options.by),
+    trial_csv.read_all(text, options.by),
     prices,
     options.within,
     options.usual?.rate,

@@ -5,6 +5,7 @@ import ./plan { Plan, Step }
 import ./profit { Band, Money, Price, Prices }
 import ./shapes { Curve }
 import ./trial { Amount, Named, Rate, Strip }
+import ./trial_csv
 
 pub const usual_prices = Prices { grain: 5, fertilizer: 0.5 }
 
@@ -76,7 +77,7 @@ pub fn two_blocks(yields: [F64], noise: F64) -> Text {
 }
 
 pub fn advice_at(text: Str, prices: Prices, margin: Price) -> Advice {
-  advice.advise(trial.read(text), prices, margin)
+  advice.advise(trial_csv.read(text), prices, margin)
 }
 
 pub fn advice_on(text: Str) -> Advice { advice_at(text, usual_prices, 1) }
@@ -236,7 +237,7 @@ pub fn AnyRun.advice(self) -> Advice {
 
 // Trials that are named 1, 2 and so on.
 pub fn numbered(texts: [Text]) -> List<Named> {
-  List.filled_by(texts.size, i => Named { name: "{i + 1}", trial: trial.read(texts[i]) })
+  List.filled_by(texts.size, i => Named { name: "{i + 1}", trial: trial_csv.read(texts[i]) })
 }
 
 pub fn plan_on(texts: [Text]) -> Plan { plan.make(numbered(texts), usual_prices, 1) }

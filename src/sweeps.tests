@@ -3,7 +3,8 @@
 import random
 import ./samples { AnyTrial, Stretch, advice_on, corn_trial, csv_of, csv_of_noise, csv_with_drift }
 import ./shapes { Curve, Field, Shape }
-import ./trial as trials { Amount, Rate, Strip, Trial }
+import ./trial { Amount, Rate, Strip, Trial }
+import ./trial_csv
 
 fn strip_at(rate: Rate, yield: F64) -> Strip { Strip { line: 0, block: "A", rate, yield } }
 
@@ -158,12 +159,12 @@ fn AnyLayout.strips(self) -> List<Strip> {
     :lost_strips(seed) => corn_trial(seed)
     :chained(stretches, seed) => {
       var rng = random.new(seed)
-      trials.read(csv_of_noise(stretches, edit rng)).strips.map(strip => {
+      trial_csv.read(csv_of_noise(stretches, edit rng)).strips.map(strip => {
         Strip { ..strip, yield: strip.yield + min(F64(strip.rate), 35.0) }
       })
     }
-    :measured(seed) => trials.read(csv_with_drift(0, 60, seed)).strips
-    :odd(sample) => trials.read(sample.csv()).strips
+    :measured(seed) => trial_csv.read(csv_with_drift(0, 60, seed)).strips
+    :odd(sample) => trial_csv.read(sample.csv()).strips
   }
 }
 

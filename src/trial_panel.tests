@@ -3,6 +3,7 @@ import ./picture { Picture, attribute, is_near, text_of, texts }
 import ./plan as plans
 import ./samples { AnyYears, labeled, spelled, two_blocks }
 import ./trial { Named }
+import ./trial_csv
 
 test "each trial's panel says what the summary does of it" (years: AnyYears) {
   plan = years.plan()
@@ -49,7 +50,7 @@ test "the panels share one axis, and each trial's words end above the next panel
 }
 
 test "long names that start alike are cut short, and can be told apart" {
-  (long, field) = ("W".repeat(40), trial.read(two_blocks(samples.ramp, 0.5)))
+  (long, field) = ("W".repeat(40), trial_csv.read(two_blocks(samples.ramp, 0.5)))
   names: List<Text> = ["{long} 2025", "{long} 2026", "<b>\nend"]
   plan = plans.make(names.map(name => Named { name, trial: field }), samples.usual_prices, 1)
   expect texts(chart.draw(plan, Units {}, "Years"), "heading")[..3]

@@ -1,5 +1,6 @@
 import ./plan as plans
 import ./samples { AnyRun, AnyTrial, AnyYears, advice_on, labeled, plan_of, spelled, two_blocks }
+import ./trial_csv
 
 expect Units {}.money(4.5) == "$4.50"
 expect Units {}.money(0.555) == "$0.555"
@@ -139,7 +140,7 @@ test "each trial's answers and cautions are indented under it, and the prices co
 }
 
 test "a line break in a trial's name doesn't add a line to the summary" {
-  named = trial.Named { name: "Home\nfarm", trial: trial.read(two_blocks(samples.ramp, 0.5)) }
+  named = trial.Named { name: "Home\nfarm", trial: trial_csv.read(two_blocks(samples.ramp, 0.5)) }
   expect summary(plans.make([named], samples.usual_prices, 1), Units {}).lines()[1]
     == "Trial Home\u{FFFD}farm: the rate to apply gives up $0.00/ac."
 }

@@ -1,3 +1,5 @@
+import ./trial { Tested }
+
 const three_strips = "block,rate,yield\nA,100,180.5\nA,0,120\nB,50,160\n"
 
 test "each row is a strip, and the rates are put in order" {
@@ -18,14 +20,14 @@ test "a spreadsheet's export is read" {
 
 test "a bad number is refused with its line" {
   bad = each("", "n/a", "-1", "NaN", "inf", "1e999", "1000001")
-  expect read(three_strips + "B,0,{bad}\n") fails TrialError.bad_number(5, "yield")
-  expect read(three_strips + "B,{bad},1\n") fails TrialError.bad_number(5, "rate")
+  expect read(three_strips + "B,0,{bad}\n") fails ReadError.bad_number(5, "yield")
+  expect read(three_strips + "B,{bad},1\n") fails ReadError.bad_number(5, "rate")
 }
 
-expect read(three_strips + " ,0,1\n") fails TrialError.no_block(5)
-expect read("block,yield\nA,1\n") fails TrialError.missing_column("rate")
-expect read("block,rate,yield\n") fails TrialError.too_few_rates(0)
-expect read("block,rate,yield\nA,0,1\nA,5,1\nB,5.0,1\n") fails TrialError.too_few_rates(2)
+expect read(three_strips + " ,0,1\n") fails ReadError.no_block(5)
+expect read("block,yield\nA,1\n") fails ReadError.missing_column("rate")
+expect read("block,rate,yield\n") fails TooFewRates { found: 0 }
+expect read("block,rate,yield\nA,0,1\nA,5,1\nB,5.0,1\n") fails TooFewRates { found: 2 }
 
 type Few = Int where 0 <= it <= 2
 
@@ -115,10 +117,10 @@ test "rows are split into trials, and names are shown as first spelled in each" 
     == [(3, "north"), (4, "north"), (6, "north")]
 }
 
-expect read_by(two_fields, "year") fails TrialError.missing_name_column("year")
-expect read_by(two_fields + "A,0,1,\u{A0}\n", "field") fails TrialError.no_name(8, "field")
+expect read_by(two_fields, "year") fails ReadError.missing_name_column("year")
+expect read_by(two_fields + "A,0,1,\u{A0}\n", "field") fails ReadError.no_name(8, "field")
 expect read_by(two_fields + "A,0,1\n", "field") fails csv.ParseError { line: 8, .. }
-expect read_by("block,rate,yield,year\n", "year") fails TrialError.too_few_rates(0)
+expect read_by("block,rate,yield,year\n", "year") fails TooFewRates { found: 0 }
 
 expect read_by("year,block,rate,yield,Year\n", "year") fails csv.ParseError {
   kind: :duplicate_column,
@@ -146,7 +148,7 @@ test "there may be 20 trials, and no more" {
   rows = List.filled_by(60, i => "A,{i / 20},1,{i % 20}\n")
   text = "block,rate,yield,year\n" + rows.join("")
   expect read_by(text, "year").size == 20
-  expect read_by(text + "A,0,1,20\n", "year") fails TrialError.too_many_trials(62, "year")
+  expect read_by(text + "A,0,1,20\n", "year") fails ReadError.too_many_trials(62, "year")
 }
 
 // The first two are one name, and the others aren't.
@@ -214,7 +216,7 @@ test "a cell of several lines is refused just when it has as many commas as the 
   note = "\"a{line_break}b{",".repeat(commas)}\""
   text = with_notes(0, after, (row, column) => if row == at and column == 0 { note } else { "" })
   if line_break != " " and commas >= 2 + after {
-    expect read(text) fails TrialError.swallowed_row(at + 1)
+    expect read(text) fails ReadError.swallowed_row(at + 1)
   } else {
     expect read(text).strips.size == 5
   }
@@ -227,10 +229,10 @@ test "the commas in a row's real notes aren't added up" {
 
 test "ditto marks in three columns are refused, though no one cell has a row's commas" {
   text = with_notes(0, 3, (row, _) => if row is 2 | 3 { "\"" } else { "" })
-  expect read(text) fails TrialError.swallowed_row(3)
+  expect read(text) fails ReadError.swallowed_row(3)
 }
 
 test "ditto marks for a block's or a trial's name are refused too" {
   rows = each("\",0,1,Home\n\",5,2,Home\n", "North,0,1,\"\nNorth,5,2,\"\n")
-  expect read_by(two_fields + rows, "field") fails TrialError.swallowed_row(8)
+  expect read_by(two_fields + rows, "field") fails ReadError.swallowed_row(8)
 }
