@@ -31,58 +31,41 @@ ReadError is Shown {
   }
 }
 
-// The file is one trial, unless there's a column to split it by.
-pub fn read_all(text: Str, column: Text?) -> List<Named> {
-  if column is some(name) { read_by(text, name) } else { [Named { name: none, trial: read(text) }] }
-}
-
 // Reads one strip from each row. A row that can't be used is refused and never skipped, so that no
 // strip goes missing from the chart.
-pub fn read(text: Str) -> Trial {
+//
+// The file is one trial with no name, unless there's a column of names to split it by. Then the
+// trials are in the order of their first rows.
+pub fn read_all(text: Str, split_by: Text?) -> List<Named> {
   var rows = csv.reader(text, ',')
-  columns = read_header(edit rows)
-  var gathered = Gathered {}
-  while next_filled(edit rows) {
-    gathered.add(read_strip(read_cells(rows, columns), rows.line, columns))
-  }
-
-  Trial(take gathered.strips)
-}
-
-// Splits the rows into trials by a column of names. They're in the order of their first rows.
-fn read_by(text: Str, column: Str) -> List<Named> {
-  var rows = csv.reader(text, ',')
-  columns = read_header(edit rows)
-  heading = column_key(column)
-  at = find_column(rows, heading) catch ReadError(_) { fail ReadError.missing_name_column(heading) }
-
-  var groups = Map<Text, Gathered>()
+  columns = read_header(edit rows, split_by)
+  var trials = Map<Text, Gathered>()
   while next_filled(edit rows) {
     (cells, line) = (read_cells(rows, columns), rows.line)
-    name = cells[at]
-    if name.is_empty() { fail ReadError.no_name(line, heading) }
-    edit group = groups.get_or_insert_by(name.lower_ascii(), () => Gathered { name })
+    name = read_name(cells, line, columns)
+    edit gathered = trials.get_or_insert_by((name else "").lower_ascii(), () => Gathered { name })
     strip = read_strip(cells, line, columns) catch e {
-      fail Refused { name: group.name, reason: "{e}" }
+      fail Refused { name: gathered.name, reason: "{e}" }
     }
 
-    group.add(strip)
-    if groups.size > max_trials { fail ReadError.too_many_trials(line, heading) }
+    gathered.add(strip)
+    if columns.name is some(column) and trials.size > max_trials {
+      fail ReadError.too_many_trials(line, column.heading)
+    }
   }
 
-  if groups.is_empty() { fail TooFewRates { found: 0 } }
-  groups.map((_, group) => {
-    trial = Trial(group.strips) catch e { fail Refused { name: group.name, reason: "{e}" } }
-    Named { name: group.name, trial }
-  })
+  if trials.is_empty() { fail TooFewRates { found: 0 } }
+  var finished = List<Named>()
+  for _, Gathered { name, strips, .. } in take trials {
+    trial = Trial(strips) catch e { fail Refused { name, reason: "{e}" } }
+    finished.push(Named { name, trial })
+  }
+
+  finished
 }
 
 // The strips of one trial that have been read so far.
-type Gathered {
-  name: Text? = none,
-  strips: List<Strip> = [],
-  first_spellings: Map<Text, Text> = Map(),
-}
+type Gathered { name: Text?, strips: List<Strip> = [], first_spellings: Map<Text, Text> = Map() }
 
 // Names that differ only in the case of A to Z are one block.
 fn Gathered.add(edit self, strip: Strip) {
@@ -100,9 +83,12 @@ fn next_filled(edit rows: csv.Reader) -> Bool {
 }
 
 // How many cells a row has, and where a strip's values are among them.
-data Columns { count: Int, block: Int, rate: Int, yield: Int }
+data Columns { count: Int, block: Int, rate: Int, yield: Int, name: NameColumn? }
 
-fn read_header(edit rows: csv.Reader) -> Columns {
+// The column that splits the file into trials.
+data NameColumn { at: Int, heading: Text }
+
+fn read_header(edit rows: csv.Reader, split_by: Text?) -> Columns {
   if not next_filled(edit rows) { fail ReadError.missing_column("block") }
   check_for_swallowed_row(rows, rows.row.size)
   Columns {
@@ -110,6 +96,7 @@ fn read_header(edit rows: csv.Reader) -> Columns {
     block: find_column(rows, "block"),
     rate: find_column(rows, "rate"),
     yield: find_column(rows, "yield"),
+    name: split_by.map(heading => find_name_column(rows, column_key(heading))),
   }
 }
 
@@ -122,6 +109,14 @@ fn find_column(header: csv.Reader, name: Str) -> Int {
   }
 
   names.find(name) else fail ReadError.missing_column(name)
+}
+
+fn find_name_column(header: csv.Reader, heading: Str) -> NameColumn {
+  at = find_column(header, heading) catch ReadError(_) {
+    fail ReadError.missing_name_column(heading)
+  }
+
+  NameColumn { at, heading }
 }
 
 fn read_cells(rows: csv.Reader, columns: Columns) -> List<Str> {
@@ -152,6 +147,15 @@ fn could_hold_row(text: Str, column_count: Int) -> Bool {
 fn has_line_break(text: Str) -> Bool { text.has('\n') or text.has('\r') }
 
 const spaces = ascii_set(" \t")
+
+// The name of the row's trial, if the file is split.
+fn read_name(cells: [Str], line: Int, columns: Columns) -> Str? {
+  from cells
+
+  column = try columns.name
+  if cells[column.at].is_empty() { fail ReadError.no_name(line, column.heading) }
+  cells[column.at]
+}
 
 fn read_strip(cells: [Str], line: Int, columns: Columns) -> Strip {
   block = cells[columns.block]

@@ -1,5 +1,16 @@
 import ./trial { Tested }
 
+// The one trial in a file that isn't split. Other modules' tests read theirs with this too.
+pub fn read(text: Str) -> Trial {
+  [Named { name: none, trial }] = read_all(text, none) else panic("it's one trial, with no name")
+  trial
+}
+
+// A trial with no name is refused in just the words of the reason.
+fn expect_refused<R: Shown>(text: Str, reason: R) {
+  expect read(text) fails Refused { name: none, reason: found } and found == "{reason}"
+}
+
 const three_strips = "block,rate,yield\nA,100,180.5\nA,0,120\nB,50,160\n"
 
 test "each row is a strip, and the rates are put in order" {
@@ -20,14 +31,17 @@ test "a spreadsheet's export is read" {
 
 test "a bad number is refused with its line" {
   bad = each("", "n/a", "-1", "NaN", "inf", "1e999", "1000001")
-  expect read(three_strips + "B,0,{bad}\n") fails ReadError.bad_number(5, "yield")
-  expect read(three_strips + "B,{bad},1\n") fails ReadError.bad_number(5, "rate")
+  expect_refused(three_strips + "B,0,{bad}\n", ReadError.bad_number(5, "yield"))
+  expect_refused(three_strips + "B,{bad},1\n", ReadError.bad_number(5, "rate"))
 }
 
-expect read(three_strips + " ,0,1\n") fails ReadError.no_block(5)
+test "a trial with a blank block, or with only two rates, is refused" {
+  expect_refused(three_strips + " ,0,1\n", ReadError.no_block(5))
+  expect_refused("block,rate,yield\nA,0,1\nA,5,1\nB,5.0,1\n", TooFewRates { found: 2 })
+}
+
 expect read("block,yield\nA,1\n") fails ReadError.missing_column("rate")
 expect read("block,rate,yield\n") fails TooFewRates { found: 0 }
-expect read("block,rate,yield\nA,0,1\nA,5,1\nB,5.0,1\n") fails TooFewRates { found: 2 }
 
 type Few = Int where 0 <= it <= 2
 
@@ -109,7 +123,7 @@ const two_fields = """
   """
 
 test "rows are split into trials, and names are shown as first spelled in each" {
-  trials = read_by(two_fields, each("field", " FIELD "))
+  trials = read_all(two_fields, each("field", " FIELD "))
   expect trials.map(named => named.name) == ["Home", "Creek"]
   expect trials[0].trial.strips.map(strip => (strip.line, strip.block))
     == [(2, "North"), (5, "North"), (7, "North")]
@@ -117,12 +131,12 @@ test "rows are split into trials, and names are shown as first spelled in each" 
     == [(3, "north"), (4, "north"), (6, "north")]
 }
 
-expect read_by(two_fields, "year") fails ReadError.missing_name_column("year")
-expect read_by(two_fields + "A,0,1,\u{A0}\n", "field") fails ReadError.no_name(8, "field")
-expect read_by(two_fields + "A,0,1\n", "field") fails csv.ParseError { line: 8, .. }
-expect read_by("block,rate,yield,year\n", "year") fails TooFewRates { found: 0 }
+expect read_all(two_fields, "year") fails ReadError.missing_name_column("year")
+expect read_all(two_fields + "A,0,1,\u{A0}\n", "field") fails ReadError.no_name(8, "field")
+expect read_all(two_fields + "A,0,1\n", "field") fails csv.ParseError { line: 8, .. }
+expect read_all("block,rate,yield,year\n", "year") fails TooFewRates { found: 0 }
 
-expect read_by("year,block,rate,yield,Year\n", "year") fails csv.ParseError {
+expect read_all("year,block,rate,yield,Year\n", "year") fails csv.ParseError {
   kind: :duplicate_column,
   ..,
 }
@@ -136,7 +150,7 @@ test "a trial that would be refused alone is named" {
       "trial a\u{FFFD}b: a curve needs at least 3 different rates, and this trial has 1",
     ),
   )
-  _ = read_by(two_fields + "{row}\n", "field") catch e {
+  _ = read_all(two_fields + "{row}\n", "field") catch e {
     expect "{e}" == message
     return
   }
@@ -147,8 +161,8 @@ test "a trial that would be refused alone is named" {
 test "there may be 20 trials, and no more" {
   rows = List.filled_by(60, i => "A,{i / 20},1,{i % 20}\n")
   text = "block,rate,yield,year\n" + rows.join("")
-  expect read_by(text, "year").size == 20
-  expect read_by(text + "A,0,1,20\n", "year") fails ReadError.too_many_trials(62, "year")
+  expect read_all(text, "year").size == 20
+  expect read_all(text + "A,0,1,20\n", "year") fails ReadError.too_many_trials(62, "year")
 }
 
 // The first two are one name, and the others aren't.
@@ -163,7 +177,7 @@ test "each trial is read as if the other trials' rows were blank" (
   })
 
   header = "block,rate,yield,field\n"
-  trials = read_by(header + lines.join(""), "field")
+  trials = read_all(header + lines.join(""), "field")
   expect trials.size == 2 and trials[0].name == spellings[all[0].0]
   for named in trials {
     is_third = named.name == spellings[2]
@@ -234,5 +248,5 @@ test "ditto marks in three columns are refused, though no one cell has a row's c
 
 test "ditto marks for a block's or a trial's name are refused too" {
   rows = each("\",0,1,Home\n\",5,2,Home\n", "North,0,1,\"\nNorth,5,2,\"\n")
-  expect read_by(two_fields + rows, "field") fails ReadError.swallowed_row(8)
+  expect read_all(two_fields + rows, "field") fails ReadError.swallowed_row(8)
 }
