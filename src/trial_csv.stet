@@ -128,16 +128,25 @@ fn read_cells(rows: csv.Reader, columns: Columns) -> List<Str> {
   rows.row.map(cell => unicode.trim(cell))
 }
 
-// To CSV, two ditto marks enclose one cell, with the end of one row in it and the start of the
-// next.
 fn check_for_swallowed_row(rows: csv.Reader, column_count: Int) {
   if not rows.row.any(cell => has_line_break(cell)) { return }
-
-  // Marks in several columns split that among several cells, each of which starts at a separator.
-  after_marks = rows.row.filter(cell => cell.trim_chars(spaces).get(0) is some(',' | '\n' | '\r'))
-  if (rows.row + [after_marks.join("")]).any(cell => could_hold_row(cell, column_count)) {
+  if one_cell_could_hold_row(rows.row, column_count)
+      or split_cells_could_hold_row(rows.row, column_count) {
     fail ReadError.swallowed_row(rows.line)
   }
+}
+
+// To CSV, two ditto marks enclose one cell, with the end of one row in it and the start of the
+// next.
+fn one_cell_could_hold_row(cells: [Str], column_count: Int) -> Bool {
+  cells.any(cell => could_hold_row(cell, column_count))
+}
+
+// Marks in several columns split a row among several cells, each of which starts at a separator.
+// Real notes don't start that way, so their commas aren't added up.
+fn split_cells_could_hold_row(cells: [Str], column_count: Int) -> Bool {
+  pieces = cells.filter(cell => cell.trim_chars(spaces).get(0) is some(',' | '\n' | '\r'))
+  could_hold_row(pieces.join(""), column_count)
 }
 
 fn could_hold_row(text: Str, column_count: Int) -> Bool {
