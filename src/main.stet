@@ -6,7 +6,7 @@ import unicode
 import ./chart
 import ./plan { Step }
 import ./profit { Money, Prices }
-import ./trial { Rate }
+import ./trial { Rate, max_amount }
 import ./trial_csv
 import ./words { Units }
 
@@ -49,7 +49,7 @@ UsualRate is Shown {
 }
 
 UsualRate is FromText {
-  misfit = "must be a number from 0 to 1,000,000"
+  misfit = "must be a number from 0 to {max_amount.with_commas()}"
   fn read(text: Str) -> UsualRate? {
     UsualRate { rate: try trial_csv.read_rate(unicode.trim(text)) }
   }
@@ -63,7 +63,7 @@ StepRate is Shown {
 }
 
 StepRate is FromText {
-  misfit = "must be a number from 0.0001 to 1,000,000"
+  misfit = "must be a number from 0.0001 to {max_amount.with_commas()}"
   fn read(text: Str) -> StepRate? {
     StepRate { size: try Step.of(try trial_csv.read_rate(unicode.trim(text))) }
   }

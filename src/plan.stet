@@ -18,7 +18,7 @@ pub type Usual =
   | outside(Rate)  // beyond the shared range, where some trial has nothing to say
 
 // An applicator's settings are the whole multiples of its step, counted from 0.
-pub type Step = Amount where 0 < it <= 1_000_000
+pub type Step = Rate where it > 0
 
 pub type Setting =
   | chosen(at: Point, cents_given_up: i128)

@@ -10,7 +10,7 @@ const min_rates = 3
 
 // Fertilizer per unit of area.
 pub type Amount = Decimal(4)
-pub type Rate = Amount where 0 <= it <= 1_000_000
+pub type Rate = Amount where 0 <= it <= Amount(max_amount)
 
 pub data Strip {
   line: Int,  // where it is in the file
