@@ -3,7 +3,7 @@ import markup
 import ./advice { Answer }
 import ./panel { Panel, RateAxis }
 import ./plan { Plan }
-import ./profit { Point, Prices }
+import ./profit { Band, Best, Point, Prices }
 import ./scale
 import ./svg { Spot }
 import ./words { Units }
@@ -16,24 +16,53 @@ const tints = 4  // the classes tint0 and up, in style.html
 // There's room for each trial's name beside the curves, and for the average's.
 fn curves_height(plan: Plan) -> F64 { max(190.0, label_height * F64(plan.trials.size + 2)) }
 
-// Below the curves are lanes: one for the rate to apply, one for each shape's answer, one for the
-// setting and one for the usual rate.
 pub fn height(plan: Plan) -> F64 {
-  lanes = lanes_above_usual(plan) + if plan.usual is some(:judged(_, _)) { 1 } else { 0 }
-  curves_height(plan) + lane_height * F64(lanes) + 8.0
+  curves_height(plan) + lane_height * F64(lanes_of(plan).size) + 8.0
 }
 
-fn lanes_above_usual(plan: Plan) -> Int {
-  1 + plan.shape_answers().size + if plan.setting is some(:chosen(_, _)) { 1 } else { 0 }
+// A row below the curves, which names one point on them.
+data Lane {
+  class: Text,
+  title: Text,
+  at: Best,  // only an answer can have an edge
+  mark: Mark,
+  layer: Int,  // where marks overlap, the higher layer is on top
+}
+
+type Mark =
+  | bar(Band)  // a dot on the curve, and a bar along these rates in the lane
+  | rings      // a wide ring on the curve, and a small one in the lane
+
+// The lanes from top to bottom.
+fn lanes_of(plan: Plan) -> List<Lane> {
+  var lanes: List<Lane> = [answer_lane("apply", "Apply", plan.overall, layer: 3)]
+  for (shape, answer) in plan.shape_answers() {
+    lanes.push(answer_lane(shape.name, shape.title, answer, layer: 0))
+  }
+
+  if plan.setting is some(:chosen(point, _)) {
+    at = Best { point, edge: none }
+    lanes.push(Lane { class: "setting", title: "Setting", at, mark: :rings, layer: 2 })
+  }
+
+  if plan.usual is some(:judged(point, _)) {
+    (at, band) = (Best { point, edge: none }, Band { low: point.rate, high: point.rate })
+    lanes.push(Lane { class: "usual", title: "Your usual", at, mark: :bar(band), layer: 1 })
+  }
+
+  lanes
+}
+
+fn answer_lane(class: Str, title: Str, answer: Answer, layer: Int) -> Lane {
+  Lane { class, title, at: answer.best, mark: :bar(answer.band), layer }
 }
 
 pub fn draw(plan: Plan, units: Units, x: RateAxis, top: F64) -> List<Html> {
-  (answers, prices) = (plan.shape_answers(), plan.prices)
-  var points = plan.overall.response.points
+  (answers, lanes, prices) = (plan.shape_answers(), lanes_of(plan), plan.prices)
+  points = plan.overall.response.points
     + answers.flat_map(((_, answer)) => answer.response.points)
     + plan.trials.flat_map(member => member.alone.response.points)
-  if plan.usual is some(:judged(at, _)) { points.push(at) }
-  if plan.setting is some(:chosen(at, _)) { points.push(at) }
+    + lanes.map(lane => lane.at.point)
   y = scale.around(points.map(point => point.profit(prices)), top + curves_height(plan), top)
   area = Panel { x, y, top, height: height(plan) }
   first_lane = top + curves_height(plan) + lane_height / 2.0
@@ -49,22 +78,11 @@ pub fn draw(plan: Plan, units: Units, x: RateAxis, top: F64) -> List<Html> {
   }
 
   parts.push(curve("apply", plan.overall, prices, area))
-  for i, (shape, answer) in answers {
-    lane = first_lane + lane_height * F64(i + 1)
-    parts += marks(shape.name, shape.title, answer, prices, units, area, lane)
+  for i in List.filled_by(lanes.size, i => i).sorted_by(i => lanes[i].layer) {
+    parts += marks(lanes[i], first_lane + lane_height * F64(i), prices, units, area)
   }
 
-  if plan.usual is some(:judged(at, _)) {
-    lane = first_lane + lane_height * F64(lanes_above_usual(plan))
-    parts += usual_marks(at, prices, units, area, lane)
-  }
-
-  if plan.setting is some(:chosen(at, _)) {
-    lane = first_lane + lane_height * F64(answers.size + 1)
-    parts += setting_marks(at, prices, units, area, lane)
-  }
-
-  parts + marks("apply", "Apply", plan.overall, prices, units, area, first_lane)
+  parts
 }
 
 fn note(plan: Plan, units: Units) -> List<Text> {
@@ -156,47 +174,30 @@ fn tooltip(title: Str, point: Point, rate: Str, prices: Prices, units: Units) ->
   "{title}: {units.currency}{point.profit(prices).to_fixed(2)}/{units.area} at {rate}"
 }
 
-// A dot on the peak, and a line from it down to the band in the answer's lane.
-fn marks(
-  class: Str,
-  title: Str,
-  answer: Answer,
-  prices: Prices,
-  units: Units,
-  area: Panel,
-  lane: F64,
-) -> List<Html> {
-  peak = spot_of(answer.best.point, prices, area)
-  (from, to) = area.x.extent(answer.band)
-  best = words.best_rate(answer.best, units.rate())
-  [
-    svg.line("drop {class}", peak.x, peak.y, peak.x, lane),
-    svg.line("band {class}", from, lane, to, lane),
-    svg.dot("peak {class}", peak, 5.0, tooltip(title, answer.best.point, best, prices, units)),
-    svg.text("small {class}", panel.side, lane + 4.0, "{title}: {best}"),
-  ]
-}
+// A wide ring has room inside it for the dot of the rate to apply or the usual rate.
+const wide_ring = 11.5
+const small_ring = 5.0
 
-// A ring on the average curve, and a line from it down to a small one in its lane. The ring is wide
-// enough to go around the dot of the rate to apply or the usual rate.
-fn setting_marks(at: Point, prices: Prices, units: Units, area: Panel, lane: F64) -> List<Html> {
-  (spot, rate) = (spot_of(at, prices, area), "{words.number(at.rate)} {units.rate()}")
-  (wide, small, hint) = (11.5, 5.0, tooltip("Setting", at, rate, prices, units))
-  [
-    svg.line("drop setting", spot.x, spot.y + wide, spot.x, lane - small),
-    svg.dot("ring setting", spot, wide, hint),
-    svg.dot("lane ring setting", Spot { ..spot, y: lane }, small, hint),
-    svg.text("small setting", panel.side, lane + 4.0, "Setting: {rate}"),
-  ]
-}
+// Marks a lane's point on its curve and in the lane, which is at `y`, with a line between the two.
+fn marks(lane: Lane, y: F64, prices: Prices, units: Units, area: Panel) -> List<Html> {
+  Lane { class, title, at, mark, .. } = lane
+  (spot, rate) = (spot_of(at.point, prices, area), words.best_rate(at, units.rate()))
+  hint = tooltip(title, at.point, rate, prices, units)
+  figure: List<Html> = match mark {
+    :bar(band) => {
+      (from, to) = area.x.extent(band)
+      [
+        svg.line("drop {class}", spot.x, spot.y, spot.x, y),
+        svg.line("band {class}", from, y, to, y),
+        svg.dot("peak {class}", spot, 5.0, hint),
+      ]
+    }
+    :rings => [
+      svg.line("drop {class}", spot.x, spot.y + wide_ring, spot.x, y - small_ring),
+      svg.dot("ring {class}", spot, wide_ring, hint),
+      svg.dot("lane ring {class}", Spot { ..spot, y }, small_ring, hint),
+    ]
+  }
 
-// A dot on the average curve, and a line from it down to the last lane.
-fn usual_marks(at: Point, prices: Prices, units: Units, area: Panel, lane: F64) -> List<Html> {
-  (spot, rate) = (spot_of(at, prices, area), "{words.number(at.rate)} {units.rate()}")
-  [
-    svg.line("drop usual", spot.x, spot.y, spot.x, lane),
-    svg.line("band usual", spot.x - 1.5, lane, spot.x + 1.5, lane),
-    svg.dot("peak usual", spot, 5.0, tooltip("Your usual", at, rate, prices, units)),
-    svg.text("small usual", panel.side, lane + 4.0, "Your usual: {rate}"),
-  ]
+  figure + [svg.text("small {class}", panel.side, y + 4.0, "{title}: {rate}")]
 }
