@@ -1,6 +1,7 @@
 // A card for each shape, which gives its answer and serves as the legend.
 import markup
 import ./advice { Advice, Fit }
+import ./panel
 import ./svg
 import ./words { Units }
 
@@ -19,12 +20,11 @@ pub fn draw(advice: Advice, units: Units, left: F64, top: F64, width: F64) -> Li
 }
 
 fn card(fit: Fit, units: Units, left: F64, top: F64, width: F64) -> List<Html> {
-  (x, end, color) = (left + padding, left + width - padding, fit.shape.name)
-  weight = if fit.answer is none { " worse" } else { "" }
+  (x, end, class) = (left + padding, left + width - padding, panel.fit_class(fit))
   var parts: List<Html> = [
-    svg.box("card {color}{weight}", left, top, width, height),
-    svg.text("heading {color}", x, top + 24.0, fit.shape.title),
-    svg.line("curve key {color}{weight}", end - 40.0, top + 19.0, end, top + 19.0),
+    svg.box("card {class}", left, top, width, height),
+    svg.text("heading {fit.shape.name}", x, top + 24.0, fit.shape.title),
+    svg.line("curve key {class}", end - 40.0, top + 19.0, end, top + 19.0),
     svg.text("quiet small", x, top + 110.0, words.closeness(fit, units)),
   ]
   answer = fit.answer

@@ -1,5 +1,6 @@
 // The frame that each part of the chart is drawn in. All panels share one axis of rates.
 import markup
+import ./advice { Fit }
 import ./profit { Band }
 import ./scale { Scale, Tick }
 import ./svg { Spot }
@@ -62,6 +63,11 @@ pub fn RateAxis.extent(self, band: Band) -> (F64, F64) {
   (from, to) = (@scale.at(F64(band.low)), @scale.at(F64(band.high)))
   padding = max(3.0 - (to - from), 0.0) / 2.0
   (from - padding, to + padding)
+}
+
+// The classes for a shape's curve, key and card: its color, which is faint if it gives no answer.
+pub fn fit_class(fit: Fit) -> Text {
+  if fit.answer is none { "{fit.shape.name} worse" } else { fit.shape.name }
 }
 
 pub data Panel { x: RateAxis, y: Scale, top: F64, height: F64 }

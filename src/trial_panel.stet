@@ -49,16 +49,10 @@ pub fn draw(plan: Plan, position: Int, units: Units, x: RateAxis, top: F64) -> L
 
 // A shape's answer, after a piece of its line that serves as the legend.
 fn answer(fit: Fit, units: Units, y: F64) -> List<Html> {
-  (x, color) = (panel.side + key_width + 8.0, fit.shape.name)
-  weight = if fit.answer is none { " worse" } else { "" }
-  key = svg.line("curve key {color}{weight}", panel.side, y - 4.0, panel.side + key_width, y - 4.0)
-  given = fit.answer
-    else return [key, svg.text("small {color}", x, y, "{fit.shape.title}: fits clearly worse")]
-
-  best = words.best_rate(given.best, units.rate())
-  [
-    key,
-    svg.text("small bold {color}", x, y, "{fit.shape.title}: best {best}"),
-    svg.text("small {color}", x, y + 15.0, "nearly best {words.band(given.band, units)}"),
-  ]
+  (key_end, color) = (panel.side + key_width, fit.shape.name)
+  x = key_end + 8.0
+  key = svg.line("curve key {panel.fit_class(fit)}", panel.side, y - 4.0, key_end, y - 4.0)
+  (first, second) = words.answer_phrases(fit, units)
+  band = second else return [key, svg.text("small {color}", x, y, first)]
+  [key, svg.text("small bold {color}", x, y, first), svg.text("small {color}", x, y + 15.0, band)]
 }

@@ -152,14 +152,23 @@ pub fn trial_label(plan: Plan, position: Int) -> Text {
   if short == shown_name(name) { short } else { "#{position + 1} {short}" }
 }
 
+// A shape's title with its best rate, and then its band. One that gives no answer has no band.
+pub fn answer_phrases(fit: Fit, units: Units) -> (Text, Text?) {
+  answer = fit.answer else return ("{fit.shape.title}: fits clearly worse", none)
+  (
+    "{fit.shape.title}: best {best_rate(answer.best, units.rate())}",
+    "nearly best {band(answer.band, units)}",
+  )
+}
+
 fn answer_line(fit: Fit, units: Units) -> Text {
-  answer = fit.answer else return "fits clearly worse"
-  "best {best_rate(answer.best, units.rate())}, nearly best {band(answer.band, units)}"
+  (first, second) = answer_phrases(fit, units)
+  if second is some(rest) { "{first}, {rest}" } else { first }
 }
 
 fn answer_lines(advice: Advice, units: Units) -> List<Text> {
   [headline(advice, units), verdict(advice, units)]
-    + advice.fits.map(fit => "  {fit.shape.title}: {answer_line(fit, units)}")
+    + advice.fits.map(fit => "  {answer_line(fit, units)}")
 }
 
 fn caution_lines(advice: Advice, units: Units) -> List<Text> {

@@ -30,8 +30,7 @@ pub fn plot(advice: Advice, units: Units, area: Panel) -> List<Html> {
   var parts = area.shade(advice.answers().map(((_, answer)) => answer.band))
   for fit in advice.fits {
     spots = outline(fit.curve, tested).map(rate => area.spot(rate, fit.curve.yield_at(rate)))
-    weight = if fit.answer is none { " worse" } else { "" }
-    parts.push(svg.path("curve {fit.shape.name}{weight}", spots))
+    parts.push(svg.path("curve {panel.fit_class(fit)}", spots))
   }
 
   parts + strip_dots(advice, units, area)
