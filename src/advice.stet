@@ -43,9 +43,11 @@ spec fn keeps_to_trial(answer: Answer, trial: Trial) -> Bool {
     and (answer.best.edge == :highest) == trial.strips.all(strip => strip.rate <= rate)
 }
 
-// The best rate and the band are the right ones for these prices and this margin.
+// The best rate and the band are the right ones for these prices and this margin. They're also just
+// what the response gives, which lets a proof compare two answers by their responses.
 pub spec fn is_right(answer: Answer, prices: Prices, margin: Price) -> Bool {
   answer.best == answer.response.best(prices)
+    and answer.band == answer.response.nearly_best(prices, margin)
     and answer.response.is_best(answer.best.point, prices)
     and answer.response.is_nearly_best(answer.band, answer.best.point, prices, margin)
 }
@@ -175,7 +177,6 @@ fn answer_for(curve: Curve, trial: Trial, prices: Prices, margin: Price) -> Answ
 
 pub fn Answer.new(take response: Response, prices: Prices, margin: Price) -> Answer {
   claim identical(result.response, old response) and is_right(result, prices, margin)
-  claim result.band == result.response.nearly_best(prices, margin)
 
   (best, band) = (response.best(prices), response.nearly_best(prices, margin))
   Answer { response, best, band }

@@ -4,6 +4,8 @@ import ./profit { Point, Price, Prices, Response, Yield }
 import ./shapes { Curve, Shape }
 import ./trial { Amount, Named, Rate, Refused, Tested, Trial }
 
+part plan_rules
+
 pub data Plan {
   prices: Prices,
   margin: Price,
@@ -38,51 +40,7 @@ NoSharedRange is Shown {
   fn text(self) -> Text { "the trials share no range of rates" }
 }
 
-// The answer lies among every trial's rates, and has a label just when it's at the edge of one's.
-spec fn keeps_to_trials(answer: Answer, trials: [Named]) -> Bool {
-  rate = answer.best.point.rate
-  answer.band.low <= rate <= answer.band.high
-    and (every named in trials {
-      named.trial.strips.any(strip => strip.rate <= answer.band.low)
-        and named.trial.strips.any(strip => strip.rate >= answer.band.high)
-    })
-    and (answer.best.edge == :lowest) == trials.any(named => named.trial.tested().lowest == rate)
-    and (answer.best.edge == :highest) == trials.any(named => named.trial.tested().highest == rate)
-}
-
-spec fn covers(trials: [Named], rate: Rate) -> Bool {
-  every named in trials {
-    named.trial.tested().lowest <= rate <= named.trial.tested().highest
-  }
-}
-
-spec fn is_multiple(rate: Rate, step: Step) -> Bool { rate.units % step.units == 0 }
-
-// The point is on the average, at a multiple in the shared range that's less than a step from the
-// rate to apply. That's the rate itself, if it's a multiple.
-spec fn is_neighbor(point: Point, step: Step, models: [Model], overall: Answer) -> Bool {
-  is_multiple(point.rate, step)
-    and (point.rate.units - overall.best.point.rate.units).abs() < step.units
-    and overall.response.tested.lowest <= point.rate <= overall.response.tested.highest
-    and point.yield.units == average_units(models, point.rate)
-}
-
-// It beats any lower neighbor by more than the allowance, and no higher one beats it so.
-spec fn is_better_neighbor(
-  at: Point,
-  step: Step,
-  models: [Model],
-  overall: Answer,
-  prices: Prices,
-) -> Bool {
-  is_neighbor(at, step, models, overall) and every other: Point {
-    if is_neighbor(other, step, models, overall) {
-      (if other.rate < at.rate { overall.response.beats(at, other, prices) })
-        and (if other.rate > at.rate { not overall.response.beats(other, at, prices) })
-    }
-  }
-}
-
+// plan_rules.stet has the terms that these claims use, and the rules that compare two plans.
 pub fn make(
   trials: [Named],
   prices: Prices,
@@ -92,72 +50,28 @@ pub fn make(
 ) -> Plan {
   require trials.size >= 1
 
+  // The chart is drawn from these, so they have to be the ones that the answers are for.
   claim if succeeds { result.prices == prices and result.margin == margin }
-  claim if succeeds {
-    keeps_to_trials(result.overall, trials) and advice.is_right(result.overall, prices, margin)
-  }
-
-  claim if succeeds {
-    result.overall.band == result.overall.response.nearly_best(prices, margin)
-  }
 
   // Each trial's own answers come from its own strips, and from nothing else in the file.
-  claim if succeeds {
-    result.trials.size == trials.size and every i, member in result.trials {
-      member.name == trials[i].name and is_advice_on(member.advice, trials[i].trial, prices, margin)
-    }
-  }
+  claim if succeeds { advises_each_alone(result, trials) }
 
-  // The average is of those trials' own curves, over the whole range that they share.
-  claim if succeeds {
-    identical(
-      result.overall.response,
-      average_response(
-        models_of(trials, result.trials.map(member => member.advice)),
-        shared_range(trials),
-      ),
-    )
-  }
-
-  claim if succeeds {
-    every member in result.trials { member.cents_given_up >= 0 }
-  }
-
-  claim if succeeds {
-    match result.usual {
-      some(:judged(at, cents)) => usual == at.rate and covers(trials, at.rate) and cents >= 0
-      some(:outside(rate)) => usual == rate and not covers(trials, rate)
-      none => usual is none
-    }
-  }
+  // The rate to apply is the best on the average of those trials' curves, and lies in every trial.
+  claim if succeeds { averages_the_trials(result, trials) }
+  claim if succeeds { advice.is_right(result.overall, prices, margin) }
+  claim if succeeds { keeps_to_trials(result.overall, trials) }
 
   // The trials and the usual rate are judged against the rate to apply, and never the setting.
-  claim if succeeds {
-    models = models_of(trials, result.trials.map(member => member.advice))
-    (if usual is some(rate) {
-      judge(rate, models, result.overall, prices) returns judged and result.usual == judged
-    })
-      and every i, member in result.trials {
-        is_judged_at(member, models[i], result.overall.best.point.rate)
-      }
-  }
+  claim if succeeds { judges_by_the_rate_to_apply(result, trials, usual) }
 
-  // A setting is one that the applicator has and every trial covers. It's withheld only if there's
-  // no such rate.
-  claim if succeeds {
-    match result.setting {
-      some(:chosen(at, cents)) =>
-        step is some(size) and is_multiple(at.rate, size) and covers(trials, at.rate) and cents >= 0
-      some(:none_in_range(size)) => step == size
-        and every rate: Rate { not (is_multiple(rate, size) and covers(trials, rate)) }
-      none => step is none
-    }
-  }
+  // Beyond a trial's rates, its curves can't say what the usual rate gives up.
+  claim if succeeds { judges_usual_just_when_covered(result, trials, usual) }
 
-  claim if succeeds and step is some(size) and result.setting is some(:chosen(at, _)) {
-    models = models_of(trials, result.trials.map(member => member.advice))
-    is_better_neighbor(at, size, models, result.overall, prices)
-  }
+  // A setting is one that the applicator has and every trial covers, and the better of two such.
+  claim if succeeds { has_the_right_setting(result, trials, step) }
+
+  // No trial, usual rate or setting is shown as a gain, though a finer rate may earn a little more.
+  claim if succeeds { gives_up_zero_or_more(result) }
 
   advices = advise_each(trials, prices, margin)
   models = models_of(trials, advices)
@@ -181,74 +95,6 @@ pub fn make(
   judged = usual.map(rate => judge(rate, models, overall, prices))
   setting = step.map(size => choose_setting(size, models, overall, prices))
   Plan { prices, margin, overall, trials: members, usual: judged, setting }
-}
-
-// In two runs on the same trials, the one with dearer fertilizer never applies more. If the prices
-// are the same, then so is the rate, whatever the usual rates and the steps are.
-pub proof fn dearer_fertilizer_never_raises_the_rate_to_apply(
-  trials: [Named],
-  cheap: Prices,
-  dear: Prices,
-  margins: (Price, Price),
-  usuals: (Rate?, Rate?),
-  steps: (Step?, Step?),
-) {
-  require trials.size >= 1, cheap.grain == dear.grain, cheap.fertilizer <= dear.fertilizer
-
-  claim if make(trials, cheap, margins.0, usuals.0, steps.0) returns before
-      and make(trials, dear, margins.1, usuals.1, steps.1) returns after {
-    after.overall.best.point.rate <= before.overall.best.point.rate
-      and (if cheap == dear and margins.0 == margins.1 { identical(after.overall, before.overall) })
-  }
-
-  if make(trials, cheap, margins.0, usuals.0, steps.0) returns before
-      and make(trials, dear, margins.1, usuals.1, steps.1) returns after {
-    (was, now) =
-      (before.trials.map(member => member.advice), after.trials.map(member => member.advice))
-    same_models(trials, was, now)
-    profit.dearer_fertilizer_never_raises_the_best_rate(before.overall.response, cheap, dear)
-  }
-}
-
-// Two runs that differ only in their steps differ only in their settings.
-pub proof fn the_step_changes_only_the_setting(
-  trials: [Named],
-  prices: Prices,
-  margin: Price,
-  usual: Rate?,
-  steps: (Step?, Step?),
-) {
-  require trials.size >= 1
-
-  claim if make(trials, prices, margin, usual, steps.0) returns before
-      and make(trials, prices, margin, usual, steps.1) returns after {
-    identical(after, Plan { ..before, setting: after.setting })
-  }
-
-  // At equal prices, this says that the rate to apply and its band are the same.
-  dearer_fertilizer_never_raises_the_rate_to_apply(
-    trials,
-    prices,
-    prices,
-    (margin, margin),
-    (usual, usual),
-    steps,
-  )
-}
-
-proof fn same_models(trials: [Named], was: [Advice], now: [Advice]) {
-  require was.size == now.size == trials.size
-  require every i, named in trials {
-    advice.is_fitted_to(was[i], named.trial) and advice.is_fitted_to(now[i], named.trial)
-  }
-
-  claim identical(models_of(trials, was), models_of(trials, now))
-
-  prove every i, named in trials {
-    identical(advice.answering(was[i].fits), advice.answering(now[i].fits))
-  } by {
-    advice.prices_never_change_the_curves(was[i], now[i], named.trial)
-  }
 }
 
 // Whether the trials came from splitting a file, and so have names. If not, there's just one.
@@ -319,16 +165,6 @@ fn advise_each(trials: [Named], prices: Prices, margin: Price) -> List<Advice> {
   advices
 }
 
-spec fn is_advice_on(given: Advice, trial: Trial, prices: Prices, margin: Price) -> Bool {
-  advice.advise(trial, prices, margin) returns alone
-    and identical(given, alone)
-    and advice.is_fitted_to(given, trial)
-}
-
-spec fn is_judged_at(member: Member, model: Model, applied: Rate) -> Bool {
-  member_of(member.advice, model, applied) returns judged and identical(member, judged)
-}
-
 fn member_of(take given: Advice, model: Model, applied: Rate) -> Member {
   claim if succeeds {
     result.name == model.name and identical(result.advice, old given) and result.cents_given_up >= 0
@@ -378,31 +214,6 @@ fn models_of(trials: [Named], advices: [Advice]) -> List<Model> {
   }
 
   List.filled_by(trials.size, i => Model { name: trials[i].name, curves: advices[i].curves() })
-}
-
-// The whole number that's nearest to a mean.
-spec fn nearest(total: Int, count: Int) -> Int {
-  claim if count >= 1 { 2 * (result * count - total).abs() <= count }
-
-  if count >= 1 { (2 * total + count).floor_div(2 * count) } else { 0 }
-}
-
-// These three are in a Yield's units. Each shape that answers counts equally within its trial, and
-// each trial counts equally, however many strips or answers it has.
-spec fn shape_units(curve: Curve, rate: Rate) -> Int {
-  if Yield.from_float(curve.yield_at(F64(rate)), :half_even) is some(yield) {
-    yield.units
-  } else {
-    0
-  }
-}
-
-spec fn trial_units(model: Model, rate: Rate) -> Int {
-  nearest(model.curves.sum(curve => shape_units(curve, rate)), model.curves.size)
-}
-
-spec fn average_units(models: [Model], rate: Rate) -> Int {
-  nearest(models.sum(model => trial_units(model, rate)), models.size)
 }
 
 fn Model.yield_at(self, rate: Rate) -> Yield {

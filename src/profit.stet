@@ -11,20 +11,31 @@ pub type Yield = Decimal(9)
 pub data Prices { grain: Price, fertilizer: Price }
 pub data Point { rate: Rate, yield: Yield }
 
+// A Decimal is a count of its smallest steps, and these say how many of them make 1. The claims
+// have factors of their own, so that a slip here can't change them too.
+const rate_units = Amount(1).units
+const yield_units = Yield(1).units
+
 // Profit is counted in the smallest step of a price times a yield.
-const profit_units = 10_000_000_000_000
+const profit_units = Money(1).units * yield_units
 
 // The grain's value less the fertilizer's cost.
 fn exact_profit(point: Point, prices: Prices) -> i128 {
   claim result == profit_of(point, prices)
 
   value = i128(prices.grain.units) * i128(point.yield.units)
-  cost = i128(prices.fertilizer.units) * i128(point.rate.units) * 100_000
+  cost = i128(prices.fertilizer.units) * i128(point.rate.units) * (yield_units / rate_units)
   value - cost
 }
 
 spec fn profit_of(point: Point, prices: Prices) -> Int {
-  prices.grain.units * point.yield.units - prices.fertilizer.units * point.rate.units * 100_000
+  five_places = 100_000  // A rate has four, and a yield has nine.
+  prices.grain.units * point.yield.units - prices.fertilizer.units * point.rate.units * five_places
+}
+
+spec fn as_profit(amount: Money) -> Int {
+  nine_places = 1_000_000_000  // Money has four, and a price times a yield has thirteen.
+  amount.units * nine_places
 }
 
 // The profit in whole units of money, for display.
@@ -32,20 +43,20 @@ pub fn Point.profit(self, prices: Prices) -> F64 {
   F64(exact_profit(self, prices)) / F64(profit_units)
 }
 
-const cent = 100_000_000_000  // in units of profit
+const cent = profit_units / 100
 
 // What this point earns less than `chosen`, to the nearest cent. It's 0 if it earns more, as a rate
 // between two round ones may.
 pub fn Point.cents_given_up(self, chosen: Point, prices: Prices) -> i128 {
   spec gap = profit_of(chosen, prices) - profit_of(self, prices)
   claim result >= 0
-  claim 2 * (result * 100_000_000_000 - max(gap, 0)).abs() <= 100_000_000_000
+  claim 2 * (result * as_profit(0.01) - max(gap, 0)).abs() <= as_profit(0.01)
 
   loss = max(exact_profit(chosen, prices) - exact_profit(self, prices), 0)
   (loss + cent / 2) / cent
 }
 
-// A fitted shape's yield at each rate that may be recommended.
+// The yield at each rate that may be recommended, on one shape's curve or on an average of curves.
 pub type Response { pub readonly tested: Tested, pub readonly points: List<Point> }
   claim @points.size >= 2
   claim @points[0].rate == @tested.lowest and @points[@points.size - 1].rate == @tested.highest
@@ -99,15 +110,17 @@ pub fn Response.new<E>(tested: Tested, yield_at: fn(Rate) -> Yield fails E) -> R
 // in at most 500 if it's a fraction of a pound.
 fn rate_step(tested: Tested) -> Int {
   spec span = tested.highest.units - tested.lowest.units
+  spec pound = 10_000  // A rate has four places.
   claim result >= 1
   claim span <= 5000 * result and (result == 1 or 50 * result < span)
-  claim if result < 10_000 { span <= 500 * result }
+  claim if result < pound { span <= 500 * result }
 
   // That's one pound in any trial of nitrogen. Ten pounds can cost more than the margin.
-  claim if 50 * 10_000 < span <= 5000 * 10_000 { result == 10_000 }
+  claim if 50 * pound < span <= 5000 * pound { result == pound }
 
   var step = 1
-  while (tested.highest - tested.lowest).units > step * (if step < 10_000 { 500 } else { 5000 }) {
+  while (tested.highest - tested.lowest).units
+      > step * (if step < rate_units { 500 } else { 5000 }) {
     invariant step == 1
       or step == 10
       or step == 100
@@ -131,12 +144,12 @@ fn Response.allowance(self, prices: Prices) -> i128 {
 
   // Rounding to nine places doesn't shrink with the yields, so any under 1 count as 1.
   top = @points.map(point => point.yield.units).max() else panic("there are points")
-  i128(prices.grain.units) * i128(max(top, Yield(1).units) / tie_parts)
+  i128(prices.grain.units) * i128(max(top, yield_units) / tie_parts)
 }
 
 spec fn Response.allowance_of(self, prices: Prices) -> Int {
   top = @points.map(point => point.yield.units).max() else 0
-  prices.grain.units * (max(top, 1_000_000_000) / 50_000_000)
+  prices.grain.units * (max(top, Yield(1).units) / 50_000_000)
 }
 
 // Whether `point` earns more than `other`, by more than the allowance.
@@ -235,7 +248,7 @@ pub spec fn Response.is_nearly_best(
   prices: Prices,
   margin: Price,
 ) -> Bool {
-  gap = margin.units * 1_000_000_000 + @allowance_of(prices)
+  gap = as_profit(margin) + @allowance_of(prices)
   @tested.lowest <= band.low <= best.rate <= band.high <= @tested.highest
     and @points.any(point => point.rate == band.low)
     and @points.any(point => point.rate == band.high)
@@ -252,8 +265,8 @@ pub fn Response.nearly_best(self, prices: Prices, margin: Price) -> Band {
   claim @is_nearly_best(result, @best(prices).point, prices, margin)
 
   peak = @peak(prices)
-  least = @highest_profit(prices) - @allowance(prices) - i128(margin.units) * 1_000_000_000
-  spec gap = margin.units * 1_000_000_000 + @allowance_of(prices)
+  least = @highest_profit(prices) - @allowance(prices) - i128(margin.units) * yield_units
+  spec gap = as_profit(margin) + @allowance_of(prices)
   prove every point in @points {
     @comes_within(gap, point, prices) == (profit_of(point, prices) >= least)
   }
