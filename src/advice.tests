@@ -175,8 +175,3 @@ test "of rates that earn the same, the lowest is best and just those are shaded"
   expect_tie(tie.csv(), tie.prices(), tie.rate(0), tie.join())
   expect_tie(tie.csv(), Prices { ..tie.prices(), fertilizer: 0 }, tie.join(), tie.rate(5))
 }
-
-test "the second rate may be the highest" {
-  advice = advice_on("block,rate,yield\nA,0,120\nA,1,190\nA,2,200\nA,100,200\n")
-  for fit in advice.fits[1..] { expect fit.curve.join == 100.0 }
-}

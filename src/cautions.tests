@@ -121,3 +121,8 @@ test "the second rate is the lowest that's more than a twentieth of the range ab
   for fit in advice.fits[1..] { expect (fit.curve.join - second).abs() < 1e-3 }
   expect advice.cautions.has(:level_by_second_rate)
 }
+
+test "the second rate may be the highest" {
+  advice = advice_on("block,rate,yield\nA,0,120\nA,1,190\nA,2,200\nA,100,200\n")
+  for fit in advice.fits[1..] { expect fit.curve.join == 100.0 }
+}
