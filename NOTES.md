@@ -15,7 +15,8 @@
 7. Good or poor ground in one block is never mistaken for the fertilizer's effect.
 8. Changing the case of letters A to Z in a block's name never changes a rate that I'm advised.
 9. One trial's strips never change another trial's own answers.
-10. Neither my usual rate nor my step changes the rate to apply, its band or any trial's own answers.
+10. Neither my usual rate nor my step changes the rate to apply, its band or any trial's own
+    answers.
 11. My usual rate is never judged outside the shared range.
 12. Any setting that I'm given is a whole multiple of my step. If no multiple lies in the shared
     range, I'm told so and the run succeeds.
@@ -59,8 +60,8 @@
   if they're more than 5,000 and at most 50,000 apart, and so on each way.
 - A trial's money given up is by its own average profit, even if the rate that it alone would have
   me apply is outside the shared range.
-- Money given up is rounded to the nearest cent, and half a cent goes up. A setting, my usual rate or
-  any other between two round ones gives up $0.00 if it earns more than the rate it's compared with.
+- Money given up is rounded to the nearest cent, and half a cent goes up. A rate between two round
+  ones, such as a setting, may earn a little more than the rate to apply, and then gives up $0.00.
 - A setting isn't a best rate, so it has no edge label.
 
 ### Cautions

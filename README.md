@@ -66,7 +66,7 @@ names that column, and `--usual` asks what your usual rate costs you.
 
     tmp/main examples/years.csv --by year --usual 200 --grain 4.50 --fertilizer 0.55 -o payoff.svg
 
-Those three made-up years give:
+Those three made-up years give this summary:
 
     Apply 162 lb/ac, nearly best 151 to 174 lb/ac
     Your usual 200 lb/ac gives up $9.82/ac.
@@ -171,7 +171,7 @@ between them. That's every whole pound, if the ends are more than 50 and at most
 between two candidates, such as a setting or your usual rate, may earn more than the one that's
 called best. If a unit is dear, as a gallon is, it can do so by more than your margin.
 
-Of each shape's answer:
+These are proved of each shape's answer:
 - At least one shape answers. A shape is left out only if one that answers fits better, and the
   prices never change which shapes answer.
 - Each shape's answer is worked out on its own curve, with yields rounded to nine decimal places.
@@ -186,7 +186,7 @@ Of each shape's answer:
 - A trial with three or more rates is fitted, whatever the prices, unless its blocks can't be
   compared or a fitted yield is too large to hold. Which blocks can be compared is only tested.
 
-Of the rate to apply:
+These are proved of the rate to apply:
 - It and its band lie within every trial's tested rates. It's marked as an edge just when it's the
   lowest or highest rate of some trial.
 - It's chosen from all the candidates in the shared range, on the average yield. That counts each
@@ -200,7 +200,7 @@ Of the rate to apply:
 - Your usual rate never changes the rate to apply or its band, and is judged just when it's within
   every trial's rates.
 
-Of the setting:
+These are proved of the setting:
 - It's a whole multiple of your step, once the step is rounded to four decimal places.
 - It lies within every trial's tested rates. You're told that there's no setting only if no multiple
   does.
@@ -251,4 +251,4 @@ These are tested on examples, and most of them on generated trials too.
 - **The words.** The cards, the trials' panels and the summary give every answer, with its edge label.
 
 ### Checked at run time
-Bounds, overflow, and the ranges of rates, yields and prices.
+Indexes, overflow, and the ranges of rates, yields and prices are checked as the program runs.
